@@ -1,0 +1,23 @@
+# Notes
+
+## Open questions
+SPEC.md is a short brief. These are the choices that its owner is likeliest to want changed.
+
+- **May a tank serve two orders at once?** Here it can't, and nor can a pipe. Orders that share
+  either one run in the order they were placed, even while the earlier one is held up, since the
+  sequence decides what's in the line. So an order from a tank back into itself is refused.
+- **Does an order go on after a tank's limit stops it?** Here it ends short, says which limit it
+  met, and frees its route.
+- **May an unsettled tank feed another tank?** Here it may, since SPEC.md only speaks of ships. What
+  it leaves in the line can then be pushed to a ship by a later order.
+- **Do grades mix in a pipe?** Here they don't. The boundary between two parcels stays sharp.
+
+## Rules that must always hold
+1. No liter of any grade is ever made or lost.
+2. Every pipe is always exactly full.
+3. Oil leaves a pipe in the order that it lies there, so a delivery begins with what was in the line.
+4. Pumping never takes a tank above its high limit or below its low one, and stops right at the
+   limit, even partway through a tick.
+5. A tank supplies no ship until its settling time has passed since it was last filled.
+6. Oil only moves along an open route, and a pipe or a tank serves one order at a time.
+7. The length of the caller's ticks changes no level, time or makeup.

@@ -1,0 +1,1 @@
+// Moves batches of crude through a terminal's shared pipes and tanks. A program in C calls it.
