@@ -1,1 +1,5 @@
 // Moves batches of crude through a terminal's shared pipes and tanks. A program in C calls it.
+
+must only panic explicitly
+
+import ./oil/parcel

@@ -1,0 +1,112 @@
+// A stretch of evenly mixed oil, which can be cut anywhere into whole liters of each grade.
+//
+// If each cut were rounded by itself, many small ticks would give another makeup than one long
+// tick, and a trace of one grade might never leave its tank. So a blend's liters are lined up once,
+// with each grade spread evenly along the line, and a parcel is a range of that line.
+
+import ./makeup { Makeup }
+import ./units { Liters }
+
+pub type Parcel { pub readonly blend: Makeup, from: Liters, to: Liters }
+  where from <= to <= blend.total
+
+// Of a blend's first `count` liters, how many are of `grade` or a later one.
+spec fn from_grade_on(blend: [Liters], count: Int, grade: Int) -> Int {
+  if grade <= 0 { return count }
+  if grade > blend.size { return 0 }
+  scaled(from_grade_on(blend, count, grade - 1), blend[grade..].sum(), blend[grade - 1..].sum())
+}
+
+spec fn scaled(count: Int, part: Int, whole: Int) -> Int {
+  if whole <= 0 { 0 } else { count * part / whole }
+}
+
+// Of a blend's first `count` liters, how many are of `grade`.
+spec fn among_first(blend: [Liters], count: Int, grade: Int) -> Int {
+  if not 0 <= grade < blend.size { return 0 }
+  from_grade_on(blend, count, grade) - from_grade_on(blend, count, grade + 1)
+}
+
+// How many liters of a grade the parcel holds.
+pub spec fn Parcel.amount(self, grade: Int) -> Int {
+  among_first(@blend.by_grade, @to, grade) - among_first(@blend.by_grade, @from, grade)
+}
+
+pub fn Parcel.new(take blend: Makeup) -> Parcel {
+  claim result.liters() == blend.total
+  claim every grade: Int { result.amount(grade) == blend.of(grade) }
+
+  proof ends_of_line(blend.by_grade, blend.by_grade.size)
+  Parcel { from: 0, to: blend.total, blend }
+}
+
+pub fn Parcel.liters(self) -> Liters { @to - @from }
+
+pub fn Parcel.makeup(self) -> Makeup {
+  claim result.total == @liters()
+  claim every grade: Int { result.of(grade) == @amount(grade) }
+
+  // Each grade takes its share of the line, and the later ones divide what it leaves.
+  var makeup = Makeup.empty(), from = @from, to = @to, whole = @blend.total
+  for grade, liters in @blend.by_grade {
+    invariant whole == @blend.by_grade[grade..].sum() and from <= to <= whole
+    invariant from == from_grade_on(@blend.by_grade, @from, grade)
+    invariant to == from_grade_on(@blend.by_grade, @to, grade)
+    invariant makeup.total + to - from == @liters()
+    invariant every each: Int {
+      makeup.of(each) == if each < grade { @amount(each) } else { 0 }
+    }
+
+    rest = whole - liters
+    (rest_from, rest_to) = scale_range(from, to, rest, whole)
+    makeup.add_grade(grade, (to - from) - (rest_to - rest_from))
+    (from, to, whole) = (rest_from, rest_to, rest)
+  }
+
+  makeup
+}
+
+// Shrinks a range of a line of `whole` liters, to where it lies on a line of `part` liters.
+fn scale_range(from: Liters, to: Liters, part: Liters, whole: Liters) -> (Liters, Liters) {
+  require from <= to <= whole and part <= whole
+  claim result.0 == scaled(from, part, whole) and result.1 == scaled(to, part, whole)
+  claim result.0 <= result.1 <= part and result.1 - result.0 <= to - from
+
+  if part == whole { return (from, to) }  // Most blends lack most grades.
+  (Int(i128(from) * part / whole), Int(i128(to) * part / whole))
+}
+
+// Removes and returns the parcel's first liters.
+pub fn Parcel.cut(edit self, liters: Liters) -> Parcel {
+  require liters <= @liters()
+  claim result.liters() == liters and @liters() == (old self).liters() - liters
+  claim every grade: Int {
+    result.amount(grade) + @amount(grade) == (old self).amount(grade)
+  }
+
+  @from += liters
+  Parcel { blend: @blend, from: @from - liters, to: @from }
+}
+
+// Undoes a cut, if `next` is the oil that followed this parcel. Returns whether it was.
+pub fn Parcel.rejoin(edit self, next: Parcel) -> Bool {
+  claim @liters() == (old self).liters() + if result { next.liters() } else { 0 }
+  claim every grade: Int {
+    @amount(grade) == (old self).amount(grade) + if result { next.amount(grade) } else { 0 }
+  }
+
+  if @to != next.from or @blend != next.blend { return false }
+  @to = next.to
+  true
+}
+
+// An empty range holds nothing, and the whole line holds the whole blend.
+proof fn ends_of_line(blend: [Liters], last: Int) {
+  require 0 <= last <= blend.size
+  claim every grade in 0..=last {
+    from_grade_on(blend, 0, grade) == 0
+      and from_grade_on(blend, blend.sum(), grade) == blend[grade..].sum()
+  }
+
+  if last > 0 { ends_of_line(blend, last - 1) }
+}

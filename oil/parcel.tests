@@ -1,0 +1,53 @@
+import ./units { max_liters }
+
+fn parcel(amounts: [Int]) -> Parcel {
+  Parcel.new(Makeup.from(amounts) else panic("the amounts are valid"))
+}
+
+test "a cut has the blend's proportions" {
+  var oil = parcel([600, 0, 300, 100])
+  expect oil.cut(100).makeup().list(4) == [60, 0, 30, 10]
+  expect oil.makeup().list(4) == [540, 0, 270, 90]
+}
+
+test "a trace of one grade comes out evenly, even a liter at a time" {
+  var oil = parcel([990, 10]), drawn = Makeup.empty()
+  for _ in 0..500 { drawn.add(oil.cut(1).makeup()) }
+  expect drawn.list(2) == [495, 5]
+}
+
+test "the largest blend can be cut" {
+  var oil = parcel([max_liters / 4, max_liters / 4 * 3])
+  expect oil.cut(max_liters / 5).makeup().list(2) == [max_liters / 20, max_liters / 20 * 3]
+}
+
+test "a cut's share of a grade is off by under a liter for each grade in the blend" (
+  amounts: List<u32>,
+  skipped: u32,
+  wanted: u32,
+) {
+  var oil = parcel(amounts.map(amount => Int(amount)))
+  whole = oil.liters()
+  _ = oil.cut(min(Int(skipped), whole))
+  piece = oil.cut(min(Int(wanted), oil.liters())).makeup()
+  if whole == 0 { return }
+
+  grade_count = amounts.count(amount => amount > 0)
+  for grade, amount in amounts {
+    error = i128(piece.of(grade)) * whole - i128(amount) * piece.total
+    expect error.abs() < i128(grade_count) * whole
+    expect piece.of(grade) <= amount
+  }
+}
+
+test "only the two sides of a cut can be rejoined" {
+  var oil = parcel([7, 3]), first = oil.cut(2)
+  second = oil.cut(3)
+  expect not first.rejoin(oil)
+  expect first.rejoin(second) and first.rejoin(oil)
+  expect first == parcel([7, 3])
+
+  var other = parcel([3, 7])
+  var front = other.cut(5)
+  expect not front.rejoin(oil)
+}

@@ -1,0 +1,6 @@
+// The library's units. Their bounds are far beyond any terminal's, and keep its sums in 64 bits.
+
+// The largest volume of a tank, a pipe or an order.
+export const max_liters = 1_000_000_000_000
+
+pub type Liters = Int where 0 <= it <= max_liters
