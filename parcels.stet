@@ -2,4 +2,4 @@
 
 must only panic explicitly
 
-import ./oil/parcel
+import ./plant/pipe
