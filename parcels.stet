@@ -3,3 +3,4 @@
 must only panic explicitly
 
 import ./plant/pipe
+import ./plant/tank

@@ -1,0 +1,52 @@
+const setup = TankSetup {
+  low_limit: 100,
+  high_limit: 1000,
+  settling_ms: 60,
+  settling_left_ms: 0,
+  makeup: [300, 0],
+}
+
+fn makeup(amounts: [Int]) -> Makeup { Makeup.from(amounts) else panic("the amounts are valid") }
+
+test "a tank gives a blend of all that's in it" {
+  var tank = Tank.new(setup, 2)
+  tank.fill(makeup([0, 100]), 0)
+  expect tank.draw(200).makeup().list(2) == [150, 50]
+  tank.fill(makeup([0, 100]), 0)
+  expect tank.draw(200).makeup().list(2) == [100, 100]
+}
+
+test "the limits say how much can be pumped" {
+  tank = Tank.new(setup, 2)
+  expect tank.available() == 200 and tank.room() == 700
+  empty = Tank.new(TankSetup { ..setup, makeup: [0, 0] }, 2)
+  expect empty.available() == 0 and empty.room() == 1000
+}
+
+test "each filling starts the settling time again" {
+  var tank = Tank.new(setup, 2)
+  expect tank.is_settled(0)
+  tank.fill(makeup([1, 0]), 10)
+  expect not tank.is_settled(69) and tank.is_settled(70)
+  tank.fill(makeup([1, 0]), 50)
+  expect not tank.is_settled(109) and tank.is_settled(110)
+}
+
+test "a filling never shortens a wait" {
+  var tank = Tank.new(TankSetup { ..setup, settling_left_ms: 500 }, 2)
+  tank.fill(makeup([1, 0]), 10)
+  expect not tank.is_settled(499) and tank.is_settled(500)
+}
+
+test "an impossible tank is refused" {
+  expect Tank.new(TankSetup { ..setup, low_limit: each(-1, 1001) }, 2) fails :limits_out_of_range
+  expect Tank.new(TankSetup { ..setup, high_limit: max_liters + 1 }, 2) fails :limits_out_of_range
+  expect Tank.new(TankSetup { ..setup, settling_ms: -1 }, 2) fails :settling_out_of_range
+  expect Tank.new(
+    TankSetup { ..setup, settling_left_ms: max_ms + 1 },
+    2,
+  ) fails :settling_out_of_range
+  expect Tank.new(TankSetup { ..setup, makeup: [5, -1] }, 2) fails :bad_makeup
+  expect Tank.new(setup, 3) fails :bad_makeup
+  expect Tank.new(TankSetup { ..setup, makeup: [1000, 1] }, 2) fails :above_high_limit
+}
