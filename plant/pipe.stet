@@ -1,27 +1,84 @@
 // A pipe, which is always full. Pushing oil in at one end pushes as much out of the other.
 
 import /oil/batch { amount_in, liters_in }
+import /oil/makeup { Makeup }
 import /oil/parcel { Parcel }
 import /oil/units { Liters }
 
 // Which way oil moves. Forward is from a pipe's first end to its second.
 pub type Heading = forward | backward
 
+// Where a pipe ends. A tank is named by its position in the layout. Berths and junctions need no
+// setup, and have whatever numbers the caller gives them.
+pub type Place = tank(Int) | berth(Int) | junction(Int)
+
+// A pipe as the rehearsal begins.
+pub data PipeSetup {
+  first_end: Place,
+  second_end: Place,
+  // In liters.
+  volume: Int,
+  // The parcels that fill it, from its first end to its second. Each is the liters of each grade.
+  contents: List<List<Int>>,
+}
+
+pub type PipeProblem =
+  | volume_out_of_range
+  | bad_makeup
+  | not_exactly_full
+  | same_place_at_both_ends
+  | unknown_tank
+
 pub type Pipe {
+  pub readonly first_end: Place,
+  pub readonly second_end: Place,
   pub readonly volume: Liters,
   // These begin at the end that oil leaves by, when it moves with `heading`.
-  pub readonly parcels: List<Parcel>,
+  parcels: List<Parcel>,
   heading: Heading,
 }
   // **Full.**
   claim liters_in(@parcels) == @volume
 
-// Makes a pipe of exactly the volume that `contents` fills, which are listed from its first end.
-pub fn Pipe.new(volume: Liters, take contents: List<Parcel>) -> Pipe {
-  proved require liters_in(contents) == volume
-  claim result.volume == volume and result.parcels == contents
+pub fn Pipe.new(setup: PipeSetup, grade_count: Size, tank_count: Size) -> Pipe fails PipeProblem {
+  claim if succeeds { result.volume == setup.volume }
+  claim if succeeds {
+    every grade: Int { result.amount(grade) == listed(setup.contents, grade) }
+  }
 
-  Pipe { volume, parcels: contents, heading: :backward }
+  if setup.first_end == setup.second_end { fail :same_place_at_both_ends }
+  for end in [setup.first_end, setup.second_end] {
+    if end is :tank(tank) and not 0 <= tank < tank_count { fail :unknown_tank }
+  }
+
+  volume = Liters.of(setup.volume) else fail :volume_out_of_range
+  var parcels = List<Parcel>(), unfilled = volume
+  for at, amounts in setup.contents {
+    invariant liters_in(parcels) + unfilled == volume
+    invariant every grade: Int {
+      amount_in(parcels, grade) == listed(setup.contents[..at], grade)
+    }
+
+    if amounts.size != grade_count { fail :bad_makeup }
+    makeup = Makeup.from(amounts) else fail :bad_makeup
+    if makeup.total > unfilled { fail :not_exactly_full }
+    unfilled -= makeup.total
+    batch.append(edit parcels, [Parcel.new(makeup)])
+  }
+
+  if unfilled > 0 { fail :not_exactly_full }
+  Pipe {
+    first_end: setup.first_end,
+    second_end: setup.second_end,
+    volume,
+    parcels,
+    heading: :backward,
+  }
+}
+
+// The liters of a grade in a list of parcels, in the form that a caller gives and gets.
+pub spec fn listed(contents: [List<Int>], grade: Int) -> Int {
+  contents.sum(amounts => amounts.get(grade) else 0)
 }
 
 pub spec fn Pipe.amount(self, grade: Int) -> Int { amount_in(@parcels, grade) }

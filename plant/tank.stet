@@ -36,7 +36,7 @@ pub fn Tank.new(setup: TankSetup, grade_count: Size) -> Tank fails TankProblem {
   }
 
   claim if succeeds {
-    every grade, liters in setup.makeup { result.amount(grade) == liters }
+    every grade: Int { result.amount(grade) == (setup.makeup.get(grade) else 0) }
   }
 
   if not 0 <= setup.low_limit <= setup.high_limit <= max_liters { fail :limits_out_of_range }
