@@ -8,3 +8,4 @@ export const max_ms = 1_000_000_000_000_000
 
 pub type Liters = Int where 0 <= it <= max_liters
 pub type Ms = Int where 0 <= it <= max_ms
+pub type LitersPerHour = Int where 1 <= it <= max_liters

@@ -1,0 +1,132 @@
+// Pumping orders, and the checks that turn one into a plan that the terminal can carry out.
+
+import /oil/units { Liters, LitersPerHour, Ms }
+import /plant/pipe { Heading, Place }
+import /plant/plant { Plant }
+
+// A ship that discharges one grade at a berth.
+pub data Cargo { berth: Int, grade: Int }
+
+pub type Source = tank(Int) | ship(Cargo)
+
+// A ship is named by its berth.
+pub type Destination = tank(Int) | ship(Int)
+
+pub data Order {
+  source: Source,
+  destination: Destination,
+  // The pipes from the source to the destination, which meet at junctions. Oil can go through a
+  // pipe either way.
+  route: List<Int>,
+  liters: Int,
+  liters_per_hour: Int,
+  // The earliest time at which to pump. With 0, or any time that has passed, it needn't wait.
+  not_before_ms: Int,
+}
+
+pub type BadOrder =
+  | liters_out_of_range
+  | rate_out_of_range
+  | start_out_of_range
+  | unknown_tank
+  | unknown_grade
+  | source_is_destination
+  | unknown_pipe
+  | pipe_used_twice
+  // The pipes don't lead from the source to the destination, by way of junctions alone.
+  | route_not_connected
+
+pub data Leg { pipe: Size, heading: Heading }
+
+// An order that has been checked.
+pub type Plan {
+  pub readonly source: Source,
+  pub readonly destination: Destination,
+  pub readonly legs: List<Leg>,
+  pub readonly liters: Liters,
+  pub readonly rate: LitersPerHour,
+  pub readonly not_before: Ms,
+}
+  // A tank is never filled and drawn from by the same order.
+  claim if @source is :tank(from) and @destination is :tank(to) { from != to }
+  claim if @source is :ship(cargo) { 0 <= cargo.grade <= u16.max_value() }
+
+pub fn Plan.new(order: Order, plant: Plant) -> Plan fails BadOrder {
+  claim if succeeds { result.fits(plant) and result.follows(order) }
+
+  liters = Liters.of(order.liters) else fail :liters_out_of_range
+  rate = LitersPerHour.of(order.liters_per_hour) else fail :rate_out_of_range
+  not_before = Ms.of(order.not_before_ms) else fail :start_out_of_range
+
+  (start, end) = (order.source.place(), order.destination.place())
+  if start is :tank(tank) and not 0 <= tank < plant.tanks.size { fail :unknown_tank }
+  if end is :tank(tank) and not 0 <= tank < plant.tanks.size { fail :unknown_tank }
+  if order.source is :ship(cargo) and not 0 <= cargo.grade < plant.grade_count {
+    fail :unknown_grade
+  }
+
+  if start == end { fail :source_is_destination }
+
+  legs = trace_route(plant, start, order.route, end)
+  Plan { source: order.source, destination: order.destination, legs, liters, rate, not_before }
+}
+
+// The plant has every tank and pipe that the plan names.
+pub spec fn Plan.fits(self, plant: Plant) -> Bool {
+  (if @source is :tank(tank) { 0 <= tank < plant.tanks.size })
+    and (if @destination is :tank(tank) { 0 <= tank < plant.tanks.size })
+    and every leg in @legs { leg.pipe < plant.pipes.size }
+}
+
+pub spec fn Plan.follows(self, order: Order) -> Bool {
+  @source == order.source
+    and @destination == order.destination
+    and @liters == order.liters
+    and @rate == order.liters_per_hour
+    and @not_before == order.not_before_ms
+    and @legs.size == order.route.size
+    and every at, leg in @legs { leg.pipe == order.route[at] }
+}
+
+fn Source.place(self) -> Place {
+  match self {
+    :tank(tank) => :tank(tank)
+    :ship(cargo) => :berth(cargo.berth)
+  }
+}
+
+fn Destination.place(self) -> Place {
+  match self {
+    :tank(tank) => :tank(tank)
+    :ship(berth) => :berth(berth)
+  }
+}
+
+// Follows a route's pipes from end to end, to find which way the oil goes through each.
+fn trace_route(plant: Plant, start: Place, route: [Int], end: Place) -> List<Leg> fails BadOrder {
+  claim if succeeds {
+    result.size == route.size
+      and every at, leg in result { leg.pipe == route[at] and leg.pipe < plant.pipes.size }
+  }
+
+  var legs = List<Leg>(), used = Set<Int>(), here = start
+  for step, id in route {
+    invariant legs.size == step
+      and every at, leg in legs { leg.pipe == route[at] and leg.pipe < plant.pipes.size }
+
+    pipe = plant.pipes.get(id) else fail :unknown_pipe
+    if used.has(id) { fail :pipe_used_twice }
+    used.add(id)
+
+    // Oil that went by way of a tank would escape its limits and its blending.
+    if step > 0 and here is not :junction(_) { fail :route_not_connected }
+    if here != pipe.first_end and here != pipe.second_end { fail :route_not_connected }
+
+    is_forward = here == pipe.first_end
+    legs.push(Leg { pipe: id, heading: if is_forward { :forward } else { :backward } })
+    here = if is_forward { pipe.second_end } else { pipe.first_end }
+  }
+
+  if here != end { fail :route_not_connected }
+  legs
+}

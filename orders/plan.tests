@@ -1,0 +1,59 @@
+import /oil/units { max_liters, max_ms }
+import /sample { layout }
+
+const loading = Order {
+  source: :tank(0),
+  destination: :ship(0),
+  route: [0, 3],
+  liters: 1000,
+  liters_per_hour: 6000,
+  not_before_ms: 0,
+}
+
+fn plan(order: Order) -> Plan { Plan.new(order, Plant.new(layout)) }
+
+test "a route may go through a pipe either way" {
+  expect plan(loading).legs.map(leg => leg.heading) == [:forward, :forward]
+  transfer = Order { ..loading, destination: :tank(2), route: [0, 2] }
+  expect plan(transfer).legs
+    == [Leg { pipe: 0, heading: :forward }, Leg { pipe: 2, heading: :backward }]
+}
+
+test "a route has to lead from the source to the destination" {
+  expect plan(Order { ..loading, route: [] }) fails :route_not_connected
+  expect plan(Order { ..loading, route: [0] }) fails :route_not_connected
+  expect plan(Order { ..loading, route: [3, 0] }) fails :route_not_connected
+  expect plan(Order { ..loading, route: [1, 3] }) fails :route_not_connected
+  expect plan(Order { ..loading, destination: :ship(1) }) fails :route_not_connected
+  expect plan(Order { ..loading, route: [0, each(-1, 5)] }) fails :unknown_pipe
+  expect plan(Order { ..loading, route: [0, 1, 1, 3] }) fails :pipe_used_twice
+}
+
+test "a route can't go through a tank" {
+  expect plan(Order {
+    ..loading,
+    destination: :ship(1),
+    route: [0, 2, 4],
+  }) fails :route_not_connected
+}
+
+test "an order's ends have to exist, and differ" {
+  expect plan(Order { ..loading, source: :tank(each(-1, 3)) }) fails :unknown_tank
+  expect plan(Order { ..loading, destination: :tank(3) }) fails :unknown_tank
+  expect plan(Order {
+    ..loading,
+    source: :ship(Cargo { berth: 1, grade: each(-1, 3) }),
+  }) fails :unknown_grade
+
+  expect plan(Order { ..loading, destination: :tank(0), route: [] }) fails :source_is_destination
+}
+
+test "an order's numbers have to be in range" {
+  expect plan(Order { ..loading, liters: each(-1, max_liters + 1) }) fails :liters_out_of_range
+  expect plan(Order {
+    ..loading,
+    liters_per_hour: each(0, max_liters + 1),
+  }) fails :rate_out_of_range
+
+  expect plan(Order { ..loading, not_before_ms: each(-1, max_ms + 1) }) fails :start_out_of_range
+}

@@ -1,0 +1,39 @@
+// A small terminal that several modules' tests share.
+
+import ./plant/pipe { Place, PipeSetup }
+import ./plant/plant { Layout }
+import ./plant/tank { TankSetup }
+
+pub const minute = 60_000
+
+// The grades are light, heavy and sour.
+//
+//   tank 0 --pipe 0--+
+//   tank 1 --pipe 1--+ junction 0 --pipe 3-- berth 0
+//   tank 2 --pipe 2--+
+//   tank 2 --pipe 4-- berth 1
+pub const layout = Layout {
+  grade_count: 3,
+  tanks: [tank_of([5000, 0, 0]), tank_of([0, 3000, 1000]), tank_of([0, 0, 0])],
+  pipes: [
+    pipe_of(:tank(0), :junction(0), [100, 0, 0]),
+    pipe_of(:tank(1), :junction(0), [0, 100, 0]),
+    pipe_of(:tank(2), :junction(0), [0, 100, 0]),
+    pipe_of(:junction(0), :berth(0), [0, 0, 400]),
+    pipe_of(:tank(2), :berth(1), [0, 0, 200]),
+  ],
+}
+
+pub fn tank_of(makeup: [Int]) -> TankSetup {
+  TankSetup {
+    low_limit: 500,
+    high_limit: 6000,
+    settling_ms: 30 * minute,
+    settling_left_ms: 0,
+    makeup,
+  }
+}
+
+pub fn pipe_of(first_end: Place, second_end: Place, makeup: [Int]) -> PipeSetup {
+  PipeSetup { first_end, second_end, volume: makeup.sum(), contents: [makeup] }
+}
