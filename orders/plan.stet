@@ -1,8 +1,8 @@
 // Pumping orders, and the checks that turn one into a plan that the terminal can carry out.
 
 import /oil/units { Liters, LitersPerHour, Ms }
-import /plant/pipe { Heading, Place }
-import /plant/plant { Plant }
+import /plant/pipe { Place }
+import /plant/plant { Leg, Plant }
 
 // A ship that discharges one grade at a berth.
 pub data Cargo { berth: Int, grade: Int }
@@ -35,8 +35,6 @@ pub type BadOrder =
   | pipe_used_twice
   // The pipes don't lead from the source to the destination, by way of junctions alone.
   | route_not_connected
-
-pub data Leg { pipe: Size, heading: Heading }
 
 // An order that has been checked.
 pub type Plan {

@@ -1,6 +1,10 @@
 // A terminal's tanks and pipes, and the oil in them.
 
-import ./pipe { Pipe, PipeProblem, PipeSetup, listed }
+import /oil/batch { amount_in, liters_in }
+import /oil/makeup { Makeup }
+import /oil/parcel { Parcel }
+import /oil/units { Liters, Ms }
+import ./pipe { Heading, Pipe, PipeProblem, PipeSetup, listed }
 import ./tank { Tank, TankProblem, TankSetup }
 
 // A terminal as the rehearsal begins. Grades, tanks and pipes are each numbered from 0.
@@ -9,6 +13,9 @@ pub data Layout { grade_count: u16, tanks: List<TankSetup>, pipes: List<PipeSetu
 pub data BadTank { tank: Int, problem: TankProblem }
 pub data BadPipe { pipe: Int, problem: PipeProblem }
 pub type BadLayout = tank(BadTank) | pipe(BadPipe)
+
+// One pipe of a route, and the way that oil goes through it.
+pub data Leg { pipe: Size, heading: Heading }
 
 pub type Plant {
   pub readonly grade_count: u16,
@@ -67,4 +74,67 @@ pub spec fn Plant.amount(self, grade: Int) -> Int {
 pub spec fn Layout.amount(self, grade: Int) -> Int {
   @tanks.sum(tank => tank.makeup.get(grade) else 0)
     + @pipes.sum(pipe => listed(pipe.contents, grade))
+}
+
+// Says what any amount of pumping from the time `since` may do to a plant.
+pub spec fn Plant.can_follow(self, earlier: Plant, since: Int) -> Bool {
+  @grade_count == earlier.grade_count
+    and @tanks.size == earlier.tanks.size
+    and @pipes.size == earlier.pipes.size
+    and (every id, tank in @tanks { tank.can_follow(earlier.tanks[id], since) })
+    and (every id, pipe in @pipes { pipe.volume == earlier.pipes[id].volume })
+}
+
+pub fn Plant.draw(edit self, tank: Size, liters: Liters) -> Parcel {
+  proved require tank < @tanks.size and liters <= @tanks[tank].available()
+  claim result.liters() == liters and @tanks[tank].level() == old @tanks[tank].level() - liters
+  claim every grade: Int {
+    @amount(grade) + result.amount(grade) == (old self).amount(grade)
+  }
+
+  claim every since: Int { @can_follow(old self, since) }
+  claim every id, other in @tanks { id == tank or other == old @tanks[id] }
+
+  @tanks[tank].draw(liters)
+}
+
+pub fn Plant.fill(edit self, tank: Size, incoming: Makeup, filled_at: Ms) {
+  proved require tank < @tanks.size and 0 < incoming.total <= @tanks[tank].room()
+  claim @tanks[tank].level() == old @tanks[tank].level() + incoming.total
+  claim @tanks[tank].settled_at
+    == max(old @tanks[tank].settled_at, filled_at + @tanks[tank].settling_ms)
+  claim every grade: Int {
+    @amount(grade) == (old self).amount(grade) + incoming.of(grade)
+  }
+
+  claim @can_follow(old self, filled_at)
+  claim every id, other in @tanks { id == tank or other == old @tanks[id] }
+
+  @tanks[tank].fill(incoming, filled_at)
+}
+
+// Pushes a parcel into a route's first pipe, and returns what that pushes out of its last.
+pub fn Plant.push(edit self, legs: [Leg], take parcel: Parcel) -> List<Parcel> {
+  proved require every leg in legs { leg.pipe < @pipes.size }
+  claim liters_in(result) == parcel.liters()
+  claim every grade: Int {
+    @amount(grade) + amount_in(result, grade) == (old self).amount(grade) + parcel.amount(grade)
+  }
+
+  claim @tanks == old @tanks and every since: Int { @can_follow(old self, since) }
+
+  liters = parcel.liters()
+  var moving: List<Parcel> = [parcel]
+  for leg in legs {
+    invariant liters_in(moving) == liters and @pipes.size == old @pipes.size
+    invariant every id, pipe in @pipes { pipe.volume == old @pipes[id].volume }
+    invariant every grade: Int {
+      @amount(grade) + amount_in(moving, grade)
+        == (old self).amount(grade) + (old parcel).amount(grade)
+    }
+
+    moving = @pipes[leg.pipe].push(leg.heading, moving, liters)
+  }
+
+  moving
 }

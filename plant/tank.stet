@@ -63,14 +63,16 @@ pub spec fn Tank.is_built_from(self, setup: TankSetup) -> Bool {
 
 pub spec fn Tank.amount(self, grade: Int) -> Int { @oil.amount(grade) }
 
-// Says what any amount of pumping may do to a tank.
-pub spec fn Tank.can_follow(self, earlier: Tank) -> Bool {
+// Says what any amount of pumping from the time `since` may do to a tank.
+pub spec fn Tank.can_follow(self, earlier: Tank, since: Int) -> Bool {
   @low_limit == earlier.low_limit
     and @high_limit == earlier.high_limit
     and @settling_ms == earlier.settling_ms
     and @settled_at >= earlier.settled_at
     // **Low limit.**
     and @oil.liters() >= min(earlier.oil.liters(), @low_limit)
+    // **Settling.** A tank that has risen has to rest again.
+    and (if @oil.liters() > earlier.oil.liters() { @settled_at >= since + @settling_ms })
 }
 
 pub fn Tank.level(self) -> Liters { @oil.liters() }
@@ -90,7 +92,7 @@ pub fn Tank.draw(edit self, liters: Liters) -> Parcel {
     result.amount(grade) + @amount(grade) == (old self).amount(grade)
   }
 
-  claim @can_follow(old self) and @settled_at == old @settled_at
+  claim @settled_at == old @settled_at and every since: Int { @can_follow(old self, since) }
 
   @oil.cut(liters)
 }
@@ -103,7 +105,8 @@ pub fn Tank.fill(edit self, incoming: Makeup, filled_at: Ms) {
     @amount(grade) == (old self).amount(grade) + incoming.of(grade)
   }
 
-  claim @can_follow(old self) and @settled_at == max(old @settled_at, filled_at + @settling_ms)
+  claim @can_follow(old self, filled_at)
+    and @settled_at == max(old @settled_at, filled_at + @settling_ms)
 
   var blend = @oil.makeup()
   blend.add(incoming)

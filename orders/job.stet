@@ -1,0 +1,165 @@
+// An order as it's carried out.
+
+import /oil/makeup { Makeup }
+import /oil/parcel { Parcel }
+import /oil/units { Liters, Ms }
+import /plant/plant { Plant }
+import ./plan { Plan }
+import ./pump { Pump }
+import ./receipt { Receipt }
+
+// Why an order that has its route to itself isn't pumping.
+pub type Hold = before_start | source_settling
+
+pub type Ending = complete | source_at_low_limit | destination_at_high_limit
+
+pub data End { reason: Ending, at_ms: Int }
+
+pub type Job {
+  pub readonly plan: Plan,
+  pump: Pump,
+  // What a discharging ship has yet to send. It's empty if the source is a tank.
+  cargo: Parcel,
+  pub readonly sent: Makeup,
+  pub readonly receipt: Receipt,
+  pub readonly end: End?,
+}
+  // As much arrives as is sent, and never more than was ordered.
+  claim @receipt.makeup.total == @sent.total <= @plan.liters
+  claim if @plan.source is :ship(_) { @cargo.liters() + @sent.total == @plan.liters }
+
+pub fn Job.new(take plan: Plan) -> Job {
+  claim result.plan == plan and result.sent.total == 0 and result.end is none
+  claim every grade: Int { result.net_export(grade) == 0 }
+
+  var cargo = Makeup.empty()
+  if plan.source is :ship(ship) { cargo.add_grade(ship.grade, plan.liters) }
+  Job {
+    pump: Pump.new(plan.rate),
+    plan,
+    cargo: Parcel.new(cargo),
+    sent: Makeup.empty(),
+    receipt: Receipt.new(),
+    end: none,
+  }
+}
+
+// The liters of a grade that this has put on a ship, less those that it has taken off one.
+pub spec fn Job.net_export(self, grade: Int) -> Int {
+  (if @plan.destination is :ship(_) { @receipt.makeup.of(grade) } else { 0 })
+    - (if @plan.source is :ship(_) { @sent.of(grade) } else { 0 })
+}
+
+// This would load a ship from a tank that's still settling at `time`.
+pub spec fn Job.is_too_soon(self, plant: Plant, time: Int) -> Bool {
+  @plan.destination is :ship(_)
+    and @plan.source is :tank(id)
+    and plant.tanks.get(id) is some(tank)
+    and time < tank.settled_at
+}
+
+pub fn Job.hold(self, plant: Plant, now: Ms) -> Hold? {
+  proved require @plan.fits(plant)
+
+  if now < @plan.not_before { return :before_start }
+  if now < @source_ready_at(plant) { :source_settling } else { none }
+}
+
+fn Job.source_ready_at(self, plant: Plant) -> Size {
+  proved require @plan.fits(plant)
+
+  if @plan.source is :tank(id) and @plan.destination is :ship(_) {
+    plant.tanks[id].settled_at
+  } else {
+    0
+  }
+}
+
+// Returns how much more can be pumped, and what will stop it there. An order that's filled just as
+// a tank meets its limit is complete.
+fn Job.next_stop(self, plant: Plant) -> (Liters, Ending) {
+  proved require @plan.fits(plant)
+
+  var liters: Liters = @plan.liters - @sent.total, reason = Ending.complete
+  if @plan.source is :tank(id) and plant.tanks[id].available() < liters {
+    (liters, reason) = (plant.tanks[id].available(), :source_at_low_limit)
+  }
+
+  if @plan.destination is :tank(id) and plant.tanks[id].room() < liters {
+    (liters, reason) = (plant.tanks[id].room(), :destination_at_high_limit)
+  }
+
+  (liters, reason)
+}
+
+// When it will next start or end, if it's left alone.
+pub fn Job.next_event(self, plant: Plant, now: Ms) -> Int {
+  proved require @plan.fits(plant)
+  claim result >= now
+
+  if @hold(plant, now) is not none { return max(@plan.not_before, @source_ready_at(plant)) }
+  now + @pump.ms_for(@next_stop(plant).0)
+}
+
+// Pumps from `now` to `until`, unless it's held at `now`.
+pub fn Job.run(edit self, edit plant: Plant, now: Ms, until: Ms) {
+  proved require @plan.fits(plant) and now <= until
+  claim @plan == old @plan and plant.can_follow(old plant, now)
+
+  // **Conservation.**
+  claim every grade: Int {
+    plant.amount(grade) + @net_export(grade)
+      == (old plant).amount(grade) + (old self).net_export(grade)
+  }
+
+  // **Settling.**
+  claim if (old self).is_too_soon(old plant, now) { self == old self and plant == old plant }
+
+  claim if @plan.destination is :tank(id) and @sent.total > old @sent.total {
+    plant.tanks[id].settled_at
+      >= now + (old @pump).ms_for(@sent.total - old @sent.total) + plant.tanks[id].settling_ms
+  }
+
+  // **Limits.** It pumps at its full rate until it meets a reason to end, and then gives that one.
+  claim if old @end is none and (old self).hold(old plant, now) is none {
+    match @end {
+      some(end) => @has_met(end.reason, plant) and now <= end.at_ms <= until
+      none => @sent.total == old @sent.total + (old @pump).flow(until - now)
+        and every reason: Ending { not @has_met(reason, plant) }
+    }
+  }
+
+  if @end is not none or @hold(plant, now) is not none { return }
+
+  (most, reason) = @next_stop(plant)
+  liters = @pump.liters_after(until - now, most)
+  last_liter_at = now + @pump.ms_for(liters)
+  if liters > 0 { @move(edit plant, liters, now, last_liter_at) }
+  @pump.run(until - now)
+  if liters == most { @end = End { reason, at_ms: last_liter_at } }
+}
+
+spec fn Job.has_met(self, reason: Ending, plant: Plant) -> Bool {
+  match reason {
+    :complete => @sent.total == @plan.liters
+    :source_at_low_limit => @plan.source is :tank(id)
+      and plant.tanks.get(id) is some(tank)
+      and tank.level() <= tank.low_limit
+    :destination_at_high_limit => @plan.destination is :tank(id)
+      and plant.tanks.get(id) is some(tank)
+      and tank.level() == tank.high_limit
+  }
+}
+
+fn Job.move(edit self, edit plant: Plant, liters: Liters, now: Ms, last_liter_at: Ms) {
+  proved require @plan.fits(plant) and 0 < liters <= @next_stop(plant).0 and now <= last_liter_at
+
+  parcel = match @plan.source {
+    :tank(id) => plant.draw(id, liters)
+    :ship(_) => @cargo.cut(liters)
+  }
+
+  @sent.add(parcel.makeup())
+  arrived = @receipt.record(plant.push(@plan.legs, parcel), @pump, now)
+  if @plan.destination is :tank(id) { plant.fill(id, arrived, last_liter_at) }
+}
