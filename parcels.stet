@@ -5,12 +5,26 @@
 
 must only panic explicitly
 
-import ./oil/units { Ms }
+import ./oil/units { Ms, max_ms }
+import ./orders/job { End, Hold, Job }
+import ./orders/plan { BadOrder, Order, Plan }
+import ./orders/queue { Queue }
 import ./plant/pipe { listed }
 import ./plant/plant { BadLayout, Layout, Plant }
 
 // A terminal in the middle of a rehearsal.
-pub type Terminal { plant: Plant, now: Ms }
+pub type Terminal { plant: Plant, jobs: List<Job>, queue: Queue, now: Ms }
+  claim @queue.needs.size == @jobs.size and every job in @jobs { job.plan.fits(@plant) }
+  // **Conservation.**
+  claim every pub method {
+    every grade: Int { @balance(grade) == (old self).balance(grade) }
+  }
+
+// The liters of a grade in the tanks and pipes, plus those that ships have taken away, less those
+// that ships have brought.
+spec fn Terminal.balance(self, grade: Int) -> Int {
+  @plant.amount(grade) + @jobs.sum(job => job.net_export(grade))
+}
 
 // A tank as it stands.
 pub data TankState {
@@ -28,14 +42,125 @@ pub data PipeState {
   contents: List<List<Int>>,
 }
 
+// An order is `queued` while an earlier one needs one of its pipes or tanks.
+pub type Status = queued | held(Hold) | pumping | ended(End)
+
+// Oil that reached an order's destination with no change of grade.
+pub data Arrival {
+  // When its first liter arrived.
+  at_ms: Int,
+  // The liters of each grade, so far.
+  makeup: List<Int>,
+}
+
+// What an order has done so far.
+pub data Delivery {
+  status: Status,
+  // How much has left the source, which is also how much has arrived.
+  liters: Int,
+  // The liters of each grade that left the source.
+  sent: List<Int>,
+  // The liters of each grade that arrived. The difference from `sent` is what the line did.
+  received: List<Int>,
+  // What arrived, in order. Each after the first is a change of grade.
+  arrivals: List<Arrival>,
+}
+
+pub type BadTick = negative | past_max_ms
+
 // Begins a rehearsal, at time 0.
 export fn Terminal.new(layout: Layout) -> Terminal fails BadLayout {
   claim if succeeds { result.plant.is_built_from(layout) }
   claim if succeeds {
-    every grade: Int { result.plant.amount(grade) == layout.amount(grade) }
+    every grade: Int { result.balance(grade) == layout.amount(grade) }
   }
 
-  Terminal { plant: Plant.new(layout), now: 0 }
+  Terminal { plant: Plant.new(layout), jobs: [], queue: Queue.new(), now: 0 }
+}
+
+// Puts an order in the queue, and returns its number. Orders are numbered from 0.
+export fn Terminal.place_order(edit self, order: Order) -> Int fails BadOrder {
+  claim @plant == old @plant
+  claim if fails {
+    identical(self, old self)
+  } else {
+    result == old @jobs.size and @jobs[result].plan.follows(order)
+  }
+
+  plan = Plan.new(order, @plant)
+  @queue.join(plan.equipment())
+  @jobs.push(Job.new(plan))
+  @jobs.size - 1
+}
+
+// Lets one tick pass. Orders start and end at their own times within it, so its length changes no
+// result.
+export fn Terminal.advance(edit self, ms: Int) fails BadTick {
+  claim fails == (ms < 0 or old @now + ms > max_ms)
+  claim if fails {
+    identical(self, old self)
+  } else {
+    @now == old @now + ms and @can_follow(old self)
+  }
+
+  if ms < 0 { fail :negative }
+  if ms > max_ms - @now { fail :past_max_ms }
+
+  tick_end = @now + ms
+  while @next_event_ms() is some(event) and event <= tick_end {
+    invariant @now <= tick_end and @can_follow(old self)
+    invariant every grade: Int { @balance(grade) == (old self).balance(grade) }
+
+    @run_until(event)
+  }
+
+  @run_until(tick_end)
+}
+
+// Says what the passing of time may do to a terminal.
+spec fn Terminal.can_follow(self, earlier: Terminal) -> Bool {
+  @now >= earlier.now
+    and @plant.can_follow(earlier.plant, earlier.now)
+    and @jobs.size == earlier.jobs.size
+    and every id, job in earlier.jobs {
+      @jobs[id].plan == job.plan
+        // **Settling.**
+        and if job.is_too_soon(earlier.plant, @now) { @jobs[id] == job }
+    }
+}
+
+// Runs the orders whose turn it is. No order may start or end before `until`.
+fn Terminal.run_until(edit self, until: Ms) {
+  proved require @now <= until
+  claim @now == until and @can_follow(old self)
+  claim every grade: Int { @balance(grade) == (old self).balance(grade) }
+
+  for id in copy @queue.ready {
+    invariant @queue.needs.size == @jobs.size == old @jobs.size
+      and @plant.can_follow(old @plant, @now)
+    invariant every at, job in old @jobs {
+      @jobs[at].plan == job.plan and if job.is_too_soon(old @plant, until) { @jobs[at] == job }
+    }
+
+    invariant every grade: Int {
+      @plant.amount(grade) + @jobs.sum(job => job.net_export(grade)) == (old self).balance(grade)
+    }
+
+    @jobs[id].run(edit @plant, @now, until)
+    if @jobs[id].end is not none { @queue.leave(id) }
+  }
+
+  @now = until
+}
+
+// Returns the time since the rehearsal began.
+export fn Terminal.now_ms(self) -> Int { @now }
+
+// Returns when an order will next start or end, or none if none will until the caller acts.
+export fn Terminal.next_event_ms(self) -> Int? {
+  claim if result is some(event) { event >= @now }
+
+  @queue.ready.map(id => @jobs[id].next_event(@plant, @now)).min()
 }
 
 // Returns none if there's no such tank.
@@ -66,4 +191,38 @@ export fn Terminal.pipe(self, id: Int) -> PipeState? {
 
   pipe = try @plant.pipes.get(id)
   PipeState { contents: pipe.contents().map(parcel => parcel.makeup().list(@plant.grade_count)) }
+}
+
+// Returns none if there's no such order.
+export fn Terminal.delivery(self, order: Int) -> Delivery? {
+  claim (result is not none) == (0 <= order < @jobs.size)
+  claim if result is some(delivery) {
+    every grade in 0..@plant.grade_count {
+      delivery.sent[grade] == @jobs[order].sent.of(grade)
+        and delivery.received[grade] == @jobs[order].receipt.makeup.of(grade)
+        and delivery.received[grade]
+          == delivery.arrivals.sum(arrival => arrival.makeup.get(grade) else 0)
+    }
+  }
+
+  job = try @jobs.get(order)
+  grade_count = @plant.grade_count
+  Delivery {
+    status: @status(order),
+    liters: job.sent.total,
+    sent: job.sent.list(grade_count),
+    received: job.receipt.makeup.list(grade_count),
+    arrivals: job.receipt.stretches.map(stretch => Arrival {
+      at_ms: stretch.at_ms,
+      makeup: stretch.makeup.list(grade_count),
+    }),
+  }
+}
+
+fn Terminal.status(self, order: Size) -> Status {
+  proved require order < @jobs.size
+
+  if @jobs[order].end is some(end) { return :ended(end) }
+  if not @queue.ready.has(order) { return :queued }
+  if @jobs[order].hold(@plant, @now) is some(hold) { :held(hold) } else { :pumping }
 }

@@ -1,5 +1,24 @@
+import ./orders/job { Ending }
 import ./plant/plant { BadPipe, BadTank }
-import ./sample { layout }
+import ./sample { layout, loading, minute }
+
+const filling = Order { ..loading, destination: :tank(2), route: [0, 2] }
+
+const loading_from_2 = Order {
+  ..loading,
+  source: :tank(2),
+  destination: :ship(1),
+  route: [4],
+  liters: 300,
+}
+
+fn with_orders(orders: [Order]) -> Terminal {
+  var terminal = Terminal.new(layout)
+  for order in orders { _ = terminal.place_order(order) }
+  terminal
+}
+
+fn ended(reason: Ending, at_ms: Int) -> Status { :ended(End { reason, at_ms }) }
 
 test "a new terminal holds what its layout says" {
   terminal = Terminal.new(layout)
@@ -14,4 +33,77 @@ test "a bad layout's failure says which tank or pipe is wrong" {
   expect Terminal.new(bad) fails :pipe(BadPipe { pipe: 3, problem: :not_exactly_full })
   bad.tanks[1].high_limit = 3999
   expect Terminal.new(bad) fails :tank(BadTank { tank: 1, problem: :above_high_limit })
+}
+
+test "one delivery leaves its oil in the line for the next" {
+  var terminal = with_orders([loading, Order { ..loading, source: :tank(1), route: [1, 3] }])
+  terminal.advance(minute)
+  expect terminal.delivery(0)?.status == :pumping and terminal.delivery(1)?.status == :queued
+  expect terminal.pipe(3)?.contents == [[100, 0, 0], [0, 0, 300]]
+
+  terminal.advance(60 * minute)
+  expect terminal.delivery(1) == Delivery {
+    status: ended(:complete, 20 * minute),
+    liters: 1000,
+    sent: [0, 750, 250],
+    received: [400, 475, 125],
+    arrivals: [
+      Arrival { at_ms: 10 * minute + 600, makeup: [400, 0, 0] },
+      Arrival { at_ms: 14 * minute + 600, makeup: [0, 100, 0] },
+      Arrival { at_ms: 15 * minute + 600, makeup: [0, 375, 125] },
+    ],
+  }
+}
+
+test "orders that share nothing pump at the same time" {
+  var terminal = with_orders([filling, Order { ..loading, source: :tank(1), route: [1, 3] }])
+  terminal.advance(3 * minute)
+  expect terminal.delivery(each(0, 1))?.liters == 300
+}
+
+test "a ship waits until a filled tank has settled" {
+  var terminal = with_orders([filling, loading_from_2])
+  terminal.advance(40 * minute - 1)
+  expect terminal.delivery(1)?.status == :held(:source_settling)
+    and terminal.delivery(1)?.liters == 0
+  expect terminal.tank(2) == TankState { level: 1000, makeup: [900, 100, 0], settling_left_ms: 1 }
+  expect terminal.next_event_ms() == 40 * minute
+
+  terminal.advance(60 * minute)
+  expect terminal.delivery(1)?.status == ended(:complete, 43 * minute)
+  expect terminal.delivery(1)?.received == [90, 10, 200]
+  expect terminal.next_event_ms() is none
+}
+
+test "a later filling can't keep a ship waiting" {
+  var terminal = with_orders([filling, loading_from_2, filling])
+  terminal.advance(60 * minute)
+  expect terminal.delivery(1)?.status == ended(:complete, 43 * minute)
+  expect terminal.delivery(2)?.status == ended(:complete, 53 * minute)
+}
+
+test "an order that meets a limit frees its route in the same tick" {
+  var terminal = with_orders([
+    Order { ..loading, liters: 9000 },
+    loading,
+    Order { ..loading, source: :tank(1), route: [1, 3] },
+  ])
+  terminal.advance(46 * minute)
+  expect terminal.delivery(each(0, 1))?.status == ended(:source_at_low_limit, 45 * minute)
+  expect terminal.delivery(2)?.liters == 100
+}
+
+test "an order waits for its start" {
+  var terminal = with_orders([Order { ..loading, not_before_ms: 5 * minute }])
+  expect terminal.delivery(0)?.status == :held(:before_start)
+  terminal.advance(6 * minute)
+  expect terminal.delivery(0)?.liters == 100 and terminal.delivery(each(-1, 1)) is none
+}
+
+test "time can't go backward, or past its end" {
+  var terminal = with_orders([Order { ..loading, not_before_ms: max_ms - minute }])
+  expect terminal.advance(-1) fails :negative
+  terminal.advance(max_ms)
+  expect terminal.advance(each(1, Int.max_value())) fails :past_max_ms
+  expect terminal.now_ms() == max_ms and terminal.delivery(0)?.liters == 100
 }

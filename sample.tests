@@ -1,5 +1,6 @@
 // A small terminal that several modules' tests share.
 
+import ./orders/plan { Order }
 import ./plant/pipe { Place, PipeSetup }
 import ./plant/plant { Layout }
 import ./plant/tank { TankSetup }
@@ -22,6 +23,16 @@ pub const layout = Layout {
     pipe_of(:junction(0), :berth(0), [0, 0, 400]),
     pipe_of(:tank(2), :berth(1), [0, 0, 200]),
   ],
+}
+
+// This pumps 100 liters a minute.
+pub const loading = Order {
+  source: :tank(0),
+  destination: :ship(0),
+  route: [0, 3],
+  liters: 1000,
+  liters_per_hour: 6000,
+  not_before_ms: 0,
 }
 
 pub fn tank_of(makeup: [Int]) -> TankSetup {

@@ -1,15 +1,5 @@
-import /sample { layout, minute }
+import /sample { layout, loading, minute }
 import ./plan { Cargo, Order, Source }
-
-// This pumps 100 liters a minute.
-const loading = Order {
-  source: :tank(0),
-  destination: :ship(0),
-  route: [0, 3],
-  liters: 1000,
-  liters_per_hour: 6000,
-  not_before_ms: 0,
-}
 
 // Runs an order for one long tick, and returns the job and the plant that it leaves.
 fn run_for(order: Order, ms: Ms) -> (Job, Plant) {

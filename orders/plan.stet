@@ -3,6 +3,7 @@
 import /oil/units { Liters, LitersPerHour, Ms }
 import /plant/pipe { Place }
 import /plant/plant { Leg, Plant }
+import ./queue { Equipment }
 
 // A ship that discharges one grade at a berth.
 pub data Cargo { berth: Int, grade: Int }
@@ -84,6 +85,14 @@ pub spec fn Plan.follows(self, order: Order) -> Bool {
     and @not_before == order.not_before_ms
     and @legs.size == order.route.size
     and every at, leg in @legs { leg.pipe == order.route[at] }
+}
+
+// What it has to have to itself. A berth can serve several lines at once.
+pub fn Plan.equipment(self) -> List<Equipment> {
+  var equipment = @legs.map(leg => Equipment.pipe(leg.pipe))
+  if @source is :tank(id) { equipment.push(:tank(id)) }
+  if @destination is :tank(id) { equipment.push(:tank(id)) }
+  equipment
 }
 
 fn Source.place(self) -> Place {

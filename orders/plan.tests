@@ -1,14 +1,5 @@
 import /oil/units { max_liters, max_ms }
-import /sample { layout }
-
-const loading = Order {
-  source: :tank(0),
-  destination: :ship(0),
-  route: [0, 3],
-  liters: 1000,
-  liters_per_hour: 6000,
-  not_before_ms: 0,
-}
+import /sample { layout, loading }
 
 fn plan(order: Order) -> Plan { Plan.new(order, Plant.new(layout)) }
 
