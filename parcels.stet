@@ -5,6 +5,7 @@
 
 must only panic explicitly
 
+import ./oil/batch
 import ./oil/units { Ms, max_ms }
 import ./orders/job { End, Hold, Job }
 import ./orders/plan { BadOrder, Order, Plan }
@@ -38,7 +39,9 @@ pub data TankState {
 
 // A pipe as it stands.
 pub data PipeState {
-  // Its parcels, from its first end to its second. Each is the liters of each grade.
+  is_open: Bool,
+  // Its oil from its first end to its second, split where the grade changes. Each part is the
+  // liters of each grade.
   contents: List<List<Int>>,
 }
 
@@ -67,8 +70,9 @@ pub data Delivery {
 }
 
 pub type BadTick = negative | past_max_ms
+pub type BadCommand = unknown_pipe | unknown_order | already_ended
 
-// Begins a rehearsal, at time 0.
+// Begins a rehearsal, at time 0, with every valve open.
 export fn Terminal.new(layout: Layout) -> Terminal fails BadLayout {
   claim if succeeds { result.plant.is_built_from(layout) }
   claim if succeeds {
@@ -91,6 +95,26 @@ export fn Terminal.place_order(edit self, order: Order) -> Int fails BadOrder {
   @queue.join(plan.equipment())
   @jobs.push(Job.new(plan))
   @jobs.size - 1
+}
+
+// Ends an order now. What it has pumped stays where it is.
+export fn Terminal.cancel_order(edit self, order: Int) fails BadCommand {
+  claim @plant == old @plant and if fails { identical(self, old self) }
+
+  edit job = @jobs.get(order) else fail :unknown_order
+  if job.end is not none { fail :already_ended }
+  job.cancel(@now)
+  @queue.leave(order)
+}
+
+// Opens or closes a pipe. While it's closed, an order that goes through it pauses, and keeps its
+// place in the queue.
+export fn Terminal.set_valve(edit self, pipe: Int, is_open: Bool) fails BadCommand {
+  claim @plant.tanks == old @plant.tanks
+  claim if fails { identical(self, old self) } else { @plant.pipes[pipe].is_open == is_open }
+
+  if not 0 <= pipe < @plant.pipes.size { fail :unknown_pipe }
+  @plant.set_valve(pipe, is_open)
 }
 
 // Lets one tick pass. Orders start and end at their own times within it, so its length changes no
@@ -160,7 +184,7 @@ export fn Terminal.now_ms(self) -> Int { @now }
 export fn Terminal.next_event_ms(self) -> Int? {
   claim if result is some(event) { event >= @now }
 
-  @queue.ready.map(id => @jobs[id].next_event(@plant, @now)).min()
+  @queue.ready.filter_map(id => @jobs[id].next_event(@plant, @now)).min()
 }
 
 // Returns none if there's no such tank.
@@ -190,7 +214,10 @@ export fn Terminal.pipe(self, id: Int) -> PipeState? {
   }
 
   pipe = try @plant.pipes.get(id)
-  PipeState { contents: pipe.contents().map(parcel => parcel.makeup().list(@plant.grade_count)) }
+  PipeState {
+    is_open: pipe.is_open,
+    contents: batch.stretches(pipe.contents()).map(makeup => makeup.list(@plant.grade_count)),
+  }
 }
 
 // Returns none if there's no such order.

@@ -107,3 +107,34 @@ test "time can't go backward, or past its end" {
   expect terminal.advance(each(1, Int.max_value())) fails :past_max_ms
   expect terminal.now_ms() == max_ms and terminal.delivery(0)?.liters == 100
 }
+
+test "a closed valve pauses an order, which keeps its place" {
+  var terminal = with_orders([loading, filling])
+  terminal.advance(2 * minute)
+  terminal.set_valve(3, false)
+  terminal.advance(60 * minute)
+  expect terminal.delivery(0)?.status == :held(:valve_closed)
+    and terminal.delivery(0)?.liters == 200
+  expect terminal.delivery(1)?.status == :queued and terminal.next_event_ms() is none
+  expect terminal.pipe(3) == PipeState { is_open: false, contents: [[200, 0, 0], [0, 0, 200]] }
+
+  terminal.set_valve(3, true)
+  terminal.advance(60 * minute)
+  expect terminal.delivery(0)?.status == ended(:complete, 70 * minute)
+  expect terminal.delivery(0)?.arrivals[1].at_ms == 64 * minute + 600
+  expect terminal.set_valve(each(-1, 5), true) fails :unknown_pipe
+}
+
+test "a canceled order leaves its oil in the line, and gives up its turn" {
+  var terminal =
+    with_orders([loading, filling, Order { ..loading, source: :tank(1), route: [1, 3] }])
+  terminal.advance(minute)
+  terminal.cancel_order(1)
+  expect terminal.delivery(2)?.status == :queued
+  terminal.cancel_order(0)
+  terminal.advance(5 * minute)
+  expect terminal.delivery(each(0, 1))?.status == ended(:canceled, minute)
+  expect terminal.delivery(2)?.received == [100, 100, 300]
+  expect terminal.cancel_order(0) fails :already_ended
+  expect terminal.cancel_order(each(-1, 3)) fails :unknown_order
+}

@@ -1,5 +1,6 @@
 // Parcels that lie one behind another, with the leading one first.
 
+import ./makeup { Makeup }
 import ./parcel { Parcel }
 import ./units { Liters, max_liters }
 
@@ -57,4 +58,30 @@ pub fn cut(edit batch: List<Parcel>, liters: Liters) -> List<Parcel> {
   batch.remove_range(0, whole_parcels)
   if left > 0 { front.push(batch[0].cut(left)) }
   front
+}
+
+// Returns the makeup of each stretch of a batch, from one change of grade to the next.
+pub fn stretches(batch: [Parcel]) -> List<Makeup> {
+  proved require liters_in(batch) <= max_liters
+  claim result.sum(makeup => makeup.total) == liters_in(batch)
+  claim every grade: Int {
+    result.sum(makeup => makeup.of(grade)) == amount_in(batch, grade)
+  }
+
+  var found = List<Makeup>()
+  for at, parcel in batch {
+    invariant found.sum(makeup => makeup.total) == liters_in(batch[..at])
+      and (at == 0 or found.size > 0)
+    invariant every grade: Int {
+      found.sum(makeup => makeup.of(grade)) == amount_in(batch[..at], grade)
+    }
+
+    if at > 0 and batch[at - 1].blend.has_same_proportions(parcel.blend) {
+      found[found.size - 1].add(parcel.makeup())
+    } else {
+      found.push(parcel.makeup())
+    }
+  }
+
+  found
 }

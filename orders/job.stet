@@ -9,9 +9,9 @@ import ./pump { Pump }
 import ./receipt { Receipt }
 
 // Why an order that has its route to itself isn't pumping.
-pub type Hold = before_start | source_settling
+pub type Hold = valve_closed | before_start | source_settling
 
-pub type Ending = complete | source_at_low_limit | destination_at_high_limit
+pub type Ending = complete | source_at_low_limit | destination_at_high_limit | canceled
 
 pub data End { reason: Ending, at_ms: Int }
 
@@ -61,8 +61,15 @@ pub spec fn Job.is_too_soon(self, plant: Plant, time: Int) -> Bool {
 pub fn Job.hold(self, plant: Plant, now: Ms) -> Hold? {
   proved require @plan.fits(plant)
 
+  if not @is_route_open(plant) { return :valve_closed }
   if now < @plan.not_before { return :before_start }
   if now < @source_ready_at(plant) { :source_settling } else { none }
+}
+
+fn Job.is_route_open(self, plant: Plant) -> Bool {
+  proved require @plan.fits(plant)
+
+  @plan.legs.all(leg => plant.pipes[leg.pipe].is_open)
 }
 
 fn Job.source_ready_at(self, plant: Plant) -> Size {
@@ -92,13 +99,16 @@ fn Job.next_stop(self, plant: Plant) -> (Liters, Ending) {
   (liters, reason)
 }
 
-// When it will next start or end, if it's left alone.
-pub fn Job.next_event(self, plant: Plant, now: Ms) -> Int {
+// Returns when it will next start or end, or none if a valve has to be opened first.
+pub fn Job.next_event(self, plant: Plant, now: Ms) -> Int? {
   proved require @plan.fits(plant)
-  claim result >= now
+  claim if result is some(event) { event >= now }
 
-  if @hold(plant, now) is not none { return max(@plan.not_before, @source_ready_at(plant)) }
-  now + @pump.ms_for(@next_stop(plant).0)
+  hold = @hold(plant, now) else return now + @pump.ms_for(@next_stop(plant).0)
+  match hold {
+    :valve_closed => none
+    :before_start | :source_settling => max(@plan.not_before, @source_ready_at(plant))
+  }
 }
 
 // Pumps from `now` to `until`, unless it's held at `now`.
@@ -139,8 +149,15 @@ pub fn Job.run(edit self, edit plant: Plant, now: Ms, until: Ms) {
   if liters == most { @end = End { reason, at_ms: last_liter_at } }
 }
 
+pub fn Job.cancel(edit self, now: Ms) {
+  claim self == Job { ..old self, end: End { reason: :canceled, at_ms: now } }
+
+  @end = End { reason: :canceled, at_ms: now }
+}
+
 spec fn Job.has_met(self, reason: Ending, plant: Plant) -> Bool {
   match reason {
+    :canceled => false
     :complete => @sent.total == @plan.liters
     :source_at_low_limit => @plan.source is :tank(id)
       and plant.tanks.get(id) is some(tank)
@@ -152,7 +169,8 @@ spec fn Job.has_met(self, reason: Ending, plant: Plant) -> Bool {
 }
 
 fn Job.move(edit self, edit plant: Plant, liters: Liters, now: Ms, last_liter_at: Ms) {
-  proved require @plan.fits(plant) and 0 < liters <= @next_stop(plant).0 and now <= last_liter_at
+  proved require @plan.fits(plant) and @is_route_open(plant)
+  proved require 0 < liters <= @next_stop(plant).0 and now <= last_liter_at
 
   parcel = match @plan.source {
     :tank(id) => plant.draw(id, liters)

@@ -33,6 +33,7 @@ pub type Pipe {
   pub readonly first_end: Place,
   pub readonly second_end: Place,
   pub readonly volume: Liters,
+  pub readonly is_open: Bool = true,
   // These begin at the end that oil leaves by, when it moves with `heading`.
   parcels: List<Parcel>,
   heading: Heading,
@@ -94,10 +95,24 @@ pub fn Pipe.contents(self) -> List<Parcel> {
   }
 }
 
+// Says what any amount of pumping may do to a pipe.
+pub spec fn Pipe.can_follow(self, earlier: Pipe) -> Bool {
+  @volume == earlier.volume
+    and @is_open == earlier.is_open
+    // **Valves.**
+    and (@is_open or self == earlier)
+}
+
+pub fn Pipe.set_valve(edit self, is_open: Bool) {
+  claim self == Pipe { ..old self, is_open }
+
+  @is_open = is_open
+}
+
 // Pushes `liters` of oil in, and returns the oil that it pushes out.
 pub fn Pipe.push(edit self, heading: Heading, incoming: [Parcel], liters: Liters) -> List<Parcel> {
-  proved require liters_in(incoming) == liters
-  claim @volume == old @volume and liters_in(result) == liters
+  proved require @is_open and liters_in(incoming) == liters
+  claim @can_follow(old self) and liters_in(result) == liters
   claim every grade: Int {
     @amount(grade) + amount_in(result, grade)
       == (old self).amount(grade) + amount_in(incoming, grade)

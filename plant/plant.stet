@@ -82,7 +82,13 @@ pub spec fn Plant.can_follow(self, earlier: Plant, since: Int) -> Bool {
     and @tanks.size == earlier.tanks.size
     and @pipes.size == earlier.pipes.size
     and (every id, tank in @tanks { tank.can_follow(earlier.tanks[id], since) })
-    and (every id, pipe in @pipes { pipe.volume == earlier.pipes[id].volume })
+    and (every id, pipe in @pipes { pipe.can_follow(earlier.pipes[id]) })
+}
+
+pub fn Plant.set_valve(edit self, pipe: Size, is_open: Bool) {
+  proved require pipe < @pipes.size
+
+  @pipes[pipe].set_valve(is_open)
 }
 
 pub fn Plant.draw(edit self, tank: Size, liters: Liters) -> Parcel {
@@ -115,7 +121,7 @@ pub fn Plant.fill(edit self, tank: Size, incoming: Makeup, filled_at: Ms) {
 
 // Pushes a parcel into a route's first pipe, and returns what that pushes out of its last.
 pub fn Plant.push(edit self, legs: [Leg], take parcel: Parcel) -> List<Parcel> {
-  proved require every leg in legs { leg.pipe < @pipes.size }
+  proved require every leg in legs { leg.pipe < @pipes.size and @pipes[leg.pipe].is_open }
   claim liters_in(result) == parcel.liters()
   claim every grade: Int {
     @amount(grade) + amount_in(result, grade) == (old self).amount(grade) + parcel.amount(grade)
@@ -127,7 +133,7 @@ pub fn Plant.push(edit self, legs: [Leg], take parcel: Parcel) -> List<Parcel> {
   var moving: List<Parcel> = [parcel]
   for leg in legs {
     invariant liters_in(moving) == liters and @pipes.size == old @pipes.size
-    invariant every id, pipe in @pipes { pipe.volume == old @pipes[id].volume }
+    invariant every id, pipe in @pipes { pipe.can_follow(old @pipes[id]) }
     invariant every grade: Int {
       @amount(grade) + amount_in(moving, grade)
         == (old self).amount(grade) + (old parcel).amount(grade)
