@@ -177,6 +177,13 @@ fn Terminal.run_until(edit self, until: Ms) {
   @now = until
 }
 
+// Returns a separate copy. Advance it to forecast arrivals, or to try out another order.
+export fn Terminal.snapshot(self) -> Terminal {
+  claim identical(result, self)
+
+  self
+}
+
 // Returns the time since the rehearsal began.
 export fn Terminal.now_ms(self) -> Int { @now }
 

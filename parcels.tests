@@ -138,3 +138,12 @@ test "a canceled order leaves its oil in the line, and gives up its turn" {
   expect terminal.cancel_order(0) fails :already_ended
   expect terminal.cancel_order(each(-1, 3)) fails :unknown_order
 }
+
+test "a snapshot can be run ahead without changing its terminal" {
+  var terminal = with_orders([loading])
+  terminal.advance(minute)
+  var ahead = terminal.snapshot()
+  ahead.advance(60 * minute)
+  expect ahead.delivery(0)?.arrivals[1].at_ms == 4 * minute + 600
+  expect terminal.now_ms() == minute and terminal.delivery(0)?.liters == 100
+}
