@@ -1,0 +1,115 @@
+// Makes up busy rehearsals from a seed, for the tests beside this file.
+
+import random { Rng }
+import /orders/plan { Cargo, Destination, Order, Source }
+import /parcels { Terminal }
+import /plant/pipe { PipeSetup, Place }
+import /plant/plant { Layout }
+import /plant/tank { TankSetup }
+
+pub const grade_count = 3
+
+pub type Step = place(Order) | cancel(Int) | set_valve(Int, Bool) | advance(Int)
+pub data Rehearsal { layout: Layout, steps: List<Step> }
+
+// Each place has a pipe of the same number to a junction. The tanks share one junction and the
+// berths another, and the last two pipes both join those.
+const places: [Place; 6] = [:tank(0), :tank(1), :tank(2), :tank(3), :berth(0), :berth(1)]
+const pipe_count = 8
+
+// Every volume is a multiple of `unit`, which is at most 100,000 liters. If that's more than a
+// liter, so is what each pump moves in a millisecond.
+pub fn rehearsal(seed: u32, unit: Int) -> Rehearsal {
+  var rng = random.new(seed)
+  layout = some_layout(edit rng, unit)
+
+  var steps = List<Step>(), placed = 0
+  for _ in 0..60 {
+    steps.push(match rng.below(10) {
+      0..=2 => {
+        placed += 1
+        :place(some_order(edit rng, unit))
+      }
+      3 if placed > 0 => :cancel(max(placed - 1 - rng.below(4), 0))
+      4 => :set_valve(rng.below(pipe_count), rng.below(4) > 0)
+      else => :advance(rng.below(25))
+    })
+  }
+
+  for pipe in 0..pipe_count { steps.push(:set_valve(pipe, true)) }
+  steps.push(:advance(300))
+  Rehearsal { layout, steps }
+}
+
+pub fn take_step(edit terminal: Terminal, step: Step) {
+  match step {
+    :place(order) => _ = terminal.place_order(order)
+    :cancel(order) => terminal.cancel_order(order) catch :already_ended {}
+    :set_valve(pipe, is_open) => terminal.set_valve(pipe, is_open)
+    :advance(ms) => terminal.advance(ms)
+  }
+}
+
+fn some_layout(edit rng: Rng, unit: Int) -> Layout {
+  var tanks = List<TankSetup>(), pipes = List<PipeSetup>()
+  for _ in 0..4 {
+    makeup = some_makeup(edit rng, 20, unit)
+    high_limit = makeup.sum() + rng.below(40) * unit
+    tanks.push(TankSetup {
+      low_limit: min(rng.below(8) * unit, high_limit),
+      high_limit,
+      settling_ms: rng.below(30),
+      settling_left_ms: rng.below(2) * rng.below(50),
+      makeup,
+    })
+  }
+
+  for id in 0..pipe_count {
+    var ends = (Place.junction(0), Place.junction(1))
+    if id < places.size { ends = (places[id], :junction(junction_of(id))) }
+    if rng.below(2) == 0 { ends = (ends.1, ends.0) }
+
+    contents = List.filled_by(rng.below(4), _ => some_makeup(edit rng, 4, unit))
+    volume = contents.sum(makeup => makeup.sum())
+    pipes.push(PipeSetup { first_end: ends.0, second_end: ends.1, volume, contents })
+  }
+
+  Layout { grade_count, tanks, pipes }
+}
+
+fn junction_of(place: Int) -> Int {
+  if places[place] is :tank(_) { 0 } else { 1 }
+}
+
+fn some_makeup(edit rng: Rng, most: Int, unit: Int) -> List<Int> {
+  List.filled_by(grade_count, _ => rng.below(2) * rng.below(most) * unit)
+}
+
+fn some_order(edit rng: Rng, unit: Int) -> Order {
+  from = rng.below(places.size)
+  to = (from + 1 + rng.below(places.size - 1)) % places.size
+  source: Source = if places[from] is :berth(berth) {
+    :ship(Cargo { berth, grade: rng.below(grade_count) })
+  } else {
+    :tank(from)
+  }
+
+  destination: Destination = if places[to] is :berth(berth) { :ship(berth) } else { :tank(to) }
+
+  Order {
+    source,
+    destination,
+    route: if junction_of(from) == junction_of(to) {
+      [from, to]
+    } else {
+      [from, places.size + rng.below(2), to]
+    },
+    liters: rng.below(30) * unit,
+    liters_per_hour: if unit == 1 {
+      1_000_000 + rng.below(9_000_000)
+    } else {
+      (1 + rng.below(3)) * unit * 3_600_000
+    },
+    not_before_ms: rng.below(2) * rng.below(200),
+  }
+}
