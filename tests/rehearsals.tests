@@ -13,11 +13,15 @@ pub type Step = place(Order) | cancel(Int) | set_valve(Int, Bool) | advance(Int)
 pub data Rehearsal { layout: Layout, steps: List<Step> }
 
 // Each place has a pipe of the same number to a junction. The tanks share one junction and the
-// berths another, and the last two pipes both join those.
+// berths another, and the next two pipes both join those.
 const places: [Place; 6] = [:tank(0), :tank(1), :tank(2), :tank(3), :berth(0), :berth(1)]
-const pipe_count = 8
 
-// Every volume is a multiple of `unit`, which is at most 100,000 liters. If that's more than a
+// The last pipes each join two places directly, so that orders can share a tank and no pipe.
+const direct_lines: [(Int, Int); 3] = [(0, 1), (0, 5), (2, 4)]
+const first_direct_line = 8
+pub const pipe_count = 11
+
+// Every volume is a multiple of `unit`, which is at most 90,000 liters. If that's more than a
 // liter, so is what each pump moves in a millisecond.
 pub fn rehearsal(seed: u32, unit: Int) -> Rehearsal {
   var rng = random.new(seed)
@@ -67,6 +71,7 @@ fn some_layout(edit rng: Rng, unit: Int) -> Layout {
   for id in 0..pipe_count {
     var ends = (Place.junction(0), Place.junction(1))
     if id < places.size { ends = (places[id], :junction(junction_of(id))) }
+    if direct_lines.get(id - first_direct_line) is some((a, b)) { ends = (places[a], places[b]) }
     if rng.below(2) == 0 { ends = (ends.1, ends.0) }
 
     contents = List.filled_by(rng.below(4), _ => some_makeup(edit rng, 4, unit))
@@ -85,6 +90,18 @@ fn some_makeup(edit rng: Rng, most: Int, unit: Int) -> List<Int> {
   List.filled_by(grade_count, _ => rng.below(2) * rng.below(most) * unit)
 }
 
+fn some_route(edit rng: Rng, from: Int, to: Int) -> List<Int> {
+  if direct_lines.find((min(from, to), max(from, to))) is some(line) and rng.below(4) > 0 {
+    return [first_direct_line + line]
+  }
+
+  if junction_of(from) == junction_of(to) {
+    [from, to]
+  } else {
+    [from, places.size + rng.below(2), to]
+  }
+}
+
 fn some_order(edit rng: Rng, unit: Int) -> Order {
   from = rng.below(places.size)
   to = (from + 1 + rng.below(places.size - 1)) % places.size
@@ -99,11 +116,7 @@ fn some_order(edit rng: Rng, unit: Int) -> Order {
   Order {
     source,
     destination,
-    route: if junction_of(from) == junction_of(to) {
-      [from, to]
-    } else {
-      [from, places.size + rng.below(2), to]
-    },
+    route: some_route(edit rng, from, to),
     liters: rng.below(30) * unit,
     liters_per_hour: if unit == 1 {
       1_000_000 + rng.below(9_000_000)

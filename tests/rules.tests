@@ -3,7 +3,7 @@
 import /orders/plan { Order }
 import /parcels { Delivery, PipeState, TankState, Terminal }
 import /plant/plant { Layout }
-import ./rehearsals { grade_count, rehearsal, take_step }
+import ./rehearsals { grade_count, pipe_count, rehearsal, take_step }
 
 test "the length of the ticks changes nothing" (seed: u32) {
   script = rehearsal(seed, 1)
@@ -34,7 +34,7 @@ test "what a caller reads adds up to the same liters of each grade" (seed: u32) 
 fn readings(terminal: Terminal) -> (List<TankState?>, List<PipeState?>, List<Delivery?>) {
   (
     List.filled_by(4, id => terminal.tank(id)),
-    List.filled_by(8, id => terminal.pipe(id)),
+    List.filled_by(pipe_count, id => terminal.pipe(id)),
     List.filled_by(60, id => terminal.delivery(id)),
   )
 }
