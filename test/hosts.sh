@@ -10,5 +10,11 @@ compile() {
   cc -Wall -Wextra -Werror "$@" -iquote dist/c "hosts/c/$name.c" dist/c/parcels_rt.c dist/c/libparcels.a -pthread -o "dist/$name"
 }
 
-compile tests -g -fsanitize=address,undefined -fno-sanitize-recover=all
+sanitizers="-g -fsanitize=address,undefined -fno-sanitize-recover=all"
+
+compile tests $sanitizers
 dist/tests
+
+compile rehearse $sanitizers
+dist/rehearse > dist/rehearse.txt
+diff hosts/c/rehearse.expected dist/rehearse.txt

@@ -63,7 +63,107 @@ static void test_layout(void) {
   parcels_drop_Terminal(&terminal);
 }
 
+static int64_t jetty_route[] = {0, 1}, transfer_route[] = {0, 2}, second_route[] = {2, 1};
+static const parcels_Destination ship = {.kind = parcels_Destination_ship, .ship = 7};
+static const parcels_Destination tank_1 = {.kind = parcels_Destination_tank, .tank = 1};
+
+// Orders oil from a tank, at 100 liters a minute.
+static parcels_IntOrBadOrder place(parcels_Terminal *terminal, int64_t tank, parcels_Destination to, int64_t route[2],
+                                   int64_t liters) {
+  return parcels_Terminal_place_order(terminal, &(parcels_Order){
+    .source = {.kind = parcels_Source_tank, .tank = tank},
+    .destination = to,
+    .route = {route, 2, 0},
+    .liters = liters,
+    .liters_per_hour = 6000,
+  });
+}
+
+static void advance(parcels_Terminal *terminal, int64_t ms) {
+  EXPECT(parcels_Terminal_advance(terminal, ms).kind == parcels_NothingOrBadTick_ok);
+}
+
+static parcels_Status status_of(const parcels_Terminal *terminal, int64_t order) {
+  parcels_DeliveryOrNone delivery = parcels_Terminal_delivery(terminal, order);
+  EXPECT(delivery.is_some);
+  parcels_Status status = delivery.value.status;
+  parcels_drop_DeliveryOrNone(&delivery);
+  return status;
+}
+
+static bool has_ended(parcels_Status status, parcels_Ending reason, int64_t at_ms) {
+  return status.kind == parcels_Status_ended && status.ended.reason == reason && status.ended.at_ms == at_ms;
+}
+
+static bool is_held(parcels_Status status, parcels_Hold hold) {
+  return status.kind == parcels_Status_held && status.held == hold;
+}
+
+static void test_forecast_of_a_delivery(void) {
+  parcels_Terminal terminal = new_terminal(), ahead;
+  EXPECT(place(&terminal, 0, ship, jetty_route, 9000).ok == 0);
+  parcels_Terminal_snapshot(&terminal, &ahead);
+  advance(&ahead, 60 * MINUTE);
+  EXPECT(status_of(&terminal, 0).kind == parcels_Status_pumping && parcels_Terminal_now_ms(&terminal) == 0);
+  parcels_drop_Terminal(&terminal);
+
+  parcels_DeliveryOrNone found = parcels_Terminal_delivery(&ahead, 0);
+  parcels_drop_Terminal(&ahead);  // A result doesn't depend on its terminal.
+  const parcels_Delivery *delivery = &found.value;
+  EXPECT(found.is_some && has_ended(delivery->status, parcels_Ending_source_at_low_limit, 45 * MINUTE));
+  EXPECT(is_makeup(delivery->sent, 4500, 0) && is_makeup(delivery->received, 4100, 400));
+  EXPECT(delivery->arrivals.size == 2 && delivery->arrivals.data[1].at_ms == 4 * MINUTE + 600);
+  parcels_drop_DeliveryOrNone(&found);
+}
+
+static void test_high_limit_and_settling(void) {
+  parcels_Terminal terminal = new_terminal();
+  EXPECT(place(&terminal, 0, tank_1, transfer_route, 2000).ok == 0);
+  EXPECT(place(&terminal, 1, ship, second_route, 100).ok == 1);
+  advance(&terminal, 40 * MINUTE);
+
+  int64_t filled_at = 10 * MINUTE + MINUTE / 2;
+  EXPECT(has_ended(status_of(&terminal, 0), parcels_Ending_destination_at_high_limit, filled_at));
+  EXPECT(is_held(status_of(&terminal, 1), parcels_Hold_source_settling));
+  advance(&terminal, 10 * MINUTE);
+  EXPECT(has_ended(status_of(&terminal, 1), parcels_Ending_complete, filled_at + 31 * MINUTE));
+  parcels_drop_Terminal(&terminal);
+}
+
+static void test_valves_and_canceling(void) {
+  parcels_Terminal terminal = new_terminal();
+  EXPECT(place(&terminal, 0, ship, jetty_route, 1000).ok == 0);
+  EXPECT(parcels_Terminal_set_valve(&terminal, 1, false).kind == parcels_NothingOrBadCommand_ok);
+  advance(&terminal, 20 * MINUTE);
+  EXPECT(is_held(status_of(&terminal, 0), parcels_Hold_valve_closed));
+  EXPECT(!parcels_Terminal_next_event_ms(&terminal).is_some);
+  EXPECT(parcels_Terminal_cancel_order(&terminal, 0).kind == parcels_NothingOrBadCommand_ok);
+  EXPECT(has_ended(status_of(&terminal, 0), parcels_Ending_canceled, 20 * MINUTE));
+  parcels_drop_Terminal(&terminal);
+}
+
+static void test_bad_numbers_fail_and_do_not_abort(void) {
+  parcels_Terminal terminal = new_terminal();
+  int64_t numbers[] = {INT64_MIN, -1, INT64_MAX};
+  for (int at = 0; at < 3; at++) {
+    int64_t bad = numbers[at];
+    EXPECT(place(&terminal, 0, ship, jetty_route, bad).kind == parcels_IntOrBadOrder_failed);
+    EXPECT(place(&terminal, bad, ship, jetty_route, 1).failed == parcels_BadOrder_unknown_tank);
+    EXPECT(place(&terminal, 0, ship, (int64_t[]){0, bad}, 1).failed == parcels_BadOrder_unknown_pipe);
+    EXPECT(parcels_Terminal_advance(&terminal, bad).kind == parcels_NothingOrBadTick_failed);
+    EXPECT(parcels_Terminal_set_valve(&terminal, bad, true).kind == parcels_NothingOrBadCommand_failed);
+    EXPECT(parcels_Terminal_cancel_order(&terminal, bad).failed == parcels_BadCommand_unknown_order);
+    EXPECT(!parcels_Terminal_delivery(&terminal, bad).is_some);
+  }
+
+  parcels_drop_Terminal(&terminal);
+}
+
 int main(void) {
   test_layout();
+  test_forecast_of_a_delivery();
+  test_high_limit_and_settling();
+  test_valves_and_canceling();
+  test_bad_numbers_fail_and_do_not_abort();
   puts("The C tests passed.");
 }
