@@ -4,7 +4,7 @@
 pub type Equipment = pipe(Int) | tank(Int)
 
 pub type Queue {
-  // What each order needs, by its number.
+  // What each order needs, by its number. One that has left needs nothing.
   pub readonly needs: List<List<Equipment>>,
   lines: Map<Equipment, Deque<Size>>,
   // The orders whose turn it is. These are kept, so that a tick doesn't visit those that wait.
@@ -31,12 +31,14 @@ pub fn Queue.join(edit self, take needs: List<Equipment>) {
 // Removes an order, whether or not it's had its turn.
 pub fn Queue.leave(edit self, id: Size) {
   proved require id < @needs.size
-  claim @needs == old @needs
+  claim @needs.size == old @needs.size
 
   @ready.retain(other => other != id)
-  for equipment in copy @needs[id] {
+  for equipment in replace(edit @needs[id], []) {
     edit line = @lines.get(equipment) else panic("join made each of the order's lines")
-    if line.first() == id { line.pop_front() } else { line.retain(other => other != id) }
+
+    // One that left from further back is only dropped once it's first, which saves searching.
+    while line.first() is some(first) and @needs.get(first)?.is_empty() == true { line.pop_front() }
     if line.first() is some(next) { @admit(next) }
   }
 }
