@@ -18,3 +18,6 @@ dist/tests
 compile rehearse $sanitizers
 dist/rehearse > dist/rehearse.txt
 diff hosts/c/rehearse.expected dist/rehearse.txt
+
+compile large -O2
+dist/large

@@ -1,0 +1,149 @@
+// Runs rehearsals far larger than a real terminal's, checks their totals, and prints their times.
+#include <stdio.h>
+#include <stdlib.h>
+#include <time.h>
+#include "parcels.h"
+
+enum { GRADES = 50, TANKS = 200, BERTHS = 10, PIPES = TANKS + BERTHS, ORDERS = 100000 };
+
+static void expect(bool is_true, const char *what) {
+  if (is_true) return;
+  printf("FAILED: %s\n", what);
+  exit(1);
+}
+
+static int64_t below(int64_t limit) {
+  static uint64_t state = 1;
+  state = state * 6364136223846793005u + 1442695040888963407u;
+  return (int64_t)(state >> 20) % limit;
+}
+
+// Each tank and berth has a pipe to one junction. The tanks' come first.
+static parcels_Terminal build_terminal(int64_t tank_liters, int64_t pipe_liters) {
+  static int64_t stock[TANKS][GRADES], line_fill[GRADES];
+  static parcels_TankSetup tanks[TANKS];
+  static parcels_PipeSetup pipes[PIPES];
+  line_fill[0] = pipe_liters;
+  parcels_IntList contents = {line_fill, GRADES, 0};
+
+  for (int id = 0; id < TANKS; id++) {
+    stock[id][id % GRADES] = tank_liters / 2;
+    tanks[id] = (parcels_TankSetup){tank_liters / 20, tank_liters, 3600000, 0, {stock[id], GRADES, 0}};
+  }
+
+  for (int id = 0; id < PIPES; id++) {
+    parcels_Place end = {.kind = id < TANKS ? parcels_Place_tank : parcels_Place_berth, .tank = id};
+    pipes[id] = (parcels_PipeSetup){end, {.kind = parcels_Place_junction}, pipe_liters, {&contents, 1, 0}};
+  }
+
+  parcels_TerminalOrBadLayout made = parcels_Terminal_new(&(parcels_Layout){GRADES, {tanks, TANKS, 0}, {pipes, PIPES, 0}});
+  expect(made.kind == parcels_TerminalOrBadLayout_ok, "the layout is accepted");
+  return made.ok;
+}
+
+// Each end is given by the number of its pipe.
+static void place(parcels_Terminal *terminal, int64_t from, int64_t to, int64_t liters, int64_t rate) {
+  parcels_Order order = {
+    .source = {.kind = parcels_Source_tank, .tank = from},
+    .destination = {.kind = to < TANKS ? parcels_Destination_tank : parcels_Destination_ship, .tank = to},
+    .route = {(int64_t[]){from, to}, 2, 0},
+    .liters = liters,
+    .liters_per_hour = rate,
+  };
+  if (from >= TANKS) order.source = (parcels_Source){.kind = parcels_Source_ship, .ship = {from, below(GRADES)}};
+  expect(parcels_Terminal_place_order(terminal, &order).kind == parcels_IntOrBadOrder_ok, "an order is accepted");
+}
+
+static void add(int64_t totals[GRADES], parcels_IntList makeup, int sign) {
+  for (int grade = 0; grade < GRADES; grade++) totals[grade] += sign * makeup.data[grade];
+}
+
+static void add_stock(int64_t totals[GRADES], const parcels_Terminal *terminal, int sign) {
+  for (int id = 0; id < TANKS; id++) {
+    parcels_TankStateOrNone tank = parcels_Terminal_tank(terminal, id);
+    add(totals, tank.value.makeup, sign);
+    parcels_drop_TankStateOrNone(&tank);
+  }
+
+  for (int id = 0; id < PIPES; id++) {
+    parcels_PipeStateOrNone pipe = parcels_Terminal_pipe(terminal, id);
+    for (size_t at = 0; at < pipe.value.contents.size; at++) add(totals, pipe.value.contents.data[at], sign);
+    parcels_drop_PipeStateOrNone(&pipe);
+  }
+}
+
+static void run_to_the_end(parcels_Terminal *terminal, int64_t tick_ms) {
+  while (parcels_Terminal_next_event_ms(terminal).is_some) {
+    expect(parcels_Terminal_advance(terminal, tick_ms).kind == parcels_NothingOrBadTick_ok, "a tick is accepted");
+  }
+}
+
+// Pumps between random places, and then checks every grade's total.
+static void run_random_orders(int count, int64_t tank_liters, int64_t rate, int64_t tick_ms) {
+  static int64_t froms[ORDERS], tos[ORDERS];
+  int64_t totals[GRADES] = {0};
+  parcels_Terminal terminal = build_terminal(tank_liters, tank_liters / 100);
+  add_stock(totals, &terminal, -1);
+
+  for (int id = 0; id < count; id++) {
+    froms[id] = below(PIPES);
+    tos[id] = (froms[id] + 1 + below(PIPES - 1)) % PIPES;
+    place(&terminal, froms[id], tos[id], below(tank_liters / 2), rate);
+  }
+
+  run_to_the_end(&terminal, tick_ms);
+  add_stock(totals, &terminal, 1);
+  for (int id = 0; id < count; id++) {
+    parcels_DeliveryOrNone delivery = parcels_Terminal_delivery(&terminal, id);
+    expect(delivery.value.status.kind == parcels_Status_ended, "every order ends");
+    if (froms[id] >= TANKS) add(totals, delivery.value.sent, -1);
+    if (tos[id] >= TANKS) add(totals, delivery.value.received, 1);
+    parcels_drop_DeliveryOrNone(&delivery);
+  }
+
+  for (int grade = 0; grade < GRADES; grade++) expect(totals[grade] == 0, "each grade is conserved");
+  parcels_drop_Terminal(&terminal);
+}
+
+static void many_orders(void) { run_random_orders(ORDERS, 100000000, 10000000, parcels_max_ms); }
+static void short_ticks(void) { run_random_orders(200, 100000000, 10000000, 1000); }
+static void largest_numbers(void) { run_random_orders(1000, parcels_max_liters, parcels_max_liters, 3600000); }
+
+// Fills a jetty line with small parcels, and flushes them all out to a ship.
+static void crowded_line(void) {
+  enum { PARCELS = 10000, LITERS = 10 };
+  parcels_Terminal terminal = build_terminal(100000000, PARCELS * LITERS);
+  for (int id = 0; id < 2 * PARCELS; id++) place(&terminal, TANKS + 1, TANKS, LITERS, 10000000);
+  place(&terminal, TANKS + 1, TANKS, 2 * PARCELS * LITERS, 10000000);
+  run_to_the_end(&terminal, 1);
+
+  parcels_DeliveryOrNone flush = parcels_Terminal_delivery(&terminal, 2 * PARCELS);
+  expect(flush.value.arrivals.size > PARCELS, "the flush reports the changes of grade");
+  parcels_drop_DeliveryOrNone(&flush);
+  parcels_drop_Terminal(&terminal);
+}
+
+static void cancel_a_long_queue(void) {
+  parcels_Terminal terminal = build_terminal(100000000, 1000);
+  for (int id = 0; id < ORDERS; id++) place(&terminal, 0, TANKS, 1, 1);
+  for (int id = ORDERS - 1; id >= 0; id--) {
+    expect(parcels_Terminal_cancel_order(&terminal, id).kind == parcels_NothingOrBadCommand_ok, "an order is canceled");
+  }
+
+  expect(!parcels_Terminal_next_event_ms(&terminal).is_some, "no order is left");
+  parcels_drop_Terminal(&terminal);
+}
+
+static void timed(const char *name, void (*run)(void)) {
+  clock_t start = clock();
+  run();
+  printf("%s: %.2f s\n", name, (double)(clock() - start) / CLOCKS_PER_SEC);
+}
+
+int main(void) {
+  timed("100,000 orders in one tick", many_orders);
+  timed("200 orders in ticks of a second", short_ticks);
+  timed("the largest volumes and rates", largest_numbers);
+  timed("10,000 parcels in each of two pipes", crowded_line);
+  timed("100,000 orders canceled, newest first", cancel_a_long_queue);
+}
