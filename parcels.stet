@@ -110,7 +110,8 @@ export fn Terminal.cancel_order(edit self, order: Int) fails BadCommand {
 // Opens or closes a pipe. While it's closed, an order that goes through it pauses, and keeps its
 // place in the queue.
 export fn Terminal.set_valve(edit self, pipe: Int, is_open: Bool) fails BadCommand {
-  claim @plant.tanks == old @plant.tanks
+  claim @plant.tanks == old @plant.tanks and @plant.pipes.size == old @plant.pipes.size
+  claim every id, each in @plant.pipes { each.volume == old @plant.pipes[id].volume }
   claim if fails { identical(self, old self) } else { @plant.pipes[pipe].is_open == is_open }
 
   if not 0 <= pipe < @plant.pipes.size { fail :unknown_pipe }

@@ -84,8 +84,15 @@ pub fn Parcel.cut(edit self, liters: Liters) -> Parcel {
     result.amount(grade) + @amount(grade) == (old self).amount(grade)
   }
 
+  claim every grade: Int { result.amount(grade) >= 0 and @amount(grade) >= 0 }
+
+  front = Parcel { blend: @blend, from: @from, to: @from + liters }
   @from += liters
-  Parcel { blend: @blend, from: @from - liters, to: @from }
+
+  // Neither side has less than none of a grade, since each has a makeup.
+  prove every grade: Int { front.amount(grade) == front.makeup().of(grade) }
+  prove every grade: Int { @amount(grade) == @makeup().of(grade) }
+  front
 }
 
 // Undoes a cut, if `next` is the oil that followed this parcel. Returns whether it was.

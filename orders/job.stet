@@ -27,6 +27,12 @@ pub type Job {
   // As much arrives as is sent, and never more than was ordered.
   claim @receipt.makeup.total == @sent.total <= @plan.liters
   claim if @plan.source is :ship(_) { @cargo.liters() + @sent.total == @plan.liters }
+  // A ship sends only the grade that its order names.
+  claim if @plan.source is :ship(ship) {
+    every grade: Int {
+      grade == ship.grade or (@cargo.amount(grade) == 0 and @sent.of(grade) == 0)
+    }
+  }
 
 pub fn Job.new(take plan: Plan) -> Job {
   claim result.plan == plan and result.sent.total == 0 and result.end is none
@@ -60,6 +66,10 @@ pub spec fn Job.is_too_soon(self, plant: Plant, time: Int) -> Bool {
 
 pub fn Job.hold(self, plant: Plant, now: Ms) -> Hold? {
   proved require @plan.fits(plant)
+  claim (result is none)
+    == (now >= @plan.not_before
+      and not @is_too_soon(plant, now)
+      and every leg in @plan.legs { plant.pipes[leg.pipe].is_open })
 
   if not @is_route_open(plant) { return :valve_closed }
   if now < @plan.not_before { return :before_start }
@@ -129,6 +139,8 @@ pub fn Job.run(edit self, edit plant: Plant, now: Ms, until: Ms) {
     plant.tanks[id].settled_at
       >= now + (old @pump).ms_for(@sent.total - old @sent.total) + plant.tanks[id].settling_ms
   }
+
+  claim 0 <= @sent.total - old @sent.total <= (old @pump).flow(until - now)
 
   // **Limits.** It pumps at its full rate until it meets a reason to end, and then gives that one.
   claim if old @end is none and (old self).hold(old plant, now) is none {
