@@ -21,3 +21,22 @@ SPEC.md is a short brief. These are the choices that its owner is likeliest to w
 5. A tank supplies no ship until its settling time has passed since it was last filled.
 6. Oil only moves along an open route, and a pipe or a tank serves one order at a time.
 7. The length of the caller's ticks changes no level, time or makeup.
+
+## Other rules
+- A tank blends at once and completely, with all that's in it, including what's below its low limit.
+- A blend is cut into whole liters. A cut's share of a grade is off by under a liter for each grade
+  in the blend, and what one cut lacks stays behind for the next.
+- A change of grade is any change of proportions, however small. It's timed by the arrival of its
+  first whole liter at the order's destination, rounded up to a millisecond.
+- Settling runs from the last liter that entered the tank, and a filling never shortens a wait.
+- A tank may begin below its low limit, but not above its high one.
+- A junction is a manifold, so routes that share only a junction don't mix or wait for each other. A
+  shared header has to be given as a pipe. A berth can also serve several pipes at once.
+- A route can't use a pipe twice, or pass through a tank or a berth. A pipe's two ends have to differ.
+- A ship has no limits of its own, needs no settling, and discharges one grade in each order.
+- An order that's filled just as a tank meets its limit is complete. If both of its tanks meet their
+  limits together, it reports the source's.
+- An order with nothing to move still waits for its turn and for any hold, and ends in the next
+  `advance`, even one of 0 ms.
+- If an order is held for several reasons, it reports a closed valve first, then its start time, and
+  then settling.
