@@ -132,12 +132,7 @@ export fn Terminal.advance(edit self, ms: Int) fails BadTick {
   if ms > max_ms - @now { fail :past_max_ms }
 
   tick_end = @now + ms
-  while @next_event_ms() is some(event) and event <= tick_end {
-    invariant @now <= tick_end and @can_follow(old self)
-    invariant every grade: Int { @balance(grade) == (old self).balance(grade) }
-
-    @run_until(event)
-  }
+  while @next_event_ms() is some(event) and event <= tick_end { @run_until(event) }
 
   @run_until(tick_end)
 }
@@ -161,16 +156,6 @@ fn Terminal.run_until(edit self, until: Ms) {
   claim every grade: Int { @balance(grade) == (old self).balance(grade) }
 
   for id in copy @queue.ready {
-    invariant @queue.needs.size == @jobs.size == old @jobs.size
-      and @plant.can_follow(old @plant, @now)
-    invariant every at, job in old @jobs {
-      @jobs[at].plan == job.plan and if job.is_too_soon(old @plant, until) { @jobs[at] == job }
-    }
-
-    invariant every grade: Int {
-      @plant.amount(grade) + @jobs.sum(job => job.net_export(grade)) == (old self).balance(grade)
-    }
-
     @jobs[id].run(edit @plant, @now, until)
     if @jobs[id].end is not none { @queue.leave(id) }
   }

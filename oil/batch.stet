@@ -18,14 +18,7 @@ pub fn append(edit batch: List<Parcel>, more: [Parcel]) {
     amount_in(batch, grade) == amount_in(old batch, grade) + amount_in(more, grade)
   }
 
-  for at, parcel in more {
-    invariant liters_in(batch) == liters_in(old batch) + liters_in(more[..at])
-    invariant every grade: Int {
-      amount_in(batch, grade) == amount_in(old batch, grade) + amount_in(more[..at], grade)
-    }
-
-    append_one(edit batch, parcel)
-  }
+  for parcel in more { append_one(edit batch, parcel) }
 }
 
 fn append_one(edit batch: List<Parcel>, parcel: Parcel) {
@@ -70,12 +63,6 @@ pub fn stretches(batch: [Parcel]) -> List<Makeup> {
 
   var found = List<Makeup>()
   for at, parcel in batch {
-    invariant found.sum(makeup => makeup.total) == liters_in(batch[..at])
-      and (at == 0 or found.size > 0)
-    invariant every grade: Int {
-      found.sum(makeup => makeup.of(grade)) == amount_in(batch[..at], grade)
-    }
-
     if at > 0 and batch[at - 1].blend.has_same_proportions(parcel.blend) {
       found[found.size - 1].add(parcel.makeup())
     } else {

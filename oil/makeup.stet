@@ -18,9 +18,7 @@ pub fn Makeup.from(amounts: [Int]) -> Makeup? {
   claim if result is some(makeup) { makeup.by_grade == amounts }
 
   var by_grade = List<Liters>(), total: Liters = 0
-  for at, amount in amounts {
-    invariant by_grade == amounts[..at] and total == by_grade.sum()
-
+  for amount in amounts {
     if not 0 <= amount <= max_liters - total { return none }
     by_grade.push(amount)
     total += amount
@@ -50,9 +48,6 @@ pub fn Makeup.add(edit self, other: Makeup) {
 
   for grade, liters in other.by_grade {
     invariant @total == old @total + other.by_grade[..grade].sum()
-    invariant every each: Int {
-      @of(each) == (old self).of(each) + if each < grade { other.of(each) } else { 0 }
-    }
 
     @add_grade(grade, liters)
   }

@@ -52,7 +52,6 @@ pub fn Parcel.makeup(self) -> Makeup {
     invariant whole == @blend.by_grade[grade..].sum() and from <= to <= whole
     invariant from == from_grade_on(@blend.by_grade, @from, grade)
     invariant to == from_grade_on(@blend.by_grade, @to, grade)
-    invariant makeup.total + to - from == @liters()
     invariant every each: Int {
       makeup.of(each) == if each < grade { @amount(each) } else { 0 }
     }

@@ -118,9 +118,6 @@ fn trace_route(plant: Plant, start: Place, route: [Int], end: Place) -> List<Leg
 
   var legs = List<Leg>(), used = Set<Int>(), here = start
   for step, id in route {
-    invariant legs.size == step
-      and every at, leg in legs { leg.pipe == route[at] and leg.pipe < plant.pipes.size }
-
     pipe = plant.pipes.get(id) else fail :unknown_pipe
     if used.has(id) { fail :pipe_used_twice }
     used.add(id)

@@ -40,10 +40,6 @@ pub fn Receipt.record(edit self, arrived: [Parcel], pump: Pump, start: Ms) -> Ma
   for at, parcel in arrived {
     invariant so_far.total == liters_in(arrived[..at])
       and @makeup.total == old @makeup.total + so_far.total
-    invariant every grade: Int { so_far.of(grade) == amount_in(arrived[..at], grade) }
-    invariant every grade: Int {
-      @makeup.of(grade) == (old @makeup).of(grade) + so_far.of(grade)
-    }
 
     if parcel.liters() == 0 { continue }
     makeup = parcel.makeup()

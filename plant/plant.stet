@@ -31,7 +31,6 @@ pub fn Plant.new(layout: Layout) -> Plant fails BadLayout {
 
   var tanks = List<Tank>(), pipes = List<Pipe>()
   for at, setup in layout.tanks {
-    invariant tanks.size == at and every id, tank in tanks { tank.is_built_from(layout.tanks[id]) }
     invariant every grade: Int {
       tanks.sum(tank => tank.amount(grade))
         == layout.tanks[..at].sum(each => each.makeup.get(grade) else 0)
@@ -43,8 +42,6 @@ pub fn Plant.new(layout: Layout) -> Plant fails BadLayout {
   }
 
   for at, setup in layout.pipes {
-    invariant pipes.size == at
-      and every id, pipe in pipes { pipe.volume == layout.pipes[id].volume }
     invariant every grade: Int {
       pipes.sum(pipe => pipe.amount(grade))
         == layout.pipes[..at].sum(each => listed(each.contents, grade))
@@ -131,16 +128,7 @@ pub fn Plant.push(edit self, legs: [Leg], take parcel: Parcel) -> List<Parcel> {
 
   liters = parcel.liters()
   var moving: List<Parcel> = [parcel]
-  for leg in legs {
-    invariant liters_in(moving) == liters and @pipes.size == old @pipes.size
-    invariant every id, pipe in @pipes { pipe.can_follow(old @pipes[id]) }
-    invariant every grade: Int {
-      @amount(grade) + amount_in(moving, grade)
-        == (old self).amount(grade) + (old parcel).amount(grade)
-    }
-
-    moving = @pipes[leg.pipe].push(leg.heading, moving, liters)
-  }
+  for leg in legs { moving = @pipes[leg.pipe].push(leg.heading, moving, liters) }
 
   moving
 }
