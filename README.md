@@ -35,7 +35,8 @@ dist/c/parcels.h describes each type. Each of these names begins with `parcels_T
 
 - Volumes are whole liters and rates are liters an hour, each up to 10^12. Times are milliseconds
   from the start, up to 10^15.
-- Grades are numbered from 0, and you keep their names. A *makeup* has the liters of each grade.
+- Grades are numbered from 0, and you keep their names. There can be 65,535. A *makeup* is a list
+  with the liters of each grade.
 - Orders that share a pipe or a tank run in the order they were placed. Others run side by side.
 - A bad number or route is returned as a failure, and changes nothing. A bad `kind` or a lack of
   memory aborts the process, unless you make the call inside `parcels_TRY`.
