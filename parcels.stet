@@ -91,6 +91,9 @@ export fn Terminal.place_order(edit self, order: Order) -> Int fails BadOrder {
     result == old @jobs.size and @jobs[result].plan.follows(order)
   }
 
+  // **Routes.**
+  claim if succeeds { @jobs[result].plan.is_connected(@plant) }
+
   plan = Plan.new(order, @plant)
   @queue.join(plan.equipment())
   @jobs.push(Job.new(plan))

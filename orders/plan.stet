@@ -2,7 +2,7 @@
 
 import /oil/units { Liters, LitersPerHour, Ms }
 import /plant/pipe { Place }
-import /plant/plant { Leg, Plant }
+import /plant/plant { Leg, Plant, has_no_pipe_twice }
 import ./queue { Equipment }
 
 // A ship that discharges one grade at a berth.
@@ -49,9 +49,12 @@ pub type Plan {
   // A tank is never filled and drawn from by the same order.
   claim if @source is :tank(from) and @destination is :tank(to) { from != to }
   claim if @source is :ship(cargo) { 0 <= cargo.grade <= u16.max_value() }
+  claim not @legs.is_empty() and has_no_pipe_twice(@legs)
 
 pub fn Plan.new(order: Order, plant: Plant) -> Plan fails BadOrder {
-  claim if succeeds { result.fits(plant) and result.follows(order) }
+  claim if succeeds {
+    result.fits(plant) and result.follows(order) and result.is_connected(plant)
+  }
 
   liters = Liters.of(order.liters) else fail :liters_out_of_range
   rate = LitersPerHour.of(order.liters_per_hour) else fail :rate_out_of_range
@@ -87,6 +90,31 @@ pub spec fn Plan.follows(self, order: Order) -> Bool {
     and every at, leg in @legs { leg.pipe == order.route[at] }
 }
 
+pub spec fn Plan.is_connected(self, plant: Plant) -> Bool {
+  start: Place = match @source {
+    :tank(tank) => :tank(tank)
+    :ship(cargo) => :berth(cargo.berth)
+  }
+
+  end: Place = match @destination {
+    :tank(tank) => :tank(tank)
+    :ship(berth) => :berth(berth)
+  }
+
+  leads(plant, start, @legs, end)
+}
+
+// Each leg begins where the one before it ends, and that's never a tank or a berth.
+spec fn leads(plant: Plant, start: Place, legs: [Leg], end: Place) -> Bool {
+  if legs.is_empty() { return start == end }
+  plant.inlet(legs[0]) == start
+    and plant.outlet(legs[legs.size - 1]) == end
+    and every at in 1..legs.size {
+      plant.inlet(legs[at]) == plant.outlet(legs[at - 1])
+        and plant.inlet(legs[at]) is some(:junction(_))
+    }
+}
+
 // What it has to have to itself. A berth can serve several lines at once.
 pub fn Plan.equipment(self) -> List<Equipment> {
   var equipment = @legs.map(leg => Equipment.pipe(leg.pipe))
@@ -116,8 +144,15 @@ fn trace_route(plant: Plant, start: Place, route: [Int], end: Place) -> List<Leg
       and every at, leg in result { leg.pipe == route[at] and leg.pipe < plant.pipes.size }
   }
 
+  claim if succeeds {
+    leads(plant, start, result, end) and has_no_pipe_twice(result)
+  }
+
   var legs = List<Leg>(), used = Set<Int>(), here = start
   for step, id in route {
+    invariant legs.size == step and leads(plant, start, legs, here) and has_no_pipe_twice(legs)
+    invariant every leg in legs { used.has(leg.pipe) }
+
     pipe = plant.pipes.get(id) else fail :unknown_pipe
     if used.has(id) { fail :pipe_used_twice }
     used.add(id)

@@ -1,5 +1,5 @@
 import /oil/units { max_liters, max_ms }
-import /sample { layout, loading }
+import /sample { layout, loading, pipe_of }
 
 fn plan(order: Order) -> Plan { Plan.new(order, Plant.new(layout)) }
 
@@ -26,6 +26,20 @@ test "a route can't go through a tank" {
     destination: :ship(1),
     route: [0, 2, 4],
   }) fails :route_not_connected
+}
+
+test "a route can't go through a berth" {
+  var looped = layout
+  looped.pipes.push(pipe_of(:berth(0), :tank(2), [0, 0, 200]))
+  plant = Plant.new(looped)
+
+  filling = Order { ..loading, destination: :tank(2), route: [0, 3, 5] }
+  expect Plan.new(filling, plant) fails :route_not_connected
+
+  // Each side of the berth is a good route by itself.
+  discharge = Order { ..filling, source: :ship(Cargo { berth: 0, grade: 0 }), route: [5] }
+  expect Plan.new(loading, plant) succeeds
+  expect Plan.new(discharge, plant) succeeds
 }
 
 test "an order's ends have to exist, and differ" {

@@ -42,7 +42,7 @@ pub type Pipe {
   claim liters_in(@parcels) == @volume
 
 pub fn Pipe.new(setup: PipeSetup, grade_count: Size, tank_count: Size) -> Pipe fails PipeProblem {
-  claim if succeeds { result.volume == setup.volume }
+  claim if succeeds { result.is_built_from(setup) and result.is_open }
   claim if succeeds {
     every grade: Int { result.amount(grade) == listed(setup.contents, grade) }
   }
@@ -77,6 +77,10 @@ pub fn Pipe.new(setup: PipeSetup, grade_count: Size, tank_count: Size) -> Pipe f
   }
 }
 
+pub spec fn Pipe.is_built_from(self, setup: PipeSetup) -> Bool {
+  @first_end == setup.first_end and @second_end == setup.second_end and @volume == setup.volume
+}
+
 // The liters of a grade in a list of parcels, in the form that a caller gives and gets.
 pub spec fn listed(contents: [List<Int>], grade: Int) -> Int {
   contents.sum(amounts => amounts.get(grade) else 0)
@@ -97,7 +101,9 @@ pub fn Pipe.contents(self) -> List<Parcel> {
 
 // Says what any amount of pumping may do to a pipe.
 pub spec fn Pipe.can_follow(self, earlier: Pipe) -> Bool {
-  @volume == earlier.volume
+  @first_end == earlier.first_end
+    and @second_end == earlier.second_end
+    and @volume == earlier.volume
     and @is_open == earlier.is_open
     // **Valves.**
     and (@is_open or self == earlier)

@@ -4,7 +4,7 @@ import /oil/batch { amount_in, liters_in }
 import /oil/makeup { Makeup }
 import /oil/parcel { Parcel }
 import /oil/units { Liters, Ms }
-import ./pipe { Heading, Pipe, PipeProblem, PipeSetup, listed }
+import ./pipe { Heading, Pipe, PipeProblem, PipeSetup, Place, listed }
 import ./tank { Tank, TankProblem, TankSetup }
 
 // A terminal as the rehearsal begins. Grades, tanks and pipes are each numbered from 0.
@@ -16,6 +16,12 @@ pub type BadLayout = tank(BadTank) | pipe(BadPipe)
 
 // One pipe of a route, and the way that oil goes through it.
 pub data Leg { pipe: Size, heading: Heading }
+
+pub spec fn has_no_pipe_twice(legs: [Leg]) -> Bool {
+  every later in 0..legs.size {
+    every earlier in 0..later { legs[earlier].pipe != legs[later].pipe }
+  }
+}
 
 pub type Plant {
   pub readonly grade_count: u16,
@@ -60,7 +66,18 @@ pub spec fn Plant.is_built_from(self, layout: Layout) -> Bool {
     and @tanks.size == layout.tanks.size
     and @pipes.size == layout.pipes.size
     and (every id, tank in @tanks { tank.is_built_from(layout.tanks[id]) })
-    and (every id, pipe in @pipes { pipe.volume == layout.pipes[id].volume })
+    and (every id, pipe in @pipes { pipe.is_built_from(layout.pipes[id]) })
+}
+
+// Where oil enters a leg, or none if there's no such pipe.
+pub spec fn Plant.inlet(self, leg: Leg) -> Place? {
+  pipe = try @pipes.get(leg.pipe)
+  if leg.heading is :forward { pipe.first_end } else { pipe.second_end }
+}
+
+pub spec fn Plant.outlet(self, leg: Leg) -> Place? {
+  pipe = try @pipes.get(leg.pipe)
+  if leg.heading is :forward { pipe.second_end } else { pipe.first_end }
 }
 
 // The liters of a grade in all the tanks and pipes.

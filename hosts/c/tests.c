@@ -99,6 +99,10 @@ static bool is_held(parcels_Status status, parcels_Hold hold) {
   return status.kind == parcels_Status_held && status.held == hold;
 }
 
+static bool is_not_connected(parcels_IntOrBadOrder placed) {
+  return placed.kind == parcels_IntOrBadOrder_failed && placed.failed == parcels_BadOrder_route_not_connected;
+}
+
 static void test_forecast_of_a_delivery(void) {
   parcels_Terminal terminal = new_terminal(), ahead;
   EXPECT(place(&terminal, 0, ship, jetty_route, 9000).ok == 0);
@@ -142,6 +146,26 @@ static void test_valves_and_canceling(void) {
   parcels_drop_Terminal(&terminal);
 }
 
+// Tank 0 has a pipe to berth 7, and so does tank 1, which also has one to tank 2.
+static void test_routes_pass_only_through_junctions(void) {
+  int64_t light[GRADES] = {[LIGHT] = 200};
+  parcels_IntList makeup = {light, GRADES, 0};
+  parcels_TankSetup tank = {.high_limit = 1000, .makeup = makeup}, tanks[] = {tank, tank, tank};
+  parcels_Place berth = {.kind = parcels_Place_berth, .berth = 7};
+  parcels_PipeSetup pipes[] = {
+    {{.kind = parcels_Place_tank, .tank = 0}, berth, 200, {&makeup, 1, 0}},
+    {berth, {.kind = parcels_Place_tank, .tank = 1}, 200, {&makeup, 1, 0}},
+    {{.kind = parcels_Place_tank, .tank = 1}, {.kind = parcels_Place_tank, .tank = 2}, 200, {&makeup, 1, 0}},
+  };
+
+  parcels_TerminalOrBadLayout made = parcels_Terminal_new(&(parcels_Layout){GRADES, {tanks, 3, 0}, {pipes, 3, 0}});
+  EXPECT(made.kind == parcels_TerminalOrBadLayout_ok);
+  EXPECT(is_not_connected(place(&made.ok, 0, tank_1, (int64_t[]){0, 1}, 100)));  // By way of the berth.
+  EXPECT(is_not_connected(place(&made.ok, 2, ship, (int64_t[]){2, 1}, 100)));  // By way of tank 1.
+  EXPECT(!parcels_Terminal_delivery(&made.ok, 0).is_some);
+  parcels_drop_Terminal(&made.ok);
+}
+
 static void test_bad_numbers_fail_and_do_not_abort(void) {
   parcels_Terminal terminal = new_terminal();
   int64_t numbers[] = {INT64_MIN, -1, INT64_MAX};
@@ -164,6 +188,7 @@ int main(void) {
   test_forecast_of_a_delivery();
   test_high_limit_and_settling();
   test_valves_and_canceling();
+  test_routes_pass_only_through_junctions();
   test_bad_numbers_fail_and_do_not_abort();
   puts("The C tests passed.");
 }
