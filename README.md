@@ -47,6 +47,9 @@ dist/c/parcels.h describes each type. Each of these names begins with `parcels_T
 
 ## What's proved
 
+The parcels.h that `stet release` writes lists each export's claims, and all of them as proved.
+`stet build` doesn't run the prover, so a header from it calls the same claims "not proved".
+
 - **No liter of any grade is made or lost.** What's in the tanks and pipes, plus what ships received,
   less what ships sent, stays what the layout gave. The makeups that C reads are those same amounts,
   and a ship sends only the grade that its order names.

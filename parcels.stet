@@ -14,12 +14,18 @@ import ./plant/pipe { listed }
 import ./plant/plant { BadLayout, Layout, Plant }
 
 // A terminal in the middle of a rehearsal.
-pub type Terminal { plant: Plant, jobs: List<Job>, queue: Queue, now: Ms }
+pub type Terminal {
+  // What it began with.
+  layout: ProofOnly<Layout>,
+  plant: Plant,
+  jobs: List<Job>,
+  queue: Queue,
+  now: Ms,
+}
+  claim @plant.is_built_from(@layout)
   claim @queue.needs.size == @jobs.size and every job in @jobs { job.plan.fits(@plant) }
   // **Conservation.**
-  claim every pub method {
-    every grade: Int { @balance(grade) == (old self).balance(grade) }
-  }
+  claim every grade: Int { @balance(grade) == @layout.amount(grade) }
 
 // The liters of a grade in the tanks and pipes, plus those that ships have taken away, less those
 // that ships have brought.
@@ -74,17 +80,22 @@ pub type BadCommand = unknown_pipe | unknown_order | already_ended
 
 // Begins a rehearsal, at time 0, with every valve open.
 export fn Terminal.new(layout: Layout) -> Terminal fails BadLayout {
-  claim if succeeds { result.plant.is_built_from(layout) }
   claim if succeeds {
-    every grade: Int { result.balance(grade) == layout.amount(grade) }
+    result.layout == layout and result.now == 0 and result.jobs.is_empty()
   }
 
-  Terminal { plant: Plant.new(layout), jobs: [], queue: Queue.new(), now: 0 }
+  Terminal {
+    layout: proof_only(layout),
+    plant: Plant.new(layout),
+    jobs: [],
+    queue: Queue.new(),
+    now: 0,
+  }
 }
 
 // Puts an order in the queue, and returns its number. Orders are numbered from 0.
 export fn Terminal.place_order(edit self, order: Order) -> Int fails BadOrder {
-  claim @plant == old @plant
+  claim @layout == old @layout and @plant == old @plant and @now == old @now
   claim if fails {
     identical(self, old self)
   } else {
@@ -102,7 +113,8 @@ export fn Terminal.place_order(edit self, order: Order) -> Int fails BadOrder {
 
 // Ends an order now. What it has pumped stays where it is.
 export fn Terminal.cancel_order(edit self, order: Int) fails BadCommand {
-  claim @plant == old @plant and if fails { identical(self, old self) }
+  claim @layout == old @layout and @plant == old @plant and @now == old @now
+  claim if fails { identical(self, old self) }
 
   edit job = @jobs.get(order) else fail :unknown_order
   if job.end is not none { fail :already_ended }
@@ -113,6 +125,7 @@ export fn Terminal.cancel_order(edit self, order: Int) fails BadCommand {
 // Opens or closes a pipe. While it's closed, an order that goes through it pauses, and keeps its
 // place in the queue.
 export fn Terminal.set_valve(edit self, pipe: Int, is_open: Bool) fails BadCommand {
+  claim identical(self, Terminal { ..old self, plant: @plant })
   claim @plant.tanks == old @plant.tanks and @plant.pipes.size == old @plant.pipes.size
   claim every id, each in @plant.pipes { each.volume == old @plant.pipes[id].volume }
   claim if fails { identical(self, old self) } else { @plant.pipes[pipe].is_open == is_open }
@@ -142,7 +155,8 @@ export fn Terminal.advance(edit self, ms: Int) fails BadTick {
 
 // Says what the passing of time may do to a terminal.
 spec fn Terminal.can_follow(self, earlier: Terminal) -> Bool {
-  @now >= earlier.now
+  @layout == earlier.layout
+    and @now >= earlier.now
     and @plant.can_follow(earlier.plant, earlier.now)
     and @jobs.size == earlier.jobs.size
     and every id, job in earlier.jobs {
@@ -156,7 +170,6 @@ spec fn Terminal.can_follow(self, earlier: Terminal) -> Bool {
 fn Terminal.run_until(edit self, until: Ms) {
   proved require @now <= until
   claim @now == until and @can_follow(old self)
-  claim every grade: Int { @balance(grade) == (old self).balance(grade) }
 
   for id in copy @queue.ready {
     @jobs[id].run(edit @plant, @now, until)
