@@ -8,6 +8,8 @@ import /plant/plant { Layout }
 import /plant/tank { TankSetup }
 
 pub const grade_count = 3
+const million = 1_000_000
+const hour = 3_600_000
 
 pub type Step = place(Order) | cancel(Int) | set_valve(Int, Bool) | advance(Int)
 pub data Rehearsal { layout: Layout, steps: List<Step> }
@@ -43,6 +45,51 @@ pub fn rehearsal(seed: u32, unit: Int) -> Rehearsal {
   for pipe in 0..pipe_count { steps.push(:set_valve(pipe, true)) }
   steps.push(:advance(300))
   Rehearsal { layout, steps }
+}
+
+// The same kind of rehearsal with a real terminal's numbers, none of them round. Tanks hold tens of
+// millions of liters, pumps move millions an hour, and it lasts for days.
+pub fn real_rehearsal(seed: u32) -> Rehearsal {
+  var script = rehearsal(seed, 1), rng = random.new(~seed)
+  for edit tank in script.layout.tanks {
+    tank.makeup = uneven_makeup(edit rng, 30 * million)
+    tank.high_limit = tank.makeup.sum() + rng.below(60 * million)
+    tank.low_limit = min(rng.below(5 * million), tank.high_limit)
+    tank.settling_ms = rng.below(6 * hour)
+    tank.settling_left_ms = rng.below(2) * rng.below(8 * hour)
+  }
+
+  for edit pipe in script.layout.pipes {
+    pipe.contents = List.filled_by(1 + rng.below(3), _ => uneven_makeup(edit rng, million))
+    pipe.volume = pipe.contents.sum(makeup => makeup.sum())
+  }
+
+  for edit step in script.steps {
+    if step is :place(order) {
+      step = :place(Order {
+        ..order,
+        // Some are too small to flush their line.
+        liters: rng.below(if rng.below(4) == 0 { 2 * million } else { 40 * million }),
+        liters_per_hour: million / 2 + rng.below(15 * million),
+        not_before_ms: rng.below(2) * rng.below(24 * hour),
+      })
+    } else if step is :advance(_) {
+      step = :advance(some_tick(edit rng))
+    }
+  }
+
+  script.steps.push(:advance(100 * hour))
+  script
+}
+
+// Returns a tick of seconds, of minutes or of hours.
+pub fn some_tick(edit rng: Rng) -> Int {
+  1000 + rng.below([5000, hour / 4, 4 * hour][rng.below(3)])
+}
+
+// Each grade is missing, a trace, or up to `most` liters.
+fn uneven_makeup(edit rng: Rng, most: Int) -> List<Int> {
+  List.filled_by(grade_count, _ => rng.below([1, 1000, most, most][rng.below(4)]))
 }
 
 pub fn take_step(edit terminal: Terminal, step: Step) {

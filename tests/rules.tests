@@ -1,9 +1,10 @@
 // Checks the rules in NOTES.md over whole rehearsals, by what a caller can see.
 
+import random
 import /orders/plan { Order }
 import /parcels { Delivery, PipeState, TankState, Terminal }
 import /plant/plant { Layout }
-import ./rehearsals { grade_count, pipe_count, rehearsal, take_step }
+import ./rehearsals { grade_count, pipe_count, real_rehearsal, rehearsal, some_tick, take_step }
 
 test "the length of the ticks changes nothing" (seed: u32) {
   script = rehearsal(seed, 1)
@@ -20,8 +21,43 @@ test "the length of the ticks changes nothing" (seed: u32) {
   }
 }
 
+test "the length of the ticks changes nothing at a real terminal's size" (seed: u32) {
+  script = real_rehearsal(seed)
+  var rng = random.new(seed)
+  var long = Terminal.new(script.layout), uneven = long.snapshot(), by_event = long.snapshot()
+  for step in script.steps {
+    take_step(edit long, step)
+    if step is :advance(_) {
+      end = long.now_ms()
+      while uneven.now_ms() < end {
+        uneven.advance(min(some_tick(edit rng), end - uneven.now_ms()))
+      }
+
+      advance_around_events(edit by_event, end)
+    } else {
+      take_step(edit uneven, step)
+      take_step(edit by_event, step)
+    }
+
+    expected = readings(long)
+    expect readings(uneven) == expected
+    expect readings(by_event) == expected
+  }
+}
+
+// Ends a tick just before, right at and just after each time that an order starts or ends.
+fn advance_around_events(edit terminal: Terminal, end: Int) {
+  while terminal.next_event_ms() is some(event) and event <= end {
+    for time in event - 1..=event + 1 {
+      if terminal.now_ms() <= time <= end { terminal.advance(time - terminal.now_ms()) }
+    }
+  }
+
+  terminal.advance(end - terminal.now_ms())
+}
+
 test "what a caller reads adds up to the same liters of each grade" (seed: u32) {
-  script = rehearsal(seed, 1)
+  script = if each(false, true) { real_rehearsal(seed) } else { rehearsal(seed, 1) }
   var terminal = Terminal.new(script.layout), orders = List<Order>()
   opening = totals(terminal, script.layout, orders)
   for step in script.steps {

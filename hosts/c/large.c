@@ -1,6 +1,7 @@
 // Runs rehearsals far larger than a real terminal's, checks their totals, and prints their times.
 #include <stdio.h>
 #include <stdlib.h>
+#include <string.h>
 #include <time.h>
 #include "parcels.h"
 
@@ -109,6 +110,50 @@ static void many_orders(void) { run_random_orders(ORDERS, 100000000, 10000000, p
 static void short_ticks(void) { run_random_orders(200, 100000000, 10000000, 1000); }
 static void largest_numbers(void) { run_random_orders(1000, parcels_max_liters, parcels_max_liters, 3600000); }
 
+static bool is_same_makeup(parcels_IntList a, parcels_IntList b) {
+  return a.size == b.size && memcmp(a.data, b.data, a.size * sizeof *a.data) == 0;
+}
+
+static void expect_same_delivery(const parcels_Terminal *a, const parcels_Terminal *b, int64_t order) {
+  parcels_DeliveryOrNone found[] = {parcels_Terminal_delivery(a, order), parcels_Terminal_delivery(b, order)};
+  const parcels_Delivery *x = &found[0].value, *y = &found[1].value;
+  expect(x->status.kind == parcels_Status_ended && y->status.kind == parcels_Status_ended, "every order ends");
+  expect(x->status.ended.at_ms == y->status.ended.at_ms && x->status.ended.reason == y->status.ended.reason,
+         "ticks change no ending");
+  expect(is_same_makeup(x->sent, y->sent) && x->arrivals.size == y->arrivals.size, "ticks change no delivery");
+  for (size_t at = 0; at < x->arrivals.size; at++) {
+    parcels_Arrival first = x->arrivals.data[at], second = y->arrivals.data[at];
+    expect(first.at_ms == second.at_ms && is_same_makeup(first.makeup, second.makeup), "ticks change no arrival");
+  }
+
+  parcels_drop_DeliveryOrNone(&found[0]);
+  parcels_drop_DeliveryOrNone(&found[1]);
+}
+
+// Blends uneven amounts among a few tanks for days, in one tick and then in steady ones.
+static void any_tick_length(void) {
+  enum { COUNT = 60, PLACES = 8 };
+  const int64_t places[PLACES] = {0, 1, 2, 3, 4, 5, TANKS, TANKS + 1}, ticks[] = {1000, 59999, 3 * 3600000};
+  parcels_Terminal start = build_terminal(79999993, 912347), at_once, ticked;
+  for (int id = 0; id < COUNT; id++) {
+    int64_t from = below(PLACES), to = (from + 1 + below(PLACES - 1)) % PLACES;
+    int64_t liters = below(40000000), rate = 2000000 + below(13000000);
+    place(&start, places[from], places[to], liters, rate);
+  }
+
+  parcels_Terminal_snapshot(&start, &at_once);
+  run_to_the_end(&at_once, parcels_max_ms);
+  for (int at = 0; at < 3; at++) {
+    parcels_Terminal_snapshot(&start, &ticked);
+    run_to_the_end(&ticked, ticks[at]);
+    for (int id = 0; id < COUNT; id++) expect_same_delivery(&at_once, &ticked, id);
+    parcels_drop_Terminal(&ticked);
+  }
+
+  parcels_drop_Terminal(&at_once);
+  parcels_drop_Terminal(&start);
+}
+
 // Fills a jetty line with small parcels, and flushes them all out to a ship.
 static void crowded_line(void) {
   enum { PARCELS = 10000, LITERS = 10 };
@@ -146,4 +191,5 @@ int main(void) {
   timed("the largest volumes and rates", largest_numbers);
   timed("10,000 parcels in each of two pipes", crowded_line);
   timed("100,000 orders canceled, newest first", cancel_a_long_queue);
+  timed("60 uneven orders in ticks of a second, a minute and hours", any_tick_length);
 }
