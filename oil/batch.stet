@@ -1,13 +1,21 @@
 // Parcels that lie one behind another, with the leading one first.
 
 import ./makeup { Makeup }
-import ./parcel { Parcel }
+import ./parcel { Liter, Parcel, amount_in_row }
 import ./units { Liters, max_liters }
 
 pub spec fn liters_in(batch: [Parcel]) -> Int { batch.sum(parcel => parcel.liters()) }
 
 pub spec fn amount_in(batch: [Parcel], grade: Int) -> Int {
   batch.sum(parcel => parcel.amount(grade))
+}
+
+// A batch's liters one by one, with the leading one first.
+pub spec fn row_of(batch: [Parcel]) -> [Liter] {
+  claim result.size == liters_in(batch)
+
+  last = batch.last() else return []
+  row_of(batch[..batch.size - 1]) + last.row()
 }
 
 // Puts more oil behind a batch. A parcel that a tick cut in two becomes one again, so the number of
@@ -18,6 +26,8 @@ pub fn append(edit batch: List<Parcel>, more: [Parcel]) {
     amount_in(batch, grade) == amount_in(old batch, grade) + amount_in(more, grade)
   }
 
+  claim row_of(batch) == row_of(old batch) + row_of(more)
+
   for parcel in more { append_one(edit batch, parcel) }
 }
 
@@ -26,6 +36,8 @@ fn append_one(edit batch: List<Parcel>, parcel: Parcel) {
   claim every grade: Int {
     amount_in(batch, grade) == amount_in(old batch, grade) + parcel.amount(grade)
   }
+
+  claim row_of(batch) == row_of(old batch) + parcel.row()
 
   if parcel.liters() == 0 { return }
   if batch.is_empty() or not batch[batch.size - 1].rejoin(parcel) { batch.push(parcel) }
@@ -39,6 +51,8 @@ pub fn cut(edit batch: List<Parcel>, liters: Liters) -> List<Parcel> {
     amount_in(result, grade) + amount_in(batch, grade) == amount_in(old batch, grade)
   }
 
+  claim row_of(result) + row_of(batch) == row_of(old batch)
+
   var whole_parcels: Size = 0, left = liters
   while whole_parcels < batch.size and batch[whole_parcels].liters() <= left {
     invariant whole_parcels <= batch.size and liters_in(batch[..whole_parcels]) + left == liters
@@ -49,7 +63,18 @@ pub fn cut(edit batch: List<Parcel>, liters: Liters) -> List<Parcel> {
 
   var front = copy batch[..whole_parcels]
   batch.remove_range(0, whole_parcels)
-  if left > 0 { front.push(batch[0].cut(left)) }
+  prove front + batch == old batch
+  proof rows_join(front, batch)
+  if left > 0 {
+    spec uncut = batch
+    spec whole = front
+    front.push(batch[0].cut(left))
+    prove batch[1..] == uncut[1..]
+    proof row_from_front(uncut)
+    proof row_from_front(batch)
+    prove row_of(front) == row_of(whole) + front[front.size - 1].row()
+  }
+
   front
 }
 
@@ -71,4 +96,31 @@ pub fn stretches(batch: [Parcel]) -> List<Makeup> {
   }
 
   found
+}
+
+proof fn rows_join(front: [Parcel], back: [Parcel]) {
+  claim row_of(front + back) == row_of(front) + row_of(back)
+
+  if not back.is_empty() {
+    rows_join(front, back[..back.size - 1])
+    prove (front + back)[..front.size + back.size - 1] == front + back[..back.size - 1]
+  }
+}
+
+proof fn row_from_front(batch: [Parcel]) {
+  require not batch.is_empty()
+  claim row_of(batch) == batch[0].row() + row_of(batch[1..])
+
+  rows_join([batch[0]], batch[1..])
+  prove [batch[0]] + batch[1..] == batch
+}
+
+// A row has the same liters of each grade as its batch, so a claim about rows decides makeups too.
+pub proof fn row_adds_up(batch: [Parcel], grade: Int) {
+  claim amount_in_row(row_of(batch), grade) == amount_in(batch, grade)
+
+  if batch.last() is some(last) {
+    row_adds_up(batch[..batch.size - 1], grade)
+    parcel.row_adds_up(last, grade)
+  }
 }

@@ -32,6 +32,35 @@ pub spec fn Parcel.amount(self, grade: Int) -> Int {
   among_first(@blend.by_grade, @to, grade) - among_first(@blend.by_grade, @from, grade)
 }
 
+// One liter, named by its blend and its place in that blend's line, which decide its grade.
+pub spec data Liter { blend: Makeup, at: Int }
+
+// This is 1 for the liter's own grade, and 0 for the others.
+pub spec fn Liter.amount(self, grade: Int) -> Int {
+  among_first(@blend.by_grade, @at + 1, grade) - among_first(@blend.by_grade, @at, grade)
+}
+
+pub spec fn amount_in_row(row: [Liter], grade: Int) -> Int { row.sum(liter => liter.amount(grade)) }
+
+// The parcel's liters one by one, in the order that they're cut off.
+pub spec fn Parcel.row(self) -> [Liter] {
+  claim result.size == @liters()
+
+  row_between(@blend, @from, @to)
+}
+
+spec fn row_between(blend: Makeup, from: Int, to: Int) -> [Liter] {
+  decreases to - from
+  claim result.size == max(to - from, 0)
+  claim every at, liter in result { liter == Liter { blend, at: from + at } }
+
+  if to <= from {
+    []
+  } else {
+    row_between(blend, from, to - 1) + [Liter { blend, at: to - 1 }]
+  }
+}
+
 pub fn Parcel.new(take blend: Makeup) -> Parcel {
   claim result.liters() == blend.total
   claim every grade: Int { result.amount(grade) == blend.of(grade) }
@@ -84,6 +113,7 @@ pub fn Parcel.cut(edit self, liters: Liters) -> Parcel {
   }
 
   claim every grade: Int { result.amount(grade) >= 0 and @amount(grade) >= 0 }
+  claim result.row() + @row() == (old self).row()
 
   front = Parcel { blend: @blend, from: @from, to: @from + liters }
   @from += liters
@@ -101,6 +131,8 @@ pub fn Parcel.rejoin(edit self, next: Parcel) -> Bool {
     @amount(grade) == (old self).amount(grade) + if result { next.amount(grade) } else { 0 }
   }
 
+  claim @row() == if result { (old self).row() + next.row() } else { (old self).row() }
+
   if @to != next.from or @blend != next.blend { return false }
   @to = next.to
   true
@@ -115,4 +147,19 @@ proof fn ends_of_line(blend: [Liters], last: Int) {
   }
 
   if last > 0 { ends_of_line(blend, last - 1) }
+}
+
+pub proof fn row_adds_up(parcel: Parcel, grade: Int) {
+  claim amount_in_row(parcel.row(), grade) == parcel.amount(grade)
+
+  range_adds_up(parcel.blend, parcel.from, parcel.to, grade)
+}
+
+proof fn range_adds_up(blend: Makeup, from: Int, to: Int, grade: Int) {
+  require from <= to
+  decreases to - from
+  claim amount_in_row(row_between(blend, from, to), grade)
+    == among_first(blend.by_grade, to, grade) - among_first(blend.by_grade, from, grade)
+
+  if from < to { range_adds_up(blend, from, to - 1, grade) }
 }

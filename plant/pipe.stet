@@ -1,8 +1,8 @@
 // A pipe, which is always full. Pushing oil in at one end pushes as much out of the other.
 
-import /oil/batch { amount_in, liters_in }
+import /oil/batch { amount_in, liters_in, row_of }
 import /oil/makeup { Makeup }
-import /oil/parcel { Parcel }
+import /oil/parcel { Liter, Parcel }
 import /oil/units { Liters }
 
 // Which way oil moves. Forward is from a pipe's first end to its second.
@@ -88,10 +88,19 @@ pub spec fn listed(contents: [List<Int>], grade: Int) -> Int {
 
 pub spec fn Pipe.amount(self, grade: Int) -> Int { amount_in(@parcels, grade) }
 
+// The parcels in the order that they'd come out, if oil moved with `heading`.
+pub spec fn Pipe.lineup(self, heading: Heading) -> [Parcel] {
+  if heading == @heading { @parcels } else { @parcels.reversed() }
+}
+
+pub spec fn Pipe.row(self, heading: Heading) -> [Liter] { row_of(@lineup(heading)) }
+
 // Returns the parcels from the pipe's first end to its second.
 pub fn Pipe.contents(self) -> List<Parcel> {
   claim liters_in(result) == @volume
     and every grade: Int { amount_in(result, grade) == @amount(grade) }
+
+  claim result == @lineup(:backward) and result.reversed() == @lineup(:forward)
 
   match @heading {
     :forward => @parcels.reversed()
@@ -123,6 +132,9 @@ pub fn Pipe.push(edit self, heading: Heading, incoming: [Parcel], liters: Liters
     @amount(grade) + amount_in(result, grade)
       == (old self).amount(grade) + amount_in(incoming, grade)
   }
+
+  // **Order.** What was in the pipe comes out first, and the new oil lies behind what's left.
+  claim row_of(result) + @row(heading) == (old self).row(heading) + row_of(incoming)
 
   if heading != @heading {
     @parcels.reverse()
