@@ -1,7 +1,7 @@
 // Parcels that lie one behind another, with the leading one first.
 
 import ./makeup { Makeup }
-import ./parcel { Liter, Parcel, amount_in_row }
+import ./parcel { Liter, Parcel }
 import ./units { Liters, max_liters }
 
 pub spec fn liters_in(batch: [Parcel]) -> Int { batch.sum(parcel => parcel.liters()) }
@@ -113,14 +113,4 @@ proof fn row_from_front(batch: [Parcel]) {
 
   rows_join([batch[0]], batch[1..])
   prove [batch[0]] + batch[1..] == batch
-}
-
-// A row has the same liters of each grade as its batch, so a claim about rows decides makeups too.
-pub proof fn row_adds_up(batch: [Parcel], grade: Int) {
-  claim amount_in_row(row_of(batch), grade) == amount_in(batch, grade)
-
-  if batch.last() is some(last) {
-    row_adds_up(batch[..batch.size - 1], grade)
-    parcel.row_adds_up(last, grade)
-  }
 }

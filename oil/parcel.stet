@@ -149,10 +149,10 @@ proof fn ends_of_line(blend: [Liters], last: Int) {
   if last > 0 { ends_of_line(blend, last - 1) }
 }
 
-pub proof fn row_adds_up(parcel: Parcel, grade: Int) {
-  claim amount_in_row(parcel.row(), grade) == parcel.amount(grade)
+pub proof fn Parcel.row_adds_up(self, grade: Int) {
+  claim amount_in_row(@row(), grade) == @amount(grade)
 
-  range_adds_up(parcel.blend, parcel.from, parcel.to, grade)
+  range_adds_up(@blend, @from, @to, grade)
 }
 
 proof fn range_adds_up(blend: Makeup, from: Int, to: Int, grade: Int) {

@@ -1,9 +1,9 @@
 // An order as it's carried out.
 
 import /oil/makeup { Makeup }
-import /oil/parcel { Parcel }
+import /oil/parcel { Liter, Parcel }
 import /oil/units { Liters, Ms }
-import /plant/plant { Plant }
+import /plant/plant { Plant, row_along }
 import ./plan { Plan }
 import ./pump { Pump }
 import ./receipt { Receipt }
@@ -54,6 +54,20 @@ pub fn Job.new(take plan: Plan) -> Job {
 pub spec fn Job.net_export(self, grade: Int) -> Int {
   (if @plan.destination is :ship(_) { @receipt.makeup.of(grade) } else { 0 })
     - (if @plan.source is :ship(_) { @sent.of(grade) } else { 0 })
+}
+
+// The liters that it has delivered, and then those that lie along its route, from the far end back.
+pub spec fn Job.stream(self, plant: Plant) -> [Liter] {
+  @receipt.row() + row_along(plant.pipes, @plan.legs)
+}
+
+// The liters that are still at its source, in the order that they'd leave.
+spec fn Job.supply(self, plant: Plant) -> [Liter] {
+  if @plan.source is :tank(id) and plant.tanks.get(id) is some(tank) {
+    tank.oil.row()
+  } else {
+    @cargo.row()
+  }
 }
 
 // This would load a ship from a tank that's still settling at `time`.
@@ -142,6 +156,10 @@ pub fn Job.run(edit self, edit plant: Plant, now: Ms, until: Ms) {
 
   claim 0 <= @sent.total - old @sent.total <= (old @pump).flow(until - now)
 
+  // **Order.** New oil joins the stream at the back, so what was in the line is delivered first.
+  claim @stream(plant)
+    == (old self).stream(old plant) + (old self).supply(old plant)[..@sent.total - old @sent.total]
+
   // **Limits.** It pumps at its full rate until it meets a reason to end, and then gives that one.
   claim if old @end is none and (old self).hold(old plant, now) is none {
     match @end {
@@ -183,6 +201,7 @@ spec fn Job.has_met(self, reason: Ending, plant: Plant) -> Bool {
 fn Job.move(edit self, edit plant: Plant, liters: Liters, now: Ms, last_liter_at: Ms) {
   proved require @plan.fits(plant) and @is_route_open(plant)
   proved require 0 < liters <= @next_stop(plant).0 and now <= last_liter_at
+  claim @stream(plant) == (old self).stream(old plant) + (old self).supply(old plant)[..liters]
 
   parcel = match @plan.source {
     :tank(id) => plant.draw(id, liters)

@@ -1,8 +1,8 @@
 // The record of what an order has brought to its destination, and of when the grade changed.
 
-import /oil/batch { amount_in, liters_in }
+import /oil/batch { amount_in, liters_in, row_of }
 import /oil/makeup { Makeup }
-import /oil/parcel { Parcel }
+import /oil/parcel { Liter, Parcel, amount_in_row }
 import /oil/units { Liters, Ms, max_liters }
 import ./pump { Pump }
 
@@ -13,6 +13,38 @@ pub type Stretch {
   pub readonly makeup: Makeup,
   // Grades are compared by this, since `makeup` is rounded to whole liters.
   blend: Makeup,
+  // Its liters, in the order that they arrived.
+  pub readonly row: ProofOnly<List<Liter>>,
+}
+  claim @row.size == @makeup.total
+  claim every grade: Int { @makeup.of(grade) == amount_in_row(@row, grade) }
+
+fn Stretch.new(parcel: Parcel, at_ms: Int) -> Stretch {
+  claim result.row == parcel.row() and result.at_ms == at_ms
+  claim every grade: Int { result.makeup.of(grade) == parcel.amount(grade) }
+
+  prove every grade: Int { amount_in_row(parcel.row(), grade) == parcel.amount(grade) } by {
+    parcel.row_adds_up(grade)
+  }
+
+  Stretch { at_ms, makeup: parcel.makeup(), blend: parcel.blend, row: proof_only(parcel.row()) }
+}
+
+fn Stretch.extend(edit self, next: Stretch) {
+  proved require @makeup.total + next.makeup.total <= max_liters
+  claim @row == old @row + next.row and @at_ms == old @at_ms
+  claim every grade: Int {
+    @makeup.of(grade) == (old @makeup).of(grade) + next.makeup.of(grade)
+  }
+
+  @makeup.add(next.makeup)
+  @row = proof_only(@row + next.row)
+}
+
+// The liters of some stretches, in the order that they arrived.
+pub spec fn row_through(stretches: [Stretch]) -> [Liter] {
+  last = stretches.last() else return []
+  row_through(stretches[..stretches.size - 1]) + last.row
 }
 
 pub type Receipt { pub readonly makeup: Makeup, pub readonly stretches: List<Stretch> }
@@ -22,10 +54,12 @@ pub type Receipt { pub readonly makeup: Makeup, pub readonly stretches: List<Str
   }
 
 pub fn Receipt.new() -> Receipt {
-  claim result.makeup.total == 0
+  claim result.makeup.total == 0 and result.row().is_empty()
 
   Receipt { makeup: Makeup.empty(), stretches: [] }
 }
+
+pub spec fn Receipt.row(self) -> [Liter] { row_through(@stretches) }
 
 // Records the oil that a pump delivers from `start` on, and returns its makeup.
 pub fn Receipt.record(edit self, arrived: [Parcel], pump: Pump, start: Ms) -> Makeup {
@@ -36,15 +70,19 @@ pub fn Receipt.record(edit self, arrived: [Parcel], pump: Pump, start: Ms) -> Ma
     @makeup.of(grade) == (old @makeup).of(grade) + result.of(grade)
   }
 
+  claim @row() == (old self).row() + row_of(arrived)
+
   var so_far = Makeup.empty()
   for at, parcel in arrived {
     invariant so_far.total == liters_in(arrived[..at])
       and @makeup.total == old @makeup.total + so_far.total
+    invariant @row() == (old self).row() + row_of(arrived[..at])
 
+    prove arrived[..at + 1][..at] == arrived[..at]
     if parcel.liters() == 0 { continue }
-    makeup = parcel.makeup()
-    @add(Stretch { at_ms: start + pump.ms_for(so_far.total + 1), makeup, blend: parcel.blend })
-    so_far.add(makeup)
+    next = Stretch.new(parcel, start + pump.ms_for(so_far.total + 1))
+    so_far.add(next.makeup)
+    @add(next)
   }
 
   so_far
@@ -57,9 +95,11 @@ fn Receipt.add(edit self, take next: Stretch) {
     @makeup.of(grade) == (old @makeup).of(grade) + next.makeup.of(grade)
   }
 
+  claim @row() == (old self).row() + next.row
+
   @makeup.add(next.makeup)
   if edit @stretches.last() is some(last) and last.blend.has_same_proportions(next.blend) {
-    last.makeup.add(next.makeup)
+    last.extend(next)
   } else {
     @stretches.push(next)
   }

@@ -1,8 +1,8 @@
 // A terminal's tanks and pipes, and the oil in them.
 
-import /oil/batch { amount_in, liters_in }
+import /oil/batch { amount_in, liters_in, row_of }
 import /oil/makeup { Makeup }
-import /oil/parcel { Parcel }
+import /oil/parcel { Liter, Parcel }
 import /oil/units { Liters, Ms }
 import ./pipe { Heading, Pipe, PipeProblem, PipeSetup, Place, listed }
 import ./tank { Tank, TankProblem, TankSetup }
@@ -21,6 +21,17 @@ pub spec fn has_no_pipe_twice(legs: [Leg]) -> Bool {
   every later in 0..legs.size {
     every earlier in 0..later { legs[earlier].pipe != legs[later].pipe }
   }
+}
+
+pub spec fn goes_through(legs: [Leg], pipe: Int) -> Bool {
+  any leg in legs { leg.pipe == pipe }
+}
+
+// The liters that lie along a route, from its far end back to its start.
+pub spec fn row_along(pipes: [Pipe], legs: [Leg]) -> [Liter] {
+  last = legs.last() else return []
+  pipe = pipes.get(last.pipe) else return []
+  pipe.row(last.heading) + row_along(pipes, legs[..legs.size - 1])
 }
 
 pub type Plant {
@@ -114,6 +125,7 @@ pub fn Plant.draw(edit self, tank: Size, liters: Liters) -> Parcel {
 
   claim every since: Int { @can_follow(old self, since) }
   claim every id, other in @tanks { id == tank or other == old @tanks[id] }
+  claim @pipes == old @pipes and result.row() == (old @tanks[tank].oil).row()[..liters]
 
   @tanks[tank].draw(liters)
 }
@@ -129,6 +141,7 @@ pub fn Plant.fill(edit self, tank: Size, incoming: Makeup, filled_at: Ms) {
 
   claim @can_follow(old self, filled_at)
   claim every id, other in @tanks { id == tank or other == old @tanks[id] }
+  claim @pipes == old @pipes
 
   @tanks[tank].fill(incoming, filled_at)
 }
@@ -136,6 +149,7 @@ pub fn Plant.fill(edit self, tank: Size, incoming: Makeup, filled_at: Ms) {
 // Pushes a parcel into a route's first pipe, and returns what that pushes out of its last.
 pub fn Plant.push(edit self, legs: [Leg], take parcel: Parcel) -> List<Parcel> {
   proved require every leg in legs { leg.pipe < @pipes.size and @pipes[leg.pipe].is_open }
+  proved require has_no_pipe_twice(legs)
   claim liters_in(result) == parcel.liters()
   claim every grade: Int {
     @amount(grade) + amount_in(result, grade) == (old self).amount(grade) + parcel.amount(grade)
@@ -143,9 +157,33 @@ pub fn Plant.push(edit self, legs: [Leg], take parcel: Parcel) -> List<Parcel> {
 
   claim @tanks == old @tanks and every since: Int { @can_follow(old self, since) }
 
+  claim every id, pipe in @pipes { goes_through(legs, id) or pipe == old @pipes[id] }
+
+  // **Order.** The route behaves as one long pipe.
+  claim row_of(result) + row_along(@pipes, legs) == row_along(old @pipes, legs) + parcel.row()
+
   liters = parcel.liters()
+  spec entering = parcel.row()
   var moving: List<Parcel> = [parcel]
-  for leg in legs { moving = @pipes[leg.pipe].push(leg.heading, moving, liters) }
+  for at, leg in legs {
+    invariant @pipes.size == old @pipes.size
+    invariant every id, pipe in @pipes { goes_through(legs[..at], id) or pipe == old @pipes[id] }
+    invariant row_of(moving) + row_along(@pipes, legs[..at])
+      == row_along(old @pipes, legs[..at]) + entering
+
+    spec before = @pipes
+    prove @pipes[leg.pipe] == old @pipes[leg.pipe]
+    moving = @pipes[leg.pipe].push(leg.heading, moving, liters)
+    proof only_its_pipes_matter(before, @pipes, legs[..at])
+    prove legs[..at + 1][..at] == legs[..at]
+  }
 
   moving
+}
+
+pub proof fn only_its_pipes_matter(before: [Pipe], after: [Pipe], legs: [Leg]) {
+  require every leg in legs { before.get(leg.pipe) == after.get(leg.pipe) }
+  claim row_along(before, legs) == row_along(after, legs)
+
+  if not legs.is_empty() { only_its_pipes_matter(before, after, legs[..legs.size - 1]) }
 }

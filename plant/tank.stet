@@ -93,6 +93,7 @@ pub fn Tank.draw(edit self, liters: Liters) -> Parcel {
   }
 
   claim @settled_at == old @settled_at and every since: Int { @can_follow(old self, since) }
+  claim result.row() + @oil.row() == (old @oil).row()
 
   @oil.cut(liters)
 }
