@@ -3,14 +3,58 @@
 
 pub type Equipment = pipe(Int) | tank(Int)
 
+// What each order needs, by its number. One that has left needs nothing.
+type Needs = List<List<Equipment>>
+type Lines = Map<Equipment, Deque<Size>>
+
 pub type Queue {
-  // What each order needs, by its number. One that has left needs nothing.
-  pub readonly needs: List<List<Equipment>>,
-  lines: Map<Equipment, Deque<Size>>,
+  pub readonly needs: Needs,
+  lines: Lines,
   // The orders whose turn it is. These are kept, so that a tick doesn't visit those that wait.
   pub readonly ready: List<Size>,
 }
-  claim every id in @ready { id < @needs.size }
+  // **One at a time.** An order only has its turn once no earlier one needs what it does.
+  claim every id in @ready { id < @needs.size and is_first(@needs, id) }
+  // **None is left out.**
+  claim every id, wanted in @needs {
+    if not wanted.is_empty() and is_first(@needs, id) { @ready.has(id) }
+  }
+  claim has_no_repeats(@ready)
+  claim every equipment: Equipment { is_line_for(equipment, line_of(@lines, equipment), @needs) }
+  claim every equipment: Equipment { has_live_front(line_of(@lines, equipment), @needs) }
+
+pub spec fn is_first(needs: [List<Equipment>], id: Int) -> Bool {
+  0 <= id < needs.size and every earlier in 0..id {
+    every equipment in needs[id] { not needs[earlier].has(equipment) }
+  }
+}
+
+spec fn has_no_repeats(ids: [Size]) -> Bool {
+  every later in 0..ids.size {
+    every earlier in 0..later { ids[earlier] != ids[later] }
+  }
+}
+
+spec fn line_of(lines: Lines, equipment: Equipment) -> [Size] {
+  if lines.get(equipment) is some(line) { line.items() } else { [] }
+}
+
+// A line has every order that needs its equipment, oldest first. Any others in it have left.
+spec fn is_line_for(equipment: Equipment, line: [Size], needs: [List<Equipment>]) -> Bool {
+  (every later in 0..line.size {
+    every earlier in 0..later { line[earlier] <= line[later] }
+  })
+    and (every id in line {
+      id < needs.size and (needs[id].is_empty() or needs[id].has(equipment))
+    })
+    and every id, wanted in needs {
+      if wanted.has(equipment) { line.has(id) }
+    }
+}
+
+spec fn has_live_front(line: [Size], needs: [List<Equipment>]) -> Bool {
+  line.is_empty() or (line[0] < needs.size and not needs[line[0]].is_empty())
+}
 
 pub fn Queue.new() -> Queue {
   claim result.needs.is_empty()
@@ -21,31 +65,138 @@ pub fn Queue.new() -> Queue {
 // Adds the next order, behind all the others.
 pub fn Queue.join(edit self, take needs: List<Equipment>) {
   claim @needs == old @needs + [needs]
+  claim every id in old @ready { @ready.has(id) }
 
   id = @needs.size
-  for equipment in needs { @lines.get_or_insert(equipment, Deque()).push_back(id) }
+  for at, equipment in needs {
+    invariant every each: Equipment {
+      is_line_for(each, line_of(@lines, each), @needs + [needs[..at]])
+    }
+
+    invariant every each: Equipment {
+      has_live_front(line_of(@lines, each), @needs + [needs[..at]])
+    }
+
+    invariant at > 0 or identical(@lines, old @lines)
+
+    spec before = @lines
+    @lines.get_or_insert(equipment, Deque()).push_back(id)
+    prove line_of(@lines, equipment) == line_of(before, equipment) + [id]
+    prove every each: Equipment {
+      each == equipment or line_of(@lines, each) == line_of(before, each)
+    }
+
+    prove needs[..at + 1] == needs[..at] + [equipment]
+    prove every each: Equipment {
+      is_line_for(each, line_of(@lines, each), @needs + [needs[..at + 1]])
+        and has_live_front(line_of(@lines, each), @needs + [needs[..at + 1]])
+    } by {
+      needs_one_more(
+        each,
+        line_of(before, each),
+        line_of(@lines, each),
+        @needs,
+        needs[..at],
+        equipment,
+      )
+    }
+  }
+
   @needs.push(needs)
-  @admit(id)
+  is_ready = is_at_front(@lines, @needs[id], id)
+  proof front_is_first(@lines, @needs, id)
+  if is_ready { @ready.push(id) }
 }
 
 // Removes an order, whether or not it's had its turn.
 pub fn Queue.leave(edit self, id: Size) {
   proved require id < @needs.size
-  claim @needs.size == old @needs.size
+  claim @needs == (old @needs).with_item_at(id, [])
+  claim not @ready.has(id) and every other in old @ready { other == id or @ready.has(other) }
 
   @ready.retain(other => other != id)
-  for equipment in replace(edit @needs[id], []) {
-    edit line = @lines.get(equipment) else panic("join made each of the order's lines")
+  freed = replace(edit @needs[id], [])
+  for at, equipment in freed {
+    invariant every each: Equipment { is_line_for(each, line_of(@lines, each), @needs) }
+    invariant every each: Equipment { @lines.has(each) == (old @lines).has(each) }
+    invariant every each: Equipment {
+      freed[at..].has(each) or has_live_front(line_of(@lines, each), @needs)
+    }
 
-    // One that left from further back is only dropped once it's first, which saves searching.
-    while line.first() is some(first) and @needs.get(first)?.is_empty() == true { line.pop_front() }
-    if line.first() is some(next) { @admit(next) }
+    spec before = @lines
+    prove line_of(old @lines, equipment).has(id)
+    drop_those_that_left(edit @lines[equipment], @needs, equipment)
+    prove every each: Equipment {
+      each == equipment or line_of(@lines, each) == line_of(before, each)
+    }
+  }
+
+  // Only an order that's now at the front of one of those lines can have come to its turn.
+  for at, equipment in freed {
+    invariant every each in @ready { each < @needs.size and is_first(@needs, each) }
+    invariant has_no_repeats(@ready)
+    invariant not @ready.has(id) and every other in old @ready { other == id or @ready.has(other) }
+    invariant every other, wanted in @needs {
+      every done in freed[..at] {
+        if wanted.has(done) and is_first(@needs, other) { @ready.has(other) }
+      }
+    }
+
+    prove is_line_for(equipment, line_of(@lines, equipment), @needs)
+      and has_live_front(line_of(@lines, equipment), @needs)
+    next = @lines.get(equipment)?.first() else continue
+    prove next == line_of(@lines, equipment)[0]
+    proof front_is_first(@lines, @needs, next)
+    if is_at_front(@lines, @needs[next], next) { @ready.push_unique(next) }
   }
 }
 
-fn Queue.admit(edit self, id: Size) {
-  claim @needs == old @needs
+// One that left from further back is only dropped once it's first, which saves searching.
+fn drop_those_that_left(edit line: Deque<Size>, needs: [List<Equipment>], equipment: Equipment) {
+  proved require is_line_for(equipment, line.items(), needs)
+  claim is_line_for(equipment, line.items(), needs) and has_live_front(line.items(), needs)
 
-  needs = @needs.get(id) else panic("only an order that joined is in a line")
-  if needs.all(equipment => @lines.get(equipment)?.first() == id) { @ready.push_unique(id) }
+  while line.first() is some(first) and needs[first].is_empty() {
+    invariant is_line_for(equipment, line.items(), needs)
+
+    line.pop_front()
+  }
+}
+
+fn is_at_front(lines: Lines, wanted: [Equipment], id: Size) -> Bool {
+  claim result == every equipment in wanted { line_of(lines, equipment).first() == id }
+
+  wanted.all(equipment => lines.get(equipment)?.first() == id)
+}
+
+proof fn front_is_first(lines: Lines, needs: [List<Equipment>], id: Int) {
+  require 0 <= id < needs.size
+  require every equipment: Equipment { is_line_for(equipment, line_of(lines, equipment), needs) }
+  require every equipment: Equipment { has_live_front(line_of(lines, equipment), needs) }
+  claim is_first(needs, id)
+    == every equipment in needs[id] { line_of(lines, equipment).first() == id }
+}
+
+// The newest order, which has joined the lines for `so_far`, joins the one for `added`.
+proof fn needs_one_more(
+  equipment: Equipment,
+  before: [Size],
+  after: [Size],
+  earlier: [List<Equipment>],
+  so_far: [Equipment],
+  added: Equipment,
+) {
+  require is_line_for(equipment, before, earlier + [so_far])
+    and has_live_front(before, earlier + [so_far])
+  require not so_far.is_empty() or every id in before { id < earlier.size }
+  require if equipment == added {
+    after.size == before.size + 1
+      and before.is_prefix_of(after)
+      and after[before.size] == earlier.size
+  } else {
+    after == before
+  }
+
+  claim is_line_for(equipment, after, earlier + [so_far + [added]])
+  claim has_live_front(after, earlier + [so_far + [added]])
 }
