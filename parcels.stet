@@ -8,8 +8,9 @@ must only panic explicitly
 import ./oil/batch
 import ./oil/units { Ms, max_ms }
 import ./orders/job { End, Hold, Job }
-import ./orders/plan { BadOrder, Order, Plan }
-import ./orders/queue { Queue }
+import ./orders/plan { BadOrder, Order, Plan, is_unchanged }
+import ./orders/queue { Equipment, Queue }
+import ./orders/schedule { has_turn, is_queue_for, moves_only_for_orders, ready_is_turn }
 import ./plant/pipe { listed }
 import ./plant/plant { BadLayout, Layout, Plant }
 
@@ -23,7 +24,12 @@ pub type Terminal {
   now: Ms,
 }
   claim @plant.is_built_from(@layout)
-  claim @queue.needs.size == @jobs.size and every job in @jobs { job.plan.fits(@plant) }
+  claim is_queue_for(@queue, @jobs) and every job in @jobs { job.plan.fits(@plant) }
+  // **One at a time.** An order has pumped nothing until the earlier ones that share a pipe or a
+  // tank with it have ended.
+  claim every id, job in @jobs {
+    if job.end is none and job.sent.total > 0 { @queue.ready.has(id) }
+  }
   // **Conservation.**
   claim every grade: Int { @balance(grade) == @layout.amount(grade) }
 
@@ -102,6 +108,13 @@ export fn Terminal.place_order(edit self, order: Order) -> Int fails BadOrder {
     result == old @jobs.size and @jobs[result].plan.follows(order)
   }
 
+  claim if succeeds {
+    @jobs[..result] == old @jobs
+      and @jobs.size == result + 1
+      and @jobs[result].end is none
+      and @jobs[result].sent.total == 0
+  }
+
   // **Routes.**
   claim if succeeds { @jobs[result].plan.is_connected(@plant) }
 
@@ -114,7 +127,17 @@ export fn Terminal.place_order(edit self, order: Order) -> Int fails BadOrder {
 // Ends an order now. What it has pumped stays where it is.
 export fn Terminal.cancel_order(edit self, order: Int) fails BadCommand {
   claim @layout == old @layout and @plant == old @plant and @now == old @now
+  claim succeeds == (0 <= order < @jobs.size and old @jobs[order].end is none)
   claim if fails { identical(self, old self) }
+
+  // **Canceling.** No other order changes, and `advance` never changes one that has ended.
+  claim @jobs.size == old @jobs.size
+    and every id, job in @jobs { id == order or job == old @jobs[id] }
+  claim if succeeds {
+    @jobs[order].end == End { reason: :canceled, at_ms: @now }
+      and @jobs[order].sent == old @jobs[order].sent
+      and @jobs[order].receipt == old @jobs[order].receipt
+  }
 
   edit job = @jobs.get(order) else fail :unknown_order
   if job.end is not none { fail :already_ended }
@@ -144,6 +167,11 @@ export fn Terminal.advance(edit self, ms: Int) fails BadTick {
     @now == old @now + ms and @can_follow(old self)
   }
 
+  // **Canceling.** Nothing more is pumped for an order that has ended.
+  claim every id, job in old @jobs {
+    if job.end is not none { @jobs.get(id) == job }
+  }
+
   if ms < 0 { fail :negative }
   if ms > max_ms - @now { fail :past_max_ms }
 
@@ -159,8 +187,11 @@ spec fn Terminal.can_follow(self, earlier: Terminal) -> Bool {
     and @now >= earlier.now
     and @plant.can_follow(earlier.plant, earlier.now)
     and @jobs.size == earlier.jobs.size
+    and moves_only_for_orders(@plant, @jobs, earlier.plant, earlier.jobs)
     and every id, job in earlier.jobs {
       @jobs[id].plan == job.plan
+        and @jobs[id].sent.total >= job.sent.total
+        and (if job.end is not none { @jobs[id] == job })
         // **Settling.**
         and if job.is_too_soon(earlier.plant, @now) { @jobs[id] == job }
     }
@@ -171,12 +202,41 @@ fn Terminal.run_until(edit self, until: Ms) {
   proved require @now <= until
   claim @now == until and @can_follow(old self)
 
-  for id in copy @queue.ready {
-    @jobs[id].run(edit @plant, @now, until)
-    if @jobs[id].end is not none { @queue.leave(id) }
+  // **One at a time.**
+  claim every id, job in old @jobs { has_turn(old @jobs, id) or @jobs[id] == job }
+
+  since = replace(edit @now, until)
+  turns = copy @queue.ready
+  for at, id in turns {
+    invariant @now == until and @can_follow(old self)
+    invariant every each in turns[at..] { @queue.ready.has(each) }
+    invariant every each, job in old @jobs { turns[..at].has(each) or @jobs[each] == job }
+
+    @run_order(id, since)
   }
 
-  @now = until
+  prove every id in turns { has_turn(old @jobs, id) } by {
+    ready_is_turn(old @queue, old @jobs, id)
+  }
+}
+
+// Runs one order from `since` up to now.
+fn Terminal.run_order(edit self, id: Size, since: Ms) {
+  proved require @queue.ready.has(id) and since <= @now
+  claim @now == old @now and @layout == old @layout and @plant.can_follow(old @plant, since)
+  claim @jobs.size == old @jobs.size
+    and every other, job in @jobs { other == id or job == old @jobs[other] }
+  claim every other in old @queue.ready { other == id or @queue.ready.has(other) }
+  claim @jobs[id].plan == old @jobs[id].plan and @jobs[id].sent.total >= old @jobs[id].sent.total
+  claim every equipment: Equipment {
+    @jobs[id].plan.uses(equipment) or is_unchanged(equipment, @plant, old @plant)
+  }
+
+  claim if @jobs[id].sent.total == old @jobs[id].sent.total { @plant == old @plant }
+  claim if (old @jobs[id]).is_too_soon(old @plant, since) { @jobs[id] == old @jobs[id] }
+
+  @jobs[id].run(edit @plant, since, @now)
+  if @jobs[id].end is not none { @queue.leave(id) }
 }
 
 // Returns a separate copy. Advance it to forecast arrivals, or to try out another order.
@@ -241,6 +301,10 @@ export fn Terminal.delivery(self, order: Int) -> Delivery? {
     }
   }
 
+  claim if result is some(delivery) {
+    delivery.status == @status(order) and delivery.liters == @jobs[order].sent.total
+  }
+
   job = try @jobs.get(order)
   grade_count = @plant.grade_count
   Delivery {
@@ -257,7 +321,11 @@ export fn Terminal.delivery(self, order: Int) -> Delivery? {
 
 fn Terminal.status(self, order: Size) -> Status {
   proved require order < @jobs.size
+  claim (result is :queued) == (@jobs[order].end is none and not has_turn(@jobs, order))
+  claim (result is :pumping) == (has_turn(@jobs, order) and @jobs[order].hold(@plant, @now) is none)
+  claim if @jobs[order].end is some(end) { result == :ended(end) } else { result is not :ended(_) }
 
+  proof ready_is_turn(@queue, @jobs, order)
   if @jobs[order].end is some(end) { return :ended(end) }
   if not @queue.ready.has(order) { return :queued }
   if @jobs[order].hold(@plant, @now) is some(hold) { :held(hold) } else { :pumping }

@@ -4,8 +4,9 @@ import /oil/makeup { Makeup }
 import /oil/parcel { Liter, Parcel }
 import /oil/units { Liters, Ms }
 import /plant/plant { Plant, row_along }
-import ./plan { Plan }
+import ./plan { Plan, is_unchanged }
 import ./pump { Pump }
+import ./queue { Equipment }
 import ./receipt { Receipt }
 
 // Why an order that has its route to itself isn't pumping.
@@ -144,6 +145,16 @@ pub fn Job.run(edit self, edit plant: Plant, now: Ms, until: Ms) {
   claim every grade: Int {
     plant.amount(grade) + @net_export(grade)
       == (old plant).amount(grade) + (old self).net_export(grade)
+  }
+
+  // It touches only its own pipes and tanks, and those only by pumping.
+  claim every equipment: Equipment {
+    @plan.uses(equipment) or is_unchanged(equipment, plant, old plant)
+  }
+
+  claim if @sent.total == old @sent.total { plant == old plant }
+  claim if old @end is not none or (old self).hold(old plant, now) is not none {
+    self == old self and plant == old plant
   }
 
   // **Settling.**

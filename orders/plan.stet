@@ -2,7 +2,7 @@
 
 import /oil/units { Liters, LitersPerHour, Ms }
 import /plant/pipe { Place }
-import /plant/plant { Leg, Plant, has_no_pipe_twice }
+import /plant/plant { Leg, Plant, goes_through, has_no_pipe_twice }
 import ./queue { Equipment }
 
 // A ship that discharges one grade at a berth.
@@ -115,8 +115,29 @@ spec fn leads(plant: Plant, start: Place, legs: [Leg], end: Place) -> Bool {
     }
 }
 
+pub spec fn Plan.uses(self, equipment: Equipment) -> Bool {
+  match equipment {
+    :pipe(pipe) => goes_through(@legs, pipe)
+    :tank(tank) =>
+      (@source is :tank(from) and from == tank) or (@destination is :tank(to) and to == tank)
+  }
+}
+
+pub spec fn Plan.shares_with(self, other: Plan) -> Bool {
+  any equipment: Equipment { @uses(equipment) and other.uses(equipment) }
+}
+
+pub spec fn is_unchanged(equipment: Equipment, plant: Plant, earlier: Plant) -> Bool {
+  match equipment {
+    :pipe(pipe) => plant.pipes.get(pipe) == earlier.pipes.get(pipe)
+    :tank(tank) => plant.tanks.get(tank) == earlier.tanks.get(tank)
+  }
+}
+
 // What it has to have to itself. A berth can serve several lines at once.
 pub fn Plan.equipment(self) -> List<Equipment> {
+  claim not result.is_empty() and every each: Equipment { result.has(each) == @uses(each) }
+
   var equipment = @legs.map(leg => Equipment.pipe(leg.pipe))
   if @source is :tank(id) { equipment.push(:tank(id)) }
   if @destination is :tank(id) { equipment.push(:tank(id)) }

@@ -29,7 +29,7 @@ pub spec fn is_first(needs: [List<Equipment>], id: Int) -> Bool {
   }
 }
 
-spec fn has_no_repeats(ids: [Size]) -> Bool {
+pub spec fn has_no_repeats(ids: [Size]) -> Bool {
   every later in 0..ids.size {
     every earlier in 0..later { ids[earlier] != ids[later] }
   }
@@ -66,6 +66,7 @@ pub fn Queue.new() -> Queue {
 pub fn Queue.join(edit self, take needs: List<Equipment>) {
   claim @needs == old @needs + [needs]
   claim every id in old @ready { @ready.has(id) }
+  claim every id in @ready { id == old @needs.size or (old @ready).has(id) }
 
   id = @needs.size
   for at, equipment in needs {
@@ -113,6 +114,7 @@ pub fn Queue.leave(edit self, id: Size) {
   proved require id < @needs.size
   claim @needs == (old @needs).with_item_at(id, [])
   claim not @ready.has(id) and every other in old @ready { other == id or @ready.has(other) }
+  claim every other in @ready { (old @ready).has(other) or not @needs[other].is_empty() }
 
   @ready.retain(other => other != id)
   freed = replace(edit @needs[id], [])
