@@ -10,7 +10,9 @@ import ./oil/units { Ms, max_ms }
 import ./orders/job { End, Hold, Job }
 import ./orders/plan { BadOrder, Order, Plan, is_unchanged }
 import ./orders/queue { Equipment, Queue }
-import ./orders/schedule { has_turn, is_queue_for, moves_only_for_orders, ready_is_turn }
+import ./orders/schedule {
+  has_turn, is_queue_for, moves_only_for_orders, ready_is_turn, turns_are_apart,
+}
 import ./plant/pipe { listed }
 import ./plant/plant { BadLayout, Layout, Plant }
 
@@ -172,6 +174,9 @@ export fn Terminal.advance(edit self, ms: Int) fails BadTick {
     if job.end is not none { @jobs.get(id) == job }
   }
 
+  // Nothing that was due in the tick is left for the next.
+  claim if succeeds { not @has_event_by(@now) }
+
   if ms < 0 { fail :negative }
   if ms > max_ms - @now { fail :past_max_ms }
 
@@ -179,6 +184,12 @@ export fn Terminal.advance(edit self, ms: Int) fails BadTick {
   while @next_event_ms() is some(event) and event <= tick_end { @run_until(event) }
 
   @run_until(tick_end)
+}
+
+// An order whose turn it is would start or end by this time.
+spec fn Terminal.has_event_by(self, time: Int) -> Bool {
+  time >= @now
+    and any id, job in @jobs { has_turn(@jobs, id) and job.changes_by(@plant, @now, time) }
 }
 
 // Says what the passing of time may do to a terminal.
@@ -197,32 +208,92 @@ spec fn Terminal.can_follow(self, earlier: Terminal) -> Bool {
     }
 }
 
-// Runs the orders whose turn it is. No order may start or end before `until`.
+// Runs the orders whose turn it is, up to a time before which none of them starts or ends.
 fn Terminal.run_until(edit self, until: Ms) {
-  proved require @now <= until
+  proved require @now <= until and not @has_event_by(until - 1)
   claim @now == until and @can_follow(old self)
 
   // **One at a time.**
-  claim every id, job in old @jobs { has_turn(old @jobs, id) or @jobs[id] == job }
+  claim every id, job in old @jobs {
+    if has_turn(old @jobs, id) {
+      @jobs[id].has_run(job, old @plant, old @now, until)
+    } else {
+      @jobs[id] == job
+    }
+  }
+
+  claim if not (old self).has_event_by(until) { not @has_event_by(until) }
 
   since = replace(edit @now, until)
   turns = copy @queue.ready
+  prove every id, _ in @jobs { turns.has(id) == has_turn(@jobs, id) } by {
+    ready_is_turn(@queue, @jobs, id)
+  }
+
   for at, id in turns {
     invariant @now == until and @can_follow(old self)
     invariant every each in turns[at..] { @queue.ready.has(each) }
     invariant every each, job in old @jobs { turns[..at].has(each) or @jobs[each] == job }
+    invariant every each in turns[at..] {
+      every equipment: Equipment {
+        if old @jobs[each].plan.uses(equipment) { is_unchanged(equipment, @plant, old @plant) }
+      }
+    }
+
+    invariant every each in turns[..at] {
+      @jobs[each].has_run(old @jobs[each], old @plant, since, until)
+    }
+
+    invariant every each in turns[..at] {
+      if @jobs[each].end is none and not (old @jobs[each]).changes_by(old @plant, since, until) {
+        not @jobs[each].changes_by(@plant, until, until)
+      }
+    }
+
+    spec before = @plant
+    prove @jobs[id] == old @jobs[id]
+    proof @jobs[id].ignores_the_rest(@plant, old @plant, since, until)
+    prove every each in turns[at + 1..] {
+      every equipment: Equipment {
+        not (old @jobs[id].plan.uses(equipment) and old @jobs[each].plan.uses(equipment))
+      }
+    } by {
+      turns_are_apart(old @jobs, id, each)
+    }
+
+    prove every each in turns[..at] {
+      every equipment: Equipment {
+        not (old @jobs[id].plan.uses(equipment) and old @jobs[each].plan.uses(equipment))
+      }
+    } by {
+      turns_are_apart(old @jobs, id, each)
+    }
 
     @run_order(id, since)
+    prove every each in turns[..at] {
+      @jobs[each].changes_by(@plant, until, until) == @jobs[each].changes_by(before, until, until)
+    } by {
+      @jobs[each].ignores_the_rest(@plant, before, until, until)
+    }
   }
 
-  prove every id in turns { has_turn(old @jobs, id) } by {
-    ready_is_turn(old @queue, old @jobs, id)
+  prove if not (old self).has_event_by(until) {
+    every id, job in @jobs { (job.end is none) == (old @jobs[id].end is none) }
+  }
+
+  prove if not (old self).has_event_by(until) {
+    every id, _ in @jobs { has_turn(@jobs, id) == has_turn(old @jobs, id) }
   }
 }
 
 // Runs one order from `since` up to now.
 fn Terminal.run_order(edit self, id: Size, since: Ms) {
-  proved require @queue.ready.has(id) and since <= @now
+  proved require @queue.ready.has(id) and since <= @now and @jobs[id].is_steady(@plant, since, @now)
+  claim @jobs[id].has_run(old @jobs[id], old @plant, since, @now)
+  claim if @jobs[id].end is none and not (old @jobs[id]).changes_by(old @plant, since, @now) {
+    not @jobs[id].changes_by(@plant, @now, @now)
+  }
+
   claim @now == old @now and @layout == old @layout and @plant.can_follow(old @plant, since)
   claim @jobs.size == old @jobs.size
     and every other, job in @jobs { other == id or job == old @jobs[other] }
@@ -252,8 +323,27 @@ export fn Terminal.now_ms(self) -> Int { @now }
 // Returns when an order will next start or end, or none if none will until the caller acts.
 export fn Terminal.next_event_ms(self) -> Int? {
   claim if result is some(event) { event >= @now }
+  claim every time in @now..=max_ms {
+    @has_event_by(time) == (result is some(event) and event <= time)
+  }
 
-  @queue.ready.filter_map(id => @jobs[id].next_event(@plant, @now)).min()
+  prove every id, _ in @jobs { @queue.ready.has(id) == has_turn(@jobs, id) } by {
+    ready_is_turn(@queue, @jobs, id)
+  }
+
+  var soonest: Int? = none
+  for at, id in @queue.ready {
+    invariant if soonest is some(event) { event >= @now }
+    invariant every time in @now..=max_ms {
+      (soonest is some(event) and event <= time)
+        == any each in @queue.ready[..at] { @jobs[each].changes_by(@plant, @now, time) }
+    }
+
+    event = @jobs[id].next_event(@plant, @now) else continue
+    soonest = min(soonest else event, event)
+  }
+
+  soonest
 }
 
 // Returns none if there's no such tank.

@@ -2,7 +2,7 @@
 
 import /oil/makeup { Makeup }
 import /oil/parcel { Liter, Parcel }
-import /oil/units { Liters, Ms }
+import /oil/units { Liters, Ms, max_ms }
 import /plant/plant { Plant, row_along }
 import ./plan { Plan, is_unchanged }
 import ./pump { Pump }
@@ -81,10 +81,7 @@ pub spec fn Job.is_too_soon(self, plant: Plant, time: Int) -> Bool {
 
 pub fn Job.hold(self, plant: Plant, now: Ms) -> Hold? {
   proved require @plan.fits(plant)
-  claim (result is none)
-    == (now >= @plan.not_before
-      and not @is_too_soon(plant, now)
-      and every leg in @plan.legs { plant.pipes[leg.pipe].is_open })
+  claim (result is none) == @may_pump(plant, now)
 
   if not @is_route_open(plant) { return :valve_closed }
   if now < @plan.not_before { return :before_start }
@@ -124,10 +121,44 @@ fn Job.next_stop(self, plant: Plant) -> (Liters, Ending) {
   (liters, reason)
 }
 
+// It stays held, or else keeps pumping, at every time from `now` to just before `until`.
+pub spec fn Job.is_steady(self, plant: Plant, now: Int, until: Int) -> Bool {
+  until <= now or not @changes_by(plant, now, until - 1)
+}
+
+// Left to itself from `now`, it would have started or ended by `time`.
+pub spec fn Job.changes_by(self, plant: Plant, now: Int, time: Int) -> Bool {
+  if @may_pump(plant, now) {
+    @runs_out(plant, @pump.flow(time - now))
+  } else {
+    @may_pump(plant, time)
+  }
+}
+
+pub spec fn Job.may_pump(self, plant: Plant, time: Int) -> Bool {
+  time >= @plan.not_before
+    and not @is_too_soon(plant, time)
+    and every leg in @plan.legs { plant.pipes.get(leg.pipe)?.is_open == true }
+}
+
+// This many more liters would fill the order, or bring one of its tanks to a limit.
+spec fn Job.runs_out(self, plant: Plant, liters: Int) -> Bool {
+  @sent.total + liters >= @plan.liters
+    or (@plan.source is :tank(id)
+      and plant.tanks.get(id) is some(tank)
+      and tank.level() - liters <= tank.low_limit)
+    or (@plan.destination is :tank(id)
+      and plant.tanks.get(id) is some(tank)
+      and tank.level() + liters >= tank.high_limit)
+}
+
 // Returns when it will next start or end, or none if a valve has to be opened first.
 pub fn Job.next_event(self, plant: Plant, now: Ms) -> Int? {
   proved require @plan.fits(plant)
   claim if result is some(event) { event >= now }
+  claim every time in now..=max_ms {
+    @changes_by(plant, now, time) == (result is some(event) and event <= time)
+  }
 
   hold = @hold(plant, now) else return now + @pump.ms_for(@next_stop(plant).0)
   match hold {
@@ -180,6 +211,14 @@ pub fn Job.run(edit self, edit plant: Plant, now: Ms, until: Ms) {
     }
   }
 
+  claim if old @end is none and (old self).is_steady(old plant, now, until) {
+    @has_run(old self, old plant, now, until)
+  }
+
+  claim if @end is none and not (old self).changes_by(old plant, now, until) {
+    not @changes_by(plant, until, until)
+  }
+
   if @end is not none or @hold(plant, now) is not none { return }
 
   (most, reason) = @next_stop(plant)
@@ -188,6 +227,19 @@ pub fn Job.run(edit self, edit plant: Plant, now: Ms, until: Ms) {
   if liters > 0 { @move(edit plant, liters, now, last_liter_at) }
   @pump.run(until - now)
   if liters == most { @end = End { reason, at_ms: last_liter_at } }
+}
+
+// It pumped at its full rate all the way from `now` to `until`, and can only have ended then. Or
+// else it was held for all of that time.
+pub spec fn Job.has_run(self, earlier: Job, plant: Plant, now: Int, until: Int) -> Bool {
+  flow = earlier.pump.flow(until - now)
+  if not earlier.may_pump(plant, now) {
+    self == earlier and (until == now or not earlier.may_pump(plant, until - 1))
+  } else if earlier.runs_out(plant, flow) {
+    @end is some(end) and end.at_ms == until
+  } else {
+    @end is none and @sent.total == earlier.sent.total + flow
+  }
 }
 
 pub fn Job.cancel(edit self, now: Ms) {
@@ -222,4 +274,21 @@ fn Job.move(edit self, edit plant: Plant, liters: Liters, now: Ms, last_liter_at
   @sent.add(parcel.makeup())
   arrived = @receipt.record(plant.push(@plan.legs, parcel), @pump, now)
   if @plan.destination is :tank(id) { plant.fill(id, arrived, last_liter_at) }
+}
+
+// What becomes of an order depends on no pipes or tanks but its own.
+pub proof fn Job.ignores_the_rest(self, plant: Plant, earlier: Plant, now: Int, until: Int) {
+  require every equipment: Equipment {
+    if @plan.uses(equipment) { is_unchanged(equipment, plant, earlier) }
+  }
+
+  claim @changes_by(plant, now, until) == @changes_by(earlier, now, until)
+  claim @is_steady(plant, now, until) == @is_steady(earlier, now, until)
+  claim every later: Job {
+    later.has_run(self, plant, now, until) == later.has_run(self, earlier, now, until)
+  }
+
+  prove every leg in @plan.legs { is_unchanged(:pipe(leg.pipe), plant, earlier) }
+  prove if @plan.source is :tank(id) { is_unchanged(:tank(id), plant, earlier) }
+  prove if @plan.destination is :tank(id) { is_unchanged(:tank(id), plant, earlier) }
 }
