@@ -11,7 +11,8 @@ import ./orders/job { End, Hold, Job }
 import ./orders/plan { BadOrder, Order, Plan, is_unchanged }
 import ./orders/queue { Equipment, Queue }
 import ./orders/schedule {
-  has_turn, is_queue_for, moves_only_for_orders, ready_is_turn, turns_are_apart,
+  has_ended_by, has_turn, never_overlap, ships_wait_for_settling, settling_is_kept,
+  tanks_remember_fillings, is_queue_for, moves_only_for_orders, ready_is_turn, turns_are_apart,
 }
 import ./plant/pipe { listed }
 import ./plant/plant { BadLayout, Layout, Plant }
@@ -27,11 +28,12 @@ pub type Terminal {
 }
   claim @plant.is_built_from(@layout)
   claim is_queue_for(@queue, @jobs) and every job in @jobs { job.plan.fits(@plant) }
-  // **One at a time.** An order has pumped nothing until the earlier ones that share a pipe or a
-  // tank with it have ended.
-  claim every id, job in @jobs {
-    if job.end is none and job.sent.total > 0 { @queue.ready.has(id) }
-  }
+  claim every job in @jobs { job.is_true_to_history(@now) }
+  // **One at a time.**
+  claim never_overlap(@jobs)
+  // **Settling.**
+  claim ships_wait_for_settling(@jobs, @layout)
+  claim tanks_remember_fillings(@plant, @jobs)
   // **Conservation.**
   claim every grade: Int { @balance(grade) == @layout.amount(grade) }
 
@@ -203,6 +205,7 @@ spec fn Terminal.can_follow(self, earlier: Terminal) -> Bool {
       @jobs[id].plan == job.plan
         and @jobs[id].sent.total >= job.sent.total
         and (if job.end is not none { @jobs[id] == job })
+        and @jobs[id].history_follows(job, earlier.now)
         // **Settling.**
         and if job.is_too_soon(earlier.plant, @now) { @jobs[id] == job }
     }
@@ -288,8 +291,17 @@ fn Terminal.run_until(edit self, until: Ms) {
 
 // Runs one order from `since` up to now.
 fn Terminal.run_order(edit self, id: Size, since: Ms) {
-  proved require @queue.ready.has(id) and since <= @now and @jobs[id].is_steady(@plant, since, @now)
+  proved require id < @jobs.size
+    and @queue.ready.has(id)
+    and since <= @now
+    and @jobs[id].is_steady(@plant, since, @now)
+  proved require @jobs[id].is_true_to_history(since)
+  proved require every earlier in @jobs[..id] {
+    if earlier.plan.shares_with(@jobs[id].plan) { has_ended_by(earlier, since) }
+  }
+
   claim @jobs[id].has_run(old @jobs[id], old @plant, since, @now)
+    and @jobs[id].history_follows(old @jobs[id], since)
   claim if @jobs[id].end is none and not (old @jobs[id]).changes_by(old @plant, since, @now) {
     not @jobs[id].changes_by(@plant, @now, @now)
   }
@@ -306,7 +318,10 @@ fn Terminal.run_order(edit self, id: Size, since: Ms) {
   claim if @jobs[id].sent.total == old @jobs[id].sent.total { @plant == old @plant }
   claim if (old @jobs[id]).is_too_soon(old @plant, since) { @jobs[id] == old @jobs[id] }
 
+  proof ready_is_turn(@queue, @jobs, id)
   @jobs[id].run(edit @plant, since, @now)
+  prove never_overlap(@jobs)
+  proof settling_is_kept(old @jobs, @jobs, id, old @plant, @layout, since)
   if @jobs[id].end is not none { @queue.leave(id) }
 }
 

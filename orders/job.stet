@@ -5,7 +5,7 @@ import /oil/parcel { Liter, Parcel }
 import /oil/units { Liters, Ms, max_ms }
 import /plant/plant { Plant, row_along }
 import ./plan { Plan, is_unchanged }
-import ./pump { Pump }
+import ./pump { Pump, ms_per_hour }
 import ./queue { Equipment }
 import ./receipt { Receipt }
 
@@ -16,6 +16,15 @@ pub type Ending = complete | source_at_low_limit | destination_at_high_limit | c
 
 pub data End { reason: Ending, at_ms: Int }
 
+// What the proofs remember of an order's pumping. None of it is stored.
+pub spec data History {
+  // When its pump first ran.
+  started_at: Int,
+  // How long that has run for, without the pauses.
+  pumped_ms: Int,
+  last_liter_at: Int,
+}
+
 pub type Job {
   pub readonly plan: Plan,
   pump: Pump,
@@ -24,7 +33,9 @@ pub type Job {
   pub readonly sent: Makeup,
   pub readonly receipt: Receipt,
   pub readonly end: End?,
+  pub readonly history: ProofOnly<History>,
 }
+  claim @pump.rate == @plan.rate
   // As much arrives as is sent, and never more than was ordered.
   claim @receipt.makeup.total == @sent.total <= @plan.liters
   claim if @plan.source is :ship(_) { @cargo.liters() + @sent.total == @plan.liters }
@@ -38,6 +49,7 @@ pub type Job {
 pub fn Job.new(take plan: Plan) -> Job {
   claim result.plan == plan and result.sent.total == 0 and result.end is none
   claim every grade: Int { result.net_export(grade) == 0 }
+  claim not result.has_started() and result.is_true_to_history(0)
 
   var cargo = Makeup.empty()
   if plan.source is :ship(ship) { cargo.add_grade(ship.grade, plan.liters) }
@@ -48,6 +60,7 @@ pub fn Job.new(take plan: Plan) -> Job {
     sent: Makeup.empty(),
     receipt: Receipt.new(),
     end: none,
+    history: proof_only(History { started_at: 0, pumped_ms: 0, last_liter_at: 0 }),
   }
 }
 
@@ -55,6 +68,24 @@ pub fn Job.new(take plan: Plan) -> Job {
 pub spec fn Job.net_export(self, grade: Int) -> Int {
   (if @plan.destination is :ship(_) { @receipt.makeup.of(grade) } else { 0 })
     - (if @plan.source is :ship(_) { @sent.of(grade) } else { 0 })
+}
+
+pub spec fn Job.has_started(self) -> Bool { @history.pumped_ms > 0 }
+
+// Ties the history to what was really pumped, at the time `now`.
+pub spec fn Job.is_true_to_history(self, now: Int) -> Bool {
+  (match @end {
+    some(end) => end.at_ms <= now
+    none => @history.pumped_ms >= 0
+      and @history.started_at + @history.pumped_ms <= now
+      and @pump.has_moved(@sent.total, @history.pumped_ms)
+  })
+    // All that it has sent fits between its start and its last liter, at its ordered rate.
+    and if @sent.total > 0 {
+      @has_started()
+        and @sent.total * ms_per_hour <= @plan.rate * (@history.last_liter_at - @history.started_at)
+        and @history.last_liter_at <= (@end?.at_ms else now)
+    }
 }
 
 // The liters that it has delivered, and then those that lie along its route, from the far end back.
@@ -169,7 +200,7 @@ pub fn Job.next_event(self, plant: Plant, now: Ms) -> Int? {
 
 // Pumps from `now` to `until`, unless it's held at `now`.
 pub fn Job.run(edit self, edit plant: Plant, now: Ms, until: Ms) {
-  proved require @plan.fits(plant) and now <= until
+  proved require @plan.fits(plant) and now <= until and @is_true_to_history(now)
   claim @plan == old @plan and plant.can_follow(old plant, now)
 
   // **Conservation.**
@@ -219,11 +250,31 @@ pub fn Job.run(edit self, edit plant: Plant, now: Ms, until: Ms) {
     not @changes_by(plant, until, until)
   }
 
+  claim @is_true_to_history(until) and @history_follows(old self, now)
+  claim if @plan.destination is :tank(id) and @sent.total > old @sent.total {
+    plant.tanks[id].settled_at >= @history.last_liter_at + plant.tanks[id].settling_ms
+  }
+
   if @end is not none or @hold(plant, now) is not none { return }
 
   (most, reason) = @next_stop(plant)
   liters = @pump.liters_after(until - now, most)
   last_liter_at = now + @pump.ms_for(liters)
+  @history = proof_only(
+    History {
+      started_at: if @has_started() { @history.started_at } else { now },
+      pumped_ms: @history.pumped_ms + until - now,
+      last_liter_at: if liters > 0 { last_liter_at } else { @history.last_liter_at },
+    }
+  )
+  proof @pump.keeps_to_its_rate(
+    @sent.total,
+    old @history.pumped_ms,
+    liters,
+    last_liter_at - now,
+    last_liter_at - @history.started_at,
+  )
+
   if liters > 0 { @move(edit plant, liters, now, last_liter_at) }
   @pump.run(until - now)
   if liters == most { @end = End { reason, at_ms: last_liter_at } }
@@ -240,6 +291,20 @@ pub spec fn Job.has_run(self, earlier: Job, plant: Plant, now: Int, until: Int) 
   } else {
     @end is none and @sent.total == earlier.sent.total + flow
   }
+}
+
+// Says what the time from `since` on may do to an order's history. The past stays as it was.
+pub spec fn Job.history_follows(self, earlier: Job, since: Int) -> Bool {
+  (if earlier.has_started() {
+    @has_started() and @history.started_at == earlier.history.started_at
+  } else {
+    not @has_started() or @history.started_at >= since
+  })
+    and if @sent.total > earlier.sent.total {
+      @history.last_liter_at > since
+    } else {
+      @history.last_liter_at == earlier.history.last_liter_at
+    }
 }
 
 pub fn Job.cancel(edit self, now: Ms) {

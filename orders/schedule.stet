@@ -1,6 +1,6 @@
 // The rules that tie a terminal's orders to one another. Only claims use these.
 
-import /plant/plant { Plant }
+import /plant/plant { Layout, Plant }
 import ./job { Job }
 import ./plan { is_unchanged }
 import ./queue { Equipment, Queue, is_first }
@@ -39,6 +39,54 @@ pub proof fn turns_are_apart(jobs: [Job], a: Int, b: Int) {
   }
 }
 
+// Of two orders that share a pipe or a tank, the earlier has ended by the time the later starts.
+pub spec fn never_overlap(jobs: [Job]) -> Bool {
+  every id, job in jobs {
+    every earlier in 0..id {
+      if job.has_started() and jobs[earlier].plan.shares_with(job.plan) {
+        has_ended_by(jobs[earlier], job.history.started_at)
+      }
+    }
+  }
+}
+
+pub spec fn has_ended_by(job: Job, time: Int) -> Bool { job.end is some(end) and end.at_ms <= time }
+
+// No ship's loading overlaps a tank's first wait, any filling of it, or the settling time after
+// one. This speaks only of the layout and of when orders pumped, and not of the time that a tank
+// keeps.
+pub spec fn ships_wait_for_settling(jobs: [Job], layout: Layout) -> Bool {
+  every loading in jobs {
+    if loading.has_started()
+        and loading.plan.destination is :ship(_)
+        and loading.plan.source is :tank(id) {
+      layout.tanks.get(id) is some(tank)
+        and loading.history.started_at >= tank.settling_left_ms
+        and every filling in jobs {
+          if has_filled(filling, id) {
+            loading.history.started_at >= filling.history.last_liter_at + tank.settling_ms
+              or has_ended_by(loading, filling.history.started_at)
+          }
+        }
+    }
+  }
+}
+
+pub spec fn has_filled(job: Job, tank: Int) -> Bool {
+  job.plan.destination is :tank(id) and id == tank and job.sent.total > 0
+}
+
+// The time at which each tank settles allows for every filling.
+pub spec fn tanks_remember_fillings(plant: Plant, jobs: [Job]) -> Bool {
+  every id, tank in plant.tanks {
+    every job in jobs {
+      if has_filled(job, id) {
+        tank.settled_at >= job.history.last_liter_at + tank.settling_ms
+      }
+    }
+  }
+}
+
 // Oil only moves in a pipe or a tank when it's pumped for an order that uses it.
 pub spec fn moves_only_for_orders(
   plant: Plant,
@@ -50,5 +98,43 @@ pub spec fn moves_only_for_orders(
     is_unchanged(equipment, plant, earlier) or any id in 0..min(jobs.size, earlier_jobs.size) {
       jobs[id].plan.uses(equipment) and jobs[id].sent.total > earlier_jobs[id].sent.total
     }
+  }
+}
+
+// Running the order whose turn it is keeps the rule on settling. A loading only starts from a
+// settled tank, and a filling only has its turn once any loading that has started is over.
+pub proof fn settling_is_kept(
+  before: [Job],
+  after: [Job],
+  id: Int,
+  plant: Plant,
+  layout: Layout,
+  since: Int,
+) {
+  require has_turn(before, id)
+    and after.size == before.size
+    and every other, job in after { other == id or job == before[other] }
+  require after[id].plan == before[id].plan and after[id].history_follows(before[id], since)
+  require if before[id].is_too_soon(plant, since) { after[id] == before[id] }
+  require if after[id].sent.total > 0 { after[id].has_started() }
+  require plant.is_built_from(layout) and before[id].plan.fits(plant)
+  require never_overlap(before) and never_overlap(after)
+  require ships_wait_for_settling(before, layout) and tanks_remember_fillings(plant, before)
+  claim ships_wait_for_settling(after, layout)
+
+  prove every other, loading in after {
+    if loading.has_started()
+        and loading.plan.destination is :ship(_)
+        and loading.plan.source is :tank(tank)
+        and has_filled(after[id], tank) {
+      has_ended_by(loading, after[id].history.started_at)
+    }
+  } by {
+    if loading.plan.source is :tank(shared) {
+      prove loading.plan.uses(:tank(shared)) and after[id].plan.uses(:tank(shared))
+    }
+
+    prove loading.plan.shares_with(after[id].plan) and after[id].plan.shares_with(loading.plan)
+    prove other < id
   }
 }

@@ -59,6 +59,7 @@ pub spec fn Tank.is_built_from(self, setup: TankSetup) -> Bool {
   @low_limit == setup.low_limit
     and @high_limit == setup.high_limit
     and @settling_ms == setup.settling_ms
+    and @settled_at >= setup.settling_left_ms
 }
 
 pub spec fn Tank.amount(self, grade: Int) -> Int { @oil.amount(grade) }
