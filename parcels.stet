@@ -6,6 +6,7 @@
 must only panic explicitly
 
 import ./oil/batch
+import ./oil/parcel { amount_in_row }
 import ./oil/units { Ms, max_ms }
 import ./orders/job { End, Hold, Job }
 import ./orders/plan { BadOrder, Order, Plan, is_unchanged }
@@ -15,7 +16,7 @@ import ./orders/schedule {
   tanks_remember_fillings, is_queue_for, moves_only_for_orders, ready_is_turn, turns_are_apart,
 }
 import ./plant/pipe { listed }
-import ./plant/plant { BadLayout, Layout, Plant }
+import ./plant/plant { BadLayout, Layout, Plant, only_its_pipes_matter }
 
 // A terminal in the middle of a rehearsal.
 pub type Terminal {
@@ -29,6 +30,8 @@ pub type Terminal {
   claim @plant.is_built_from(@layout)
   claim is_queue_for(@queue, @jobs) and every job in @jobs { job.plan.fits(@plant) }
   claim every job in @jobs { job.is_true_to_history(@now) }
+  // **Order.**
+  claim every job in @jobs { job.begins_with_line(@plant) }
   // **One at a time.**
   claim never_overlap(@jobs)
   // **Settling.**
@@ -153,12 +156,16 @@ export fn Terminal.cancel_order(edit self, order: Int) fails BadCommand {
 // place in the queue.
 export fn Terminal.set_valve(edit self, pipe: Int, is_open: Bool) fails BadCommand {
   claim identical(self, Terminal { ..old self, plant: @plant })
-  claim @plant.tanks == old @plant.tanks and @plant.pipes.size == old @plant.pipes.size
-  claim every id, each in @plant.pipes { each.volume == old @plant.pipes[id].volume }
+  claim @plant.has_same_oil(old @plant)
+  claim every id, other in @plant.pipes { id == pipe or other == old @plant.pipes[id] }
+  claim succeeds == (0 <= pipe < @plant.pipes.size)
   claim if fails { identical(self, old self) } else { @plant.pipes[pipe].is_open == is_open }
 
   if not 0 <= pipe < @plant.pipes.size { fail :unknown_pipe }
   @plant.set_valve(pipe, is_open)
+  prove every job in @jobs { job.stream(@plant) == job.stream(old @plant) } by {
+    only_its_pipes_matter(old @plant.pipes, @plant.pipes, job.plan.legs)
+  }
 }
 
 // Lets one tick pass. Orders start and end at their own times within it, so its length changes no
@@ -320,6 +327,19 @@ fn Terminal.run_order(edit self, id: Size, since: Ms) {
 
   proof ready_is_turn(@queue, @jobs, id)
   @jobs[id].run(edit @plant, since, @now)
+  prove every other, job in old @jobs {
+    if other != id and job.has_started() and job.end is none {
+      job.stream(@plant) == job.stream(old @plant)
+    }
+  } by {
+    turns_are_apart(old @jobs, id, other)
+    prove every leg in job.plan.legs {
+      job.plan.uses(:pipe(leg.pipe)) and is_unchanged(:pipe(leg.pipe), @plant, old @plant)
+    }
+
+    only_its_pipes_matter(old @plant.pipes, @plant.pipes, job.plan.legs)
+  }
+
   prove never_overlap(@jobs)
   proof settling_is_kept(old @jobs, @jobs, id, old @plant, @layout, since)
   if @jobs[id].end is not none { @queue.leave(id) }
@@ -408,6 +428,15 @@ export fn Terminal.delivery(self, order: Int) -> Delivery? {
 
   claim if result is some(delivery) {
     delivery.status == @status(order) and delivery.liters == @jobs[order].sent.total
+  }
+
+  claim if result is some(delivery) {
+    stretches = @jobs[order].receipt.stretches
+    delivery.arrivals.size == stretches.size and every at, arrival in delivery.arrivals {
+      arrival.at_ms == stretches[at].at_ms and every grade, liters in arrival.makeup {
+        liters == amount_in_row(stretches[at].row, grade)
+      }
+    }
   }
 
   job = try @jobs.get(order)

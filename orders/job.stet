@@ -23,6 +23,8 @@ pub spec data History {
   // How long that has run for, without the pauses.
   pumped_ms: Int,
   last_liter_at: Int,
+  // What lay along its route when it started, from the far end back.
+  line: List<Liter>,
 }
 
 pub type Job {
@@ -49,7 +51,9 @@ pub type Job {
 pub fn Job.new(take plan: Plan) -> Job {
   claim result.plan == plan and result.sent.total == 0 and result.end is none
   claim every grade: Int { result.net_export(grade) == 0 }
-  claim not result.has_started() and result.is_true_to_history(0)
+  claim not result.has_started()
+    and result.is_true_to_history(0)
+    and result.receipt.row().is_empty()
 
   var cargo = Makeup.empty()
   if plan.source is :ship(ship) { cargo.add_grade(ship.grade, plan.liters) }
@@ -60,7 +64,7 @@ pub fn Job.new(take plan: Plan) -> Job {
     sent: Makeup.empty(),
     receipt: Receipt.new(),
     end: none,
-    history: proof_only(History { started_at: 0, pumped_ms: 0, last_liter_at: 0 }),
+    history: proof_only(History { started_at: 0, pumped_ms: 0, last_liter_at: 0, line: [] }),
   }
 }
 
@@ -91,6 +95,15 @@ pub spec fn Job.is_true_to_history(self, now: Int) -> Bool {
 // The liters that it has delivered, and then those that lie along its route, from the far end back.
 pub spec fn Job.stream(self, plant: Plant) -> [Liter] {
   @receipt.row() + row_along(plant.pipes, @plan.legs)
+}
+
+// What it has delivered begins with what was in the line, and the rest of that is next to arrive.
+pub spec fn Job.begins_with_line(self, plant: Plant) -> Bool {
+  if not @has_started() { return @receipt.row().is_empty() }
+
+  line = @history.line
+  (@receipt.row().is_prefix_of(line) or line.is_prefix_of(@receipt.row()))
+    and (@end is not none or line.is_prefix_of(@stream(plant)))
 }
 
 // The liters that are still at its source, in the order that they'd leave.
@@ -233,6 +246,11 @@ pub fn Job.run(edit self, edit plant: Plant, now: Ms, until: Ms) {
   claim @stream(plant)
     == (old self).stream(old plant) + (old self).supply(old plant)[..@sent.total - old @sent.total]
 
+  claim if (old self).begins_with_line(old plant) { @begins_with_line(plant) }
+  claim if @has_started() and not (old self).has_started() {
+    @history.line == row_along(old plant.pipes, @plan.legs)
+  }
+
   // **Limits.** It pumps at its full rate until it meets a reason to end, and then gives that one.
   claim if old @end is none and (old self).hold(old plant, now) is none {
     match @end {
@@ -265,6 +283,7 @@ pub fn Job.run(edit self, edit plant: Plant, now: Ms, until: Ms) {
       started_at: if @has_started() { @history.started_at } else { now },
       pumped_ms: @history.pumped_ms + until - now,
       last_liter_at: if liters > 0 { last_liter_at } else { @history.last_liter_at },
+      line: if @has_started() { @history.line } else { row_along(plant.pipes, @plan.legs) },
     }
   )
   proof @pump.keeps_to_its_rate(
@@ -296,7 +315,9 @@ pub spec fn Job.has_run(self, earlier: Job, plant: Plant, now: Int, until: Int) 
 // Says what the time from `since` on may do to an order's history. The past stays as it was.
 pub spec fn Job.history_follows(self, earlier: Job, since: Int) -> Bool {
   (if earlier.has_started() {
-    @has_started() and @history.started_at == earlier.history.started_at
+    @has_started()
+      and @history.started_at == earlier.history.started_at
+      and @history.line == earlier.history.line
   } else {
     not @has_started() or @history.started_at >= since
   })

@@ -110,8 +110,17 @@ pub spec fn Plant.can_follow(self, earlier: Plant, since: Int) -> Bool {
     and (every id, pipe in @pipes { pipe.can_follow(earlier.pipes[id]) })
 }
 
+// Every liter is where it was.
+pub spec fn Plant.has_same_oil(self, earlier: Plant) -> Bool {
+  @tanks == earlier.tanks and @pipes.size == earlier.pipes.size and every id, pipe in @pipes {
+    every heading: Heading { pipe.lineup(heading) == earlier.pipes[id].lineup(heading) }
+  }
+}
+
 pub fn Plant.set_valve(edit self, pipe: Size, is_open: Bool) {
   proved require pipe < @pipes.size
+  claim @has_same_oil(old self) and @pipes[pipe].is_open == is_open
+  claim every id, other in @pipes { id == pipe or other == old @pipes[id] }
 
   @pipes[pipe].set_valve(is_open)
 }
@@ -182,7 +191,11 @@ pub fn Plant.push(edit self, legs: [Leg], take parcel: Parcel) -> List<Parcel> {
 }
 
 pub proof fn only_its_pipes_matter(before: [Pipe], after: [Pipe], legs: [Leg]) {
-  require every leg in legs { before.get(leg.pipe) == after.get(leg.pipe) }
+  require every leg in legs {
+    leg.pipe < min(before.size, after.size)
+      and before[leg.pipe].row(leg.heading) == after[leg.pipe].row(leg.heading)
+  }
+
   claim row_along(before, legs) == row_along(after, legs)
 
   if not legs.is_empty() { only_its_pipes_matter(before, after, legs[..legs.size - 1]) }
