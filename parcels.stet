@@ -353,7 +353,11 @@ export fn Terminal.snapshot(self) -> Terminal {
 }
 
 // Returns the time since the rehearsal began.
-export fn Terminal.now_ms(self) -> Int { @now }
+export fn Terminal.now_ms(self) -> Int {
+  claim result == @now
+
+  @now
+}
 
 // Returns when an order will next start or end, or none if none will until the caller acts.
 export fn Terminal.next_event_ms(self) -> Int? {
@@ -387,6 +391,8 @@ export fn Terminal.tank(self, id: Int) -> TankState? {
   claim if result is some(state) {
     state.level == @plant.tanks[id].level()
       and state.level <= @plant.tanks[id].high_limit
+      and state.settling_left_ms == max(@plant.tanks[id].settled_at - @now, 0)
+      and state.makeup.size == @plant.grade_count
       and every grade, liters in state.makeup { liters == @plant.tanks[id].amount(grade) }
   }
 
@@ -406,6 +412,8 @@ export fn Terminal.pipe(self, id: Int) -> PipeState? {
       listed(state.contents, grade) == @plant.pipes[id].amount(grade)
     }
   }
+
+  claim if result is some(state) { state.is_open == @plant.pipes[id].is_open }
 
   pipe = try @plant.pipes.get(id)
   PipeState {
