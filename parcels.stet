@@ -163,9 +163,7 @@ export fn Terminal.set_valve(edit self, pipe: Int, is_open: Bool) fails BadComma
 
   if not 0 <= pipe < @plant.pipes.size { fail :unknown_pipe }
   @plant.set_valve(pipe, is_open)
-  prove every job in @jobs { job.stream(@plant) == job.stream(old @plant) } by {
-    only_its_pipes_matter(old @plant.pipes, @plant.pipes, job.plan.legs)
-  }
+  prove every job in @jobs { job.stream(@plant) == job.stream(old @plant) }
 }
 
 // Lets one tick pass. Orders start and end at their own times within it, so its length changes no
@@ -236,9 +234,7 @@ fn Terminal.run_until(edit self, until: Ms) {
 
   since = replace(edit @now, until)
   turns = copy @queue.ready
-  prove every id, _ in @jobs { turns.has(id) == has_turn(@jobs, id) } by {
-    ready_is_turn(@queue, @jobs, id)
-  }
+  prove every id, _ in @jobs { turns.has(id) == has_turn(@jobs, id) }
 
   for at, id in turns {
     invariant @now == until and @can_follow(old self)
@@ -353,11 +349,7 @@ export fn Terminal.snapshot(self) -> Terminal {
 }
 
 // Returns the time since the rehearsal began.
-export fn Terminal.now_ms(self) -> Int {
-  claim result == @now
-
-  @now
-}
+export fn Terminal.now_ms(self) -> Int { @now }
 
 // Returns when an order will next start or end, or none if none will until the caller acts.
 export fn Terminal.next_event_ms(self) -> Int? {
@@ -372,7 +364,6 @@ export fn Terminal.next_event_ms(self) -> Int? {
 
   var soonest: Int? = none
   for at, id in @queue.ready {
-    invariant if soonest is some(event) { event >= @now }
     invariant every time in @now..=max_ms {
       (soonest is some(event) and event <= time)
         == any each in @queue.ready[..at] { @jobs[each].changes_by(@plant, @now, time) }

@@ -101,16 +101,10 @@ pub fn stretches(batch: [Parcel]) -> List<Makeup> {
 proof fn rows_join(front: [Parcel], back: [Parcel]) {
   claim row_of(front + back) == row_of(front) + row_of(back)
 
-  if not back.is_empty() {
-    rows_join(front, back[..back.size - 1])
-    prove (front + back)[..front.size + back.size - 1] == front + back[..back.size - 1]
-  }
+  if not back.is_empty() { rows_join(front, back[..back.size - 1]) }
 }
 
 proof fn row_from_front(batch: [Parcel]) {
   require not batch.is_empty()
   claim row_of(batch) == batch[0].row() + row_of(batch[1..])
-
-  rows_join([batch[0]], batch[1..])
-  prove [batch[0]] + batch[1..] == batch
 }

@@ -158,11 +158,7 @@ fn drop_those_that_left(edit line: Deque<Size>, needs: [List<Equipment>], equipm
   proved require is_line_for(equipment, line.items(), needs)
   claim is_line_for(equipment, line.items(), needs) and has_live_front(line.items(), needs)
 
-  while line.first() is some(first) and needs[first].is_empty() {
-    invariant is_line_for(equipment, line.items(), needs)
-
-    line.pop_front()
-  }
+  while line.first() is some(first) and needs[first].is_empty() { line.pop_front() }
 }
 
 fn is_at_front(lines: Lines, wanted: [Equipment], id: Size) -> Bool {

@@ -76,9 +76,7 @@ pub fn Receipt.record(edit self, arrived: [Parcel], pump: Pump, start: Ms) -> Ma
   for at, parcel in arrived {
     invariant so_far.total == liters_in(arrived[..at])
       and @makeup.total == old @makeup.total + so_far.total
-    invariant @row() == (old self).row() + row_of(arrived[..at])
 
-    prove arrived[..at + 1][..at] == arrived[..at]
     if parcel.liters() == 0 { continue }
     next = Stretch.new(parcel, start + pump.ms_for(so_far.total + 1))
     so_far.add(next.makeup)

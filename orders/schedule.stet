@@ -27,8 +27,6 @@ pub spec fn is_queue_for(queue: Queue, jobs: [Job]) -> Bool {
 pub proof fn ready_is_turn(queue: Queue, jobs: [Job], id: Int) {
   require is_queue_for(queue, jobs) and 0 <= id < jobs.size
   claim queue.ready.has(id) == has_turn(jobs, id)
-
-  prove if jobs[id].end is none { is_first(queue.needs, id) == has_turn(jobs, id) }
 }
 
 // No two orders that share a pipe or a tank have their turns together.
@@ -134,7 +132,6 @@ pub proof fn settling_is_kept(
       prove loading.plan.uses(:tank(shared)) and after[id].plan.uses(:tank(shared))
     }
 
-    prove loading.plan.shares_with(after[id].plan) and after[id].plan.shares_with(loading.plan)
     prove other < id
   }
 }

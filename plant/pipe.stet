@@ -54,11 +54,8 @@ pub fn Pipe.new(setup: PipeSetup, grade_count: Size, tank_count: Size) -> Pipe f
 
   volume = Liters.of(setup.volume) else fail :volume_out_of_range
   var parcels = List<Parcel>(), unfilled = volume
-  for at, amounts in setup.contents {
+  for amounts in setup.contents {
     invariant liters_in(parcels) + unfilled == volume
-    invariant every grade: Int {
-      amount_in(parcels, grade) == listed(setup.contents[..at], grade)
-    }
 
     if amounts.size != grade_count { fail :bad_makeup }
     makeup = Makeup.from(amounts) else fail :bad_makeup

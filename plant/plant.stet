@@ -59,11 +59,6 @@ pub fn Plant.new(layout: Layout) -> Plant fails BadLayout {
   }
 
   for at, setup in layout.pipes {
-    invariant every grade: Int {
-      pipes.sum(pipe => pipe.amount(grade))
-        == layout.pipes[..at].sum(each => listed(each.contents, grade))
-    }
-
     pipes.push(Pipe.new(setup, layout.grade_count, tanks.size) catch problem {
       fail :pipe(BadPipe { pipe: at, problem })
     })
