@@ -12,8 +12,8 @@ import ./orders/job { End, Hold, Job }
 import ./orders/plan { BadOrder, Order, Plan, is_unchanged }
 import ./orders/queue { Equipment, Queue }
 import ./orders/schedule {
-  has_ended_by, has_turn, never_overlap, ships_wait_for_settling, settling_is_kept,
-  tanks_remember_fillings, is_queue_for, moves_only_for_orders, ready_is_turn, turns_are_apart,
+  has_ended_by, has_turn, is_queue_for, moves_only_for_orders, never_overlap, ready_is_turn,
+  settling_is_kept, ships_wait_for_settling, tanks_remember_fillings, turns_are_apart,
 }
 import ./plant/pipe { listed }
 import ./plant/plant { BadLayout, Layout, Plant, only_its_pipes_matter }
@@ -30,14 +30,14 @@ pub type Terminal {
   claim @plant.is_built_from(@layout)
   claim is_queue_for(@queue, @jobs) and every job in @jobs { job.plan.fits(@plant) }
   claim every job in @jobs { job.is_true_to_history(@now) }
-  // **Order.**
+  // **Order.** Each delivery begins with what was in the line.
   claim every job in @jobs { job.begins_with_line(@plant) }
-  // **One at a time.**
+  // **One at a time.** No two orders pump through the same pipe or tank together.
   claim never_overlap(@jobs)
-  // **Settling.**
+  // **Settling.** No ship was ever supplied too soon after a filling, wherever the ticks fell.
   claim ships_wait_for_settling(@jobs, @layout)
   claim tanks_remember_fillings(@plant, @jobs)
-  // **Conservation.**
+  // **Conservation.** No liter of any grade is made or lost.
   claim every grade: Int { @balance(grade) == @layout.amount(grade) }
 
 // The liters of a grade in the tanks and pipes, plus those that ships have taken away, less those
@@ -238,6 +238,8 @@ fn Terminal.run_until(edit self, until: Ms) {
 
   for at, id in turns {
     invariant @now == until and @can_follow(old self)
+
+    // Those that have yet to run are as they were, and so are their pipes and tanks.
     invariant every each in turns[at..] { @queue.ready.has(each) }
     invariant every each, job in old @jobs { turns[..at].has(each) or @jobs[each] == job }
     invariant every each in turns[at..] {
@@ -259,20 +261,12 @@ fn Terminal.run_until(edit self, until: Ms) {
     spec before = @plant
     prove @jobs[id] == old @jobs[id]
     proof @jobs[id].ignores_the_rest(@plant, old @plant, since, until)
-    prove every each in turns[at + 1..] {
-      every equipment: Equipment {
-        not (old @jobs[id].plan.uses(equipment) and old @jobs[each].plan.uses(equipment))
-      }
-    } by {
-      turns_are_apart(old @jobs, id, each)
-    }
 
-    prove every each in turns[..at] {
-      every equipment: Equipment {
-        not (old @jobs[id].plan.uses(equipment) and old @jobs[each].plan.uses(equipment))
-      }
+    // It shares nothing with the others, so running it changes nothing for them.
+    prove every each in turns {
+      if each != id { not (old @jobs[id]).plan.shares_with(old @jobs[each].plan) }
     } by {
-      turns_are_apart(old @jobs, id, each)
+      if each != id { turns_are_apart(old @jobs, id, each) }
     }
 
     @run_order(id, since)
@@ -323,6 +317,8 @@ fn Terminal.run_order(edit self, id: Size, since: Ms) {
 
   proof ready_is_turn(@queue, @jobs, id)
   @jobs[id].run(edit @plant, since, @now)
+
+  // Any other order that's under way has its turn too, so its line wasn't touched.
   prove every other, job in old @jobs {
     if other != id and job.has_started() and job.end is none {
       job.stream(@plant) == job.stream(old @plant)

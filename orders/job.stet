@@ -179,6 +179,7 @@ pub spec fn Job.changes_by(self, plant: Plant, now: Int, time: Int) -> Bool {
   }
 }
 
+// Nothing would hold it at this time.
 pub spec fn Job.may_pump(self, plant: Plant, time: Int) -> Bool {
   time >= @plan.not_before
     and not @is_too_soon(plant, time)

@@ -23,6 +23,7 @@ pub type Queue {
   claim every equipment: Equipment { is_line_for(equipment, line_of(@lines, equipment), @needs) }
   claim every equipment: Equipment { has_live_front(line_of(@lines, equipment), @needs) }
 
+// No earlier order needs anything that this one does.
 pub spec fn is_first(needs: [List<Equipment>], id: Int) -> Bool {
   0 <= id < needs.size and every earlier in 0..id {
     every equipment in needs[id] { not needs[earlier].has(equipment) }
