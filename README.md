@@ -47,28 +47,47 @@ dist/c/parcels.h describes each type. Each of these names begins with `parcels_T
 
 ## What's proved
 
-The parcels.h that `stet release` writes lists each export's claims, and all of them as proved.
+These hold for every layout and every series of calls. The parcels.h that `stet release` writes
+lists the claims of the terminal and of each call, all as proved, and slow/header.sh checks that.
 `stet build` doesn't run the prover, so a header from it calls the same claims "not proved".
 
 - **No liter of any grade is made or lost.** What's in the tanks and pipes, plus what ships received,
   less what ships sent, stays what the layout gave. The makeups that C reads are those same amounts,
   and a ship sends only the grade that its order names.
 - **Every pipe holds exactly its volume,** and nothing moves in a closed one.
-- **No tank goes above its high limit, or is drawn below its low one.** While an order is run, it
-  pumps at its full rate until it's complete or a tank is at its limit, and it reports which.
-- **An order takes nothing for a ship from a tank that's still settling,** and each filling restarts
-  the tank's settling time from its last liter.
-- No index or sum goes out of range. Two lookups in the queue of orders are checked at run time.
+- **A delivery begins with what was in the line** when its pump started, from the far end back, and
+  new oil follows behind. That's proved liter by liter, up to the arrivals that C reads. That `new`
+  and `pipe` keep a pipe's parcels in the caller's order is only tested.
+- **No tank goes above its high limit, or is drawn below its low one.** An order pumps at its full
+  rate until it's complete or a tank is at its limit, and it reports which.
+- **No ship is supplied from a tank that's settling.** A loading starts only after the tank's first
+  wait, and a full settling time after the last liter of every earlier filling. No filling starts
+  until it has ended. That holds wherever the ticks fall.
+- **A pipe or a tank serves one order at a time,** in the order placed. An order is `queued` just
+  while an earlier one that shares either hasn't ended. Oil only moves for an order that uses it.
+- **`cancel_order` ends the order at once,** and changes no other order's record and no oil.
+  Nothing more is pumped for an order that has ended.
+- **An accepted route leads from the source to the destination,** through junctions alone, with no
+  pipe twice. That a good route or layout is accepted is only tested.
+- **`next_event_ms` is the very next start or end,** and `advance` stops at each one inside its
+  tick and leaves none overdue. No fraction of a liter is lost between ticks.
+- No index or sum goes out of range. The proofs are about the Stet source, and about calls that
+  return: that `advance` always finishes is only tested.
 
 ## What's only tested
 
-These are tested by examples and by generated rehearsals, which are compared with a slow model.
-
-- Which orders are run and when, so that a pipe or a tank serves one at a time, and none is left out.
-- That a route is connected, and that oil leaves a pipe in the order that it lies there.
 - That a tank's oil comes out in its true proportions, apart from rounding.
-- The times of arrivals and endings, and that the length of a tick changes no result.
+- Where a delivery or a pipe is split at a change of grade, and the time of each arrival.
+- That the length of a tick changes no level, time or makeup.
+- Which reason is given for a refusal or a hold, or when two reasons to end coincide.
+
+Besides examples, tests/ generates rehearsals and compares them with two models. One moves a few
+dozen liters or cells a millisecond at a time. The other has a real terminal's numbers: tens of
+millions of liters in uneven amounts, uneven rates, and ticks from a second to hours. There, levels
+and times have to match exactly, and makeups to within 10 liters. Rehearsals of both sizes are also
+run with different ticks, and have to give exactly the same readings.
 
 The C interface is tested by hosts/c/tests.c. hosts/c/large.c runs 100,000 orders through 200 tanks
 with 50 grades, which takes about 9 s and 300 MB. At that size, a tick costs about 4 µs for each
-order that's pumping. test/hosts.sh builds and runs all three C programs.
+order that's pumping. It also compares days of one-second ticks with a single tick. test/hosts.sh
+builds and runs all three C programs.
