@@ -88,6 +88,6 @@ and times have to match exactly, and makeups to within 10 liters. Rehearsals of 
 run with different ticks, and have to give exactly the same readings.
 
 The C interface is tested by hosts/c/tests.c. hosts/c/large.c runs 100,000 orders through 200 tanks
-with 50 grades, which takes about 9 s and 300 MB. At that size, a tick costs about 4 µs for each
+with 50 grades, which takes about 9 s and 330 MB. At that size, a tick costs about 4 µs for each
 order that's pumping. It also compares days of one-second ticks with a single tick. test/hosts.sh
 builds and runs all three C programs.
