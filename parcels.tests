@@ -1,4 +1,5 @@
 import ./orders/job { Ending }
+import ./orders/plan { Cargo }
 import ./plant/plant { BadPipe, BadTank }
 import ./sample { layout, loading, minute }
 
@@ -53,6 +54,22 @@ test "one delivery leaves its oil in the line for the next" {
       Arrival { at_ms: 15 * minute + 600, makeup: [0, 375, 125] },
     ],
   }
+}
+
+test "a blend that's pumped back comes out with its newest liter first" {
+  out = Order { ..loading, source: :tank(1), route: [1, 3], liters: 3 }
+  back = Order {
+    ..loading,
+    source: :ship(Cargo { berth: 0, grade: 0 }),
+    destination: :tank(1),
+    route: [3, 1],
+    liters: 1,
+  }
+
+  var terminal = with_orders([out, Order { ..out, liters: 1 }, back])
+  terminal.advance(minute)
+  expect terminal.delivery(0)?.sent == [0, 3, 0] and terminal.delivery(1)?.sent == [0, 0, 1]
+  expect terminal.delivery(2)?.received == [0, 0, 1]
 }
 
 test "orders that share nothing pump at the same time" {
