@@ -85,19 +85,21 @@ pub spec fn listed(contents: [List<Int>], grade: Int) -> Int {
 
 pub spec fn Pipe.amount(self, grade: Int) -> Int { amount_in(@parcels, grade) }
 
-// The parcels in the order that they'd come out, if oil moved with `heading`.
-pub spec fn Pipe.lineup(self, heading: Heading) -> [Parcel] {
-  if heading == @heading { @parcels } else { @parcels.reversed() }
+// The liters in the order that they'd come out, if oil moved with `heading`.
+pub spec fn Pipe.row(self, heading: Heading) -> [Liter] {
+  if heading == @heading { row_of(@parcels) } else { row_of(@parcels).reversed() }
 }
 
-pub spec fn Pipe.row(self, heading: Heading) -> [Liter] { row_of(@lineup(heading)) }
+pub spec fn Pipe.has_same_oil(self, earlier: Pipe) -> Bool {
+  @parcels == earlier.parcels and @heading == earlier.heading
+}
 
 // Returns the parcels from the pipe's first end to its second.
 pub fn Pipe.contents(self) -> List<Parcel> {
   claim liters_in(result) == @volume
     and every grade: Int { amount_in(result, grade) == @amount(grade) }
 
-  claim result == @lineup(:backward) and result.reversed() == @lineup(:forward)
+  claim row_of(result) == @row(:backward)
 
   match @heading {
     :forward => @parcels.reversed()

@@ -107,9 +107,9 @@ pub spec fn Plant.can_follow(self, earlier: Plant, since: Int) -> Bool {
 
 // Every liter is where it was.
 pub spec fn Plant.has_same_oil(self, earlier: Plant) -> Bool {
-  @tanks == earlier.tanks and @pipes.size == earlier.pipes.size and every id, pipe in @pipes {
-    every heading: Heading { pipe.lineup(heading) == earlier.pipes[id].lineup(heading) }
-  }
+  @tanks == earlier.tanks
+    and @pipes.size == earlier.pipes.size
+    and every id, pipe in @pipes { pipe.has_same_oil(earlier.pipes[id]) }
 }
 
 pub fn Plant.set_valve(edit self, pipe: Size, is_open: Bool) {
