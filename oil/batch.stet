@@ -78,6 +78,25 @@ pub fn cut(edit batch: List<Parcel>, liters: Liters) -> List<Parcel> {
   front
 }
 
+// Makes a batch's other end the leading one.
+pub fn turn_around(edit batch: List<Parcel>) {
+  claim row_of(batch) == row_of(old batch).reversed() and liters_in(batch) == liters_in(old batch)
+  claim every grade: Int { amount_in(batch, grade) == amount_in(old batch, grade) }
+
+  batch.reverse()
+  for at in 0..batch.size {
+    invariant batch.size == old batch.size
+    invariant every each, parcel in batch {
+      was = (old batch)[batch.size - 1 - each]
+      parcel.row() == if each < at { was.row().reversed() } else { was.row() }
+    }
+
+    batch[at].reverse()
+  }
+
+  proof rows_reverse(old batch, batch)
+}
+
 // Returns the makeup of each stretch of a batch, from one change of grade to the next.
 pub fn stretches(batch: [Parcel]) -> List<Makeup> {
   proved require liters_in(batch) <= max_liters
@@ -102,6 +121,18 @@ proof fn rows_join(front: [Parcel], back: [Parcel]) {
   claim row_of(front + back) == row_of(front) + row_of(back)
 
   if not back.is_empty() { rows_join(front, back[..back.size - 1]) }
+}
+
+proof fn rows_reverse(batch: [Parcel], turned: [Parcel]) {
+  require turned.size == batch.size
+    and every at, parcel in turned { parcel.row() == batch[batch.size - 1 - at].row().reversed() }
+  claim row_of(turned) == row_of(batch).reversed()
+
+  if not batch.is_empty() {
+    rows_reverse(batch[..batch.size - 1], turned[1..])
+    row_from_front(turned)
+    reversed_join(row_of(batch[..batch.size - 1]), batch[batch.size - 1].row())
+  }
 }
 
 proof fn row_from_front(batch: [Parcel]) {

@@ -7,8 +7,13 @@
 import ./makeup { Makeup }
 import ./units { Liters }
 
-pub type Parcel { pub readonly blend: Makeup, from: Liters, to: Liters }
-  where from <= to <= blend.total
+pub type Parcel {
+  pub readonly blend: Makeup,
+  from: Liters,
+  to: Liters,
+  // It's being pumped back, so the end at `to` leads.
+  is_reversed: Bool = false,
+} where from <= to <= blend.total
 
 // Of a blend's first `count` liters, how many are of `grade` or a later one.
 spec fn from_grade_on(blend: [Liters], count: Int, grade: Int) -> Int {
@@ -46,7 +51,8 @@ pub spec fn amount_in_row(row: [Liter], grade: Int) -> Int { row.sum(liter => li
 pub spec fn Parcel.row(self) -> [Liter] {
   claim result.size == @liters()
 
-  row_between(@blend, @from, @to)
+  row = row_between(@blend, @from, @to)
+  if @is_reversed { row.reversed() } else { row }
 }
 
 spec fn row_between(blend: Makeup, from: Int, to: Int) -> [Liter] {
@@ -104,7 +110,15 @@ fn scale_range(from: Liters, to: Liters, part: Liters, whole: Liters) -> (Liters
   (Int(i128(from) * part / whole), Int(i128(to) * part / whole))
 }
 
-// Removes and returns the parcel's first liters.
+// Makes its other end the leading one.
+pub fn Parcel.reverse(edit self) {
+  claim @row() == (old self).row().reversed() and @liters() == (old self).liters()
+  claim every grade: Int { @amount(grade) == (old self).amount(grade) }
+
+  @is_reversed = not @is_reversed
+}
+
+// Removes and returns the parcel's leading liters.
 pub fn Parcel.cut(edit self, liters: Liters) -> Parcel {
   require liters <= @liters()
   claim result.liters() == liters and @liters() == (old self).liters() - liters
@@ -115,8 +129,14 @@ pub fn Parcel.cut(edit self, liters: Liters) -> Parcel {
   claim every grade: Int { result.amount(grade) >= 0 and @amount(grade) >= 0 }
   claim result.row() + @row() == (old self).row()
 
-  front = Parcel { blend: @blend, from: @from, to: @from + liters }
-  @from += liters
+  var front = self
+  if @is_reversed {
+    @to -= liters
+    front.from = @to
+  } else {
+    @from += liters
+    front.to = @from
+  }
 
   // Neither side has less than none of a grade, since each has a makeup.
   prove every grade: Int { front.amount(grade) == front.makeup().of(grade) }
@@ -133,8 +153,9 @@ pub fn Parcel.rejoin(edit self, next: Parcel) -> Bool {
 
   claim @row() == if result { (old self).row() + next.row() } else { (old self).row() }
 
-  if @to != next.from or @blend != next.blend { return false }
-  @to = next.to
+  is_adjacent = if @is_reversed { @from == next.to } else { @to == next.from }
+  if not is_adjacent or @is_reversed != next.is_reversed or @blend != next.blend { return false }
+  if @is_reversed { @from = next.from } else { @to = next.to }
   true
 }
 

@@ -40,6 +40,17 @@ test "a cut's share of a grade is off by under a liter for each grade in the ble
   }
 }
 
+test "a reversed parcel is cut and rejoined from its other end" {
+  var oil = parcel([3, 1]), whole = parcel([3, 1])
+  oil.reverse()
+  var front = oil.cut(1)
+  expect front.makeup().list(2) == [0, 1]
+  expect not oil.rejoin(front) and not whole.cut(0).rejoin(oil)
+  expect front.rejoin(oil)
+  front.reverse()
+  expect front == whole
+}
+
 test "only the two sides of a cut can be rejoined" {
   var oil = parcel([7, 3]), first = oil.cut(2)
   second = oil.cut(3)

@@ -101,10 +101,9 @@ pub fn Pipe.contents(self) -> List<Parcel> {
 
   claim row_of(result) == @row(:backward)
 
-  match @heading {
-    :forward => @parcels.reversed()
-    :backward => @parcels
-  }
+  var parcels = @parcels
+  if @heading is :forward { batch.turn_around(edit parcels) }
+  parcels
 }
 
 // Says what any amount of pumping may do to a pipe.
@@ -136,7 +135,7 @@ pub fn Pipe.push(edit self, heading: Heading, incoming: [Parcel], liters: Liters
   claim row_of(result) + @row(heading) == (old self).row(heading) + row_of(incoming)
 
   if heading != @heading {
-    @parcels.reverse()
+    batch.turn_around(edit @parcels)
     @heading = heading
   }
 

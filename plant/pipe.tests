@@ -46,6 +46,18 @@ test "a parcel that enters a liter at a time stays one parcel" {
   expect pipe.contents().map(parcel => parcel.liters()) == [50, 50]
 }
 
+test "a blend that's pumped back a liter at a time is one parcel again" {
+  var pipe = full_of_grade_0(100), returned = List<Parcel>()
+  var blend = Parcel.new(Makeup.from([5, 15, 30]) else panic("the amounts are valid"))
+  _ = pipe.push(:forward, [blend], 50)
+  for _ in 0..50 {
+    batch.append(edit returned, pipe.push(:backward, [pure(0, 1)], 1))
+  }
+
+  blend.reverse()
+  expect returned == [blend]
+}
+
 test "a pipe agrees with a row of single liters" (pushes: List<(Heading, Grade, Few)>) {
   var pipe = full_of_grade_0(9), row = List.filled(9, 0)
   for (heading, grade, liters) in pushes {
