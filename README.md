@@ -51,6 +51,8 @@ These hold for every layout and every series of calls. The parcels.h that `stet 
 lists the claims of the terminal and of each call, all as proved, and slow/header.sh checks that.
 `stet build` doesn't run the prover, so a header from it calls the same claims "not proved".
 
+- **A layout is accepted just when it's valid:** its numbers are in range, each makeup has one amount
+  for each grade, no tank is above its high limit, and each pipe is full and joins two places.
 - **No liter of any grade is made or lost.** What's in the tanks and pipes, plus what ships received,
   less what ships sent, stays what the layout gave. The makeups that C reads are those same amounts,
   and a ship sends only the grade that its order names.
@@ -68,7 +70,7 @@ lists the claims of the terminal and of each call, all as proved, and slow/heade
 - **`cancel_order` ends the order at once,** and changes no other order's record and no oil.
   Nothing more is pumped for an order that has ended.
 - **An accepted route leads from the source to the destination,** through junctions alone, with no
-  pipe twice. That a good route or layout is accepted is only tested.
+  pipe twice. That a good route is accepted is only tested.
 - **`next_event_ms` is the very next start or end,** and `advance` stops at each one inside its
   tick and leaves none overdue. No fraction of a liter is lost between ticks.
 - No index or sum goes out of range. The proofs are about the Stet source, and about calls that

@@ -93,6 +93,7 @@ pub type BadCommand = unknown_pipe | unknown_order | already_ended
 
 // Begins a rehearsal, at time 0, with every valve open.
 export fn Terminal.new(layout: Layout) -> Terminal fails BadLayout {
+  claim succeeds == layout.is_valid()
   claim if succeeds {
     result.layout == layout and result.now == 0 and result.jobs.is_empty()
   }

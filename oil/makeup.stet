@@ -27,6 +27,11 @@ pub fn Makeup.from(amounts: [Int]) -> Makeup? {
   Makeup { by_grade, total }
 }
 
+// A caller's list has an amount for each of the terminal's grades, and for no others.
+pub spec fn is_makeup(amounts: [Int], grade_count: Int) -> Bool {
+  amounts.size == grade_count and every amount in amounts { amount >= 0 }
+}
+
 pub fn Makeup.of(self, grade: Int) -> Liters { @by_grade.get(grade) else 0 }
 
 pub fn Makeup.add_grade(edit self, grade: Size, liters: Liters) {

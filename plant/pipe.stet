@@ -1,9 +1,9 @@
 // A pipe, which is always full. Pushing oil in at one end pushes as much out of the other.
 
 import /oil/batch { amount_in, liters_in, row_of }
-import /oil/makeup { Makeup }
+import /oil/makeup { Makeup, is_makeup }
 import /oil/parcel { Liter, Parcel }
-import /oil/units { Liters }
+import /oil/units { Liters, max_liters }
 
 // Which way oil moves. Forward is from a pipe's first end to its second.
 pub type Heading = forward | backward
@@ -20,6 +20,15 @@ pub data PipeSetup {
   volume: Int,
   // The parcels that fill it, from its first end to its second. Each is the liters of each grade.
   contents: List<List<Int>>,
+}
+
+pub spec fn PipeSetup.is_valid(self, grade_count: Int, tank_count: Int) -> Bool {
+  @first_end != @second_end
+    and (if @first_end is :tank(tank) { 0 <= tank < tank_count })
+    and (if @second_end is :tank(tank) { 0 <= tank < tank_count })
+    and (every amounts in @contents { is_makeup(amounts, grade_count) })
+    and @contents.sum(amounts => amounts.sum()) == @volume
+    and @volume <= max_liters
 }
 
 pub type PipeProblem =
@@ -42,6 +51,7 @@ pub type Pipe {
   claim liters_in(@parcels) == @volume
 
 pub fn Pipe.new(setup: PipeSetup, grade_count: Size, tank_count: Size) -> Pipe fails PipeProblem {
+  claim succeeds == setup.is_valid(grade_count, tank_count)
   claim if succeeds { result.is_built_from(setup) and result.is_open }
   claim if succeeds {
     every grade: Int { result.amount(grade) == listed(setup.contents, grade) }

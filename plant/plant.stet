@@ -10,6 +10,11 @@ import ./tank { Tank, TankProblem, TankSetup }
 // A terminal as the rehearsal begins. Grades, tanks and pipes are each numbered from 0.
 pub data Layout { grade_count: u16, tanks: List<TankSetup>, pipes: List<PipeSetup> }
 
+pub spec fn Layout.is_valid(self) -> Bool {
+  (every tank in @tanks { tank.is_valid(@grade_count) })
+    and every pipe in @pipes { pipe.is_valid(@grade_count, @tanks.size) }
+}
+
 pub data BadTank { tank: Int, problem: TankProblem }
 pub data BadPipe { pipe: Int, problem: PipeProblem }
 pub type BadLayout = tank(BadTank) | pipe(BadPipe)
@@ -41,6 +46,7 @@ pub type Plant {
 }
 
 pub fn Plant.new(layout: Layout) -> Plant fails BadLayout {
+  claim succeeds == layout.is_valid()
   claim if succeeds { result.is_built_from(layout) }
   claim if succeeds {
     every grade: Int { result.amount(grade) == layout.amount(grade) }

@@ -1,6 +1,6 @@
 // A tank, which blends all that enters it, and then needs time to settle.
 
-import /oil/makeup { Makeup }
+import /oil/makeup { Makeup, is_makeup }
 import /oil/parcel { Parcel }
 import /oil/units { Liters, Ms, max_liters, max_ms }
 
@@ -18,6 +18,14 @@ pub data TankSetup {
   makeup: List<Int>,
 }
 
+pub spec fn TankSetup.is_valid(self, grade_count: Int) -> Bool {
+  0 <= @low_limit <= @high_limit <= max_liters
+    and 0 <= @settling_ms <= max_ms
+    and 0 <= @settling_left_ms <= max_ms
+    and is_makeup(@makeup, grade_count)
+    and @makeup.sum() <= @high_limit
+}
+
 pub type TankProblem = limits_out_of_range | settling_out_of_range | bad_makeup | above_high_limit
 
 pub type Tank {
@@ -31,6 +39,7 @@ pub type Tank {
   claim @oil.liters() <= @high_limit
 
 pub fn Tank.new(setup: TankSetup, grade_count: Size) -> Tank fails TankProblem {
+  claim succeeds == setup.is_valid(grade_count)
   claim if succeeds {
     result.is_built_from(setup) and result.settled_at == setup.settling_left_ms
   }
