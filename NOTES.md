@@ -32,7 +32,8 @@ SPEC.md is a short brief. These are the choices that its owner is likeliest to w
 - A tank may begin below its low limit, but not above its high one.
 - A junction is a manifold, so routes that share only a junction don't mix or wait for each other. A
   shared header has to be given as a pipe. A berth can also serve several pipes at once.
-- A route can't use a pipe twice, or pass through a tank or a berth. A pipe's two ends have to differ.
+- A route can't use a pipe twice, or pass through a tank or a berth, but it may come back to a
+  junction. A pipe's two ends have to differ.
 - A ship has no limits of its own, needs no settling, and discharges one grade in each order.
 - An order that's filled just as a tank meets its limit is complete. If both of its tanks meet their
   limits together, it reports the source's.

@@ -69,8 +69,9 @@ lists the claims of the terminal and of each call, all as proved, and slow/heade
   while an earlier one that shares either hasn't ended. Oil only moves for an order that uses it.
 - **`cancel_order` ends the order at once,** and changes no other order's record and no oil.
   Nothing more is pumped for an order that has ended.
-- **An accepted route leads from the source to the destination,** through junctions alone, with no
-  pipe twice. That a good route is accepted is only tested.
+- **An order is accepted just when it can be carried out:** its numbers are in range, its tanks and
+  grade exist, its ends differ, and its route leads from the source to the destination, through
+  junctions alone, with no pipe twice.
 - **`next_event_ms` is the very next start or end,** and `advance` stops at each one inside its
   tick and leaves none overdue. No fraction of a liter is lost between ticks.
 - No index or sum goes out of range. The proofs are about the Stet source, and about calls that

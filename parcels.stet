@@ -16,7 +16,7 @@ import ./orders/schedule {
   settling_is_kept, ships_wait_for_settling, tanks_remember_fillings, turns_are_apart,
 }
 import ./plant/pipe { listed }
-import ./plant/plant { BadLayout, Layout, Plant, only_its_pipes_matter }
+import ./plant/plant { BadLayout, Layout, Leg, Plant, only_its_pipes_matter }
 
 // A terminal in the middle of a rehearsal.
 pub type Terminal {
@@ -125,6 +125,13 @@ export fn Terminal.place_order(edit self, order: Order) -> Int fails BadOrder {
 
   // **Routes.**
   claim if succeeds { @jobs[result].plan.is_connected(@plant) }
+
+  // It's refused only if there's no way to carry it out.
+  claim if succeeds {
+    order.is_possible(@plant, @jobs[result].plan.legs)
+  } else {
+    every legs: List<Leg> { not order.is_possible(@plant, legs) }
+  }
 
   plan = Plan.new(order, @plant)
   @queue.join(plan.equipment())

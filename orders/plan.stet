@@ -1,6 +1,6 @@
 // Pumping orders, and the checks that turn one into a plan that the terminal can carry out.
 
-import /oil/units { Liters, LitersPerHour, Ms }
+import /oil/units { Liters, LitersPerHour, Ms, max_liters, max_ms }
 import /plant/pipe { Place }
 import /plant/plant { Leg, Plant, goes_through, has_no_pipe_twice }
 import ./queue { Equipment }
@@ -23,6 +23,18 @@ pub data Order {
   liters_per_hour: Int,
   // The earliest time at which to pump. With 0, or any time that has passed, it needn't wait.
   not_before_ms: Int,
+}
+
+// The plant could carry the order out along these legs.
+pub spec fn Order.is_possible(self, plant: Plant, legs: [Leg]) -> Bool {
+  0 <= @liters <= max_liters
+    and 1 <= @liters_per_hour <= max_liters
+    and 0 <= @not_before_ms <= max_ms
+    and (if @source is :tank(tank) { 0 <= tank < plant.tanks.size })
+    and (if @source is :ship(cargo) { 0 <= cargo.grade < plant.grade_count })
+    and (if @destination is :tank(tank) { 0 <= tank < plant.tanks.size })
+    and @source.place() != @destination.place()
+    and is_way(plant, @source.place(), @route, @destination.place(), legs)
 }
 
 pub type BadOrder =
@@ -54,6 +66,12 @@ pub type Plan {
 pub fn Plan.new(order: Order, plant: Plant) -> Plan fails BadOrder {
   claim if succeeds {
     result.fits(plant) and result.follows(order) and result.is_connected(plant)
+  }
+
+  claim if succeeds {
+    order.is_possible(plant, result.legs)
+  } else {
+    every legs: List<Leg> { not order.is_possible(plant, legs) }
   }
 
   liters = Liters.of(order.liters) else fail :liters_out_of_range
@@ -102,6 +120,14 @@ pub spec fn Plan.is_connected(self, plant: Plant) -> Bool {
   }
 
   leads(plant, start, @legs, end)
+}
+
+// The legs are the route's pipes, and lead from `start` to `end` with none of them twice.
+spec fn is_way(plant: Plant, start: Place, route: [Int], end: Place, legs: [Leg]) -> Bool {
+  legs.size == route.size
+    and (every at, leg in legs { leg.pipe == route[at] and leg.pipe < plant.pipes.size })
+    and leads(plant, start, legs, end)
+    and has_no_pipe_twice(legs)
 }
 
 // Each leg begins where the one before it ends, and that's never a tank or a berth.
@@ -161,18 +187,19 @@ fn Destination.place(self) -> Place {
 // Follows a route's pipes from end to end, to find which way the oil goes through each.
 fn trace_route(plant: Plant, start: Place, route: [Int], end: Place) -> List<Leg> fails BadOrder {
   claim if succeeds {
-    result.size == route.size
-      and every at, leg in result { leg.pipe == route[at] and leg.pipe < plant.pipes.size }
-  }
-
-  claim if succeeds {
-    leads(plant, start, result, end) and has_no_pipe_twice(result)
+    is_way(plant, start, route, end, result)
+  } else {
+    every way: List<Leg> { not is_way(plant, start, route, end, way) }
   }
 
   var legs = List<Leg>(), used = Set<Int>(), here = start
   for step, id in route {
     invariant legs.size == step and leads(plant, start, legs, here) and has_no_pipe_twice(legs)
-    invariant every leg in legs { used.has(leg.pipe) }
+    invariant every pipe: Int { used.has(pipe) == route[..step].has(pipe) }
+    invariant every at, leg in legs { leg.pipe == route[at] and leg.pipe < plant.pipes.size }
+    invariant every way: List<Leg> {
+      if step > 0 and is_way(plant, start, route, end, way) { plant.outlet(way[step - 1]) == here }
+    }
 
     pipe = plant.pipes.get(id) else fail :unknown_pipe
     if used.has(id) { fail :pipe_used_twice }

@@ -20,6 +20,17 @@ test "a route has to lead from the source to the destination" {
   expect plan(Order { ..loading, route: [0, 1, 1, 3] }) fails :pipe_used_twice
 }
 
+test "a route may come back to a junction by another pipe" {
+  var ringed = layout
+  for _ in 0..2 {
+    ringed.pipes.push(pipe_of(:junction(0), :junction(1), [0, 0, 200]))
+  }
+
+  expect Plan.new(Order { ..loading, route: [0, 5, 6, 3] }, Plant.new(ringed)).legs
+      .map(leg => leg.heading)
+    == [:forward, :forward, :backward, :forward]
+}
+
 test "a route can't go through a tank" {
   expect plan(Order {
     ..loading,
