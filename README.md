@@ -74,8 +74,8 @@ lists the claims of the terminal and of each call, all as proved, and slow/heade
   junctions alone, with no pipe twice.
 - **`next_event_ms` is the very next start or end,** and `advance` stops at each one inside its
   tick and leaves none overdue. No fraction of a liter is lost between ticks.
-- No index or sum goes out of range. The proofs are about the Stet source, and about calls that
-  return: that `advance` always finishes is only tested.
+- **`advance` always finishes,** and no index or sum goes out of range. The proofs are about the Stet
+  source, and don't say how much time or memory a call takes.
 
 ## What's only tested
 

@@ -12,8 +12,9 @@ import ./orders/job { End, Hold, Job }
 import ./orders/plan { BadOrder, Order, Plan, is_unchanged }
 import ./orders/queue { Equipment, Queue }
 import ./orders/schedule {
-  has_ended_by, has_turn, is_queue_for, moves_only_for_orders, never_overlap, ready_is_turn,
-  settling_is_kept, ships_wait_for_settling, tanks_remember_fillings, turns_are_apart,
+  endings_count_down, unended, has_ended_by, has_turn, is_queue_for, moves_only_for_orders,
+  never_overlap, ready_is_turn, settling_is_kept, ships_wait_for_settling, tanks_remember_fillings,
+  turns_are_apart,
 }
 import ./plant/pipe { listed }
 import ./plant/plant { BadLayout, Layout, Leg, Plant, only_its_pipes_matter }
@@ -177,6 +178,7 @@ export fn Terminal.set_valve(edit self, pipe: Int, is_open: Bool) fails BadComma
 // Lets one tick pass. Orders start and end at their own times within it, so its length changes no
 // result.
 export fn Terminal.advance(edit self, ms: Int) fails BadTick {
+  claim terminates
   claim fails == (ms < 0 or old @now + ms > max_ms)
   claim if fails {
     identical(self, old self)
@@ -196,7 +198,19 @@ export fn Terminal.advance(edit self, ms: Int) fails BadTick {
   if ms > max_ms - @now { fail :past_max_ms }
 
   tick_end = @now + ms
-  while @next_event_ms() is some(event) and event <= tick_end { @run_until(event) }
+  while @next_event_ms() is some(event) and event <= tick_end {
+    // Either time passes, or an order that had nothing left to move ends.
+    decreases (tick_end - @now, unended(@jobs))
+
+    spec before = self
+    prove before.has_event_by(event)
+    @run_until(event)
+    prove if event == before.now {
+      any id, job in before.jobs { job.end is none and @jobs[id].end is not none }
+    }
+
+    proof endings_count_down(before.jobs, @jobs)
+  }
 
   @run_until(tick_end)
 }

@@ -50,6 +50,21 @@ pub spec fn never_overlap(jobs: [Job]) -> Bool {
 
 pub spec fn has_ended_by(job: Job, time: Int) -> Bool { job.end is some(end) and end.at_ms <= time }
 
+pub spec fn unended(jobs: [Job]) -> Int { jobs.count(job => job.end is none) }
+
+pub proof fn endings_count_down(before: [Job], after: [Job]) {
+  require after.size == before.size
+    and every id, job in before { job.end is none or after[id].end is not none }
+  claim unended(after) <= unended(before)
+  claim if any id, job in before { job.end is none and after[id].end is not none } {
+    unended(after) < unended(before)
+  }
+
+  if not before.is_empty() {
+    endings_count_down(before[..before.size - 1], after[..after.size - 1])
+  }
+}
+
 // No ship's loading overlaps a tank's first wait, any filling of it, or the settling time after
 // one. This speaks only of the layout and of when orders pumped, and not of the time that a tank
 // keeps.
