@@ -261,9 +261,11 @@ fn Terminal.run_until(edit self, until: Ms) {
   for at, id in turns {
     invariant @now == until and @can_follow(old self)
 
-    // Those that have yet to run are as they were, and so are their pipes and tanks.
+    // Those that have yet to run are as they were.
     invariant every each in turns[at..] { @queue.ready.has(each) }
     invariant every each, job in old @jobs { turns[..at].has(each) or @jobs[each] == job }
+
+    // So are their pipes and tanks.
     invariant every each in turns[at..] {
       every equipment: Equipment {
         if old @jobs[each].plan.uses(equipment) { is_unchanged(equipment, @plant, old @plant) }

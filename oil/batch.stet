@@ -84,16 +84,7 @@ pub fn turn_around(edit batch: List<Parcel>) {
   claim every grade: Int { amount_in(batch, grade) == amount_in(old batch, grade) }
 
   batch.reverse()
-  for at in 0..batch.size {
-    invariant batch.size == old batch.size
-    invariant every each, parcel in batch {
-      was = (old batch)[batch.size - 1 - each]
-      parcel.row() == if each < at { was.row().reversed() } else { was.row() }
-    }
-
-    batch[at].reverse()
-  }
-
+  for edit parcel in batch { parcel.reverse() }
   proof rows_reverse(old batch, batch)
 }
 
@@ -131,7 +122,6 @@ proof fn rows_reverse(batch: [Parcel], turned: [Parcel]) {
   if not batch.is_empty() {
     rows_reverse(batch[..batch.size - 1], turned[1..])
     row_from_front(turned)
-    reversed_join(row_of(batch[..batch.size - 1]), batch[batch.size - 1].row())
   }
 }
 
