@@ -3,13 +3,23 @@
 ## Open questions
 SPEC.md is a short brief. These are the choices that its owner is likeliest to want changed.
 
+- **May an unsettled tank feed another tank?** Here it may, since SPEC.md only speaks of ships. But
+  what it leaves in a shared line is then pushed to the next ship, so a whole line's worth of its oil
+  can be aboard while it's still settling. The alternative is to hold every order from such a tank.
+- **How large a difference is a change of grade?** Here it's any difference between two blends,
+  however small. So one blend that's been divided between two tanks can count as two, by rounding
+  alone. And a tank that held one stray liter when it was last filled can give a change from pure
+  heavy to pure heavy. The alternative is a threshold, such as 0.01% of any grade.
+- **Do traces have to be followed over many fillings?** Here rounding favors the lower-numbered
+  grades, and starts again at each filling, so it can add up. Take a tank of 50 million liters with
+  5,000 of a trace, and draw and replace 5,000 liters a thousand times. 4,524 should be left, but
+  4,000 are if it's the first grade, and all 5,000 if it's the last. The alternative is for each
+  tank to carry fractions of a liter across fillings.
 - **May a tank serve two orders at once?** Here it can't, and nor can a pipe. Orders that share
   either one run in the order they were placed, even while the earlier one is held up, since the
   sequence decides what's in the line. So an order from a tank back into itself is refused.
 - **Does an order go on after a tank's limit stops it?** Here it ends short, says which limit it
   met, and frees its route.
-- **May an unsettled tank feed another tank?** Here it may, since SPEC.md only speaks of ships. What
-  it leaves in the line can then be pushed to a ship by a later order.
 - **Do grades mix in a pipe?** Here they don't. The boundary between two parcels stays sharp.
 
 ## Rules that must always hold
@@ -25,9 +35,11 @@ SPEC.md is a short brief. These are the choices that its owner is likeliest to w
 ## Other rules
 - A tank blends at once and completely, with all that's in it, including what's below its low limit.
 - A blend is cut into whole liters. A cut's share of a grade is off by under a liter for each grade
-  in the blend, and what one cut lacks stays behind for the next.
-- A change of grade is any change of proportions, however small. It's timed by the arrival of its
-  first whole liter at the order's destination, rounded up to a millisecond.
+  in the blend, and what one cut lacks stays behind for the next. Which grade each liter is stays
+  fixed while it's in the pipes, even if it's pumped back.
+- A change of grade is judged by the blends that the oil was cut from, and not by the whole liters
+  that are reported. It's timed by the arrival of its first whole liter at the order's destination,
+  rounded up to a millisecond.
 - Settling runs from the last liter that entered the tank, and a filling never shortens a wait.
 - A tank may begin below its low limit, but not above its high one.
 - A junction is a manifold, so routes that share only a junction don't mix or wait for each other. A

@@ -34,12 +34,13 @@ dist/c/parcels.h describes each type. Each of these names begins with `parcels_T
 | `snapshot` | Copies the terminal, so that you can run ahead for a forecast |
 
 - Volumes are whole liters and rates are liters an hour, each up to 10^12. Times are milliseconds
-  from the start, up to 10^15.
+  from the start, up to 10^15. `next_event_ms` can name a later one, which `advance` won't reach.
 - Grades are numbered from 0, and you keep their names. There can be 65,535. A *makeup* is a list
   with the liters of each grade.
 - Orders that share a pipe or a tank run in the order they were placed. Others run side by side.
 - A bad number or route is returned as a failure, and changes nothing. A bad `kind` or a lack of
-  memory aborts the process, unless you make the call inside `parcels_TRY`.
+  memory aborts the process, unless you make the call inside `parcels_TRY`. Even then the terminal
+  is lost, as is all else that was made with the same heap.
 - Give your own lists a `capacity` of 0. Free a terminal, and each result that holds a list, with
   its `parcels_drop_` function. Don't use a terminal from another thread while a call changes it.
 
@@ -52,19 +53,20 @@ lists the claims of the terminal and of each call, all as proved, and slow/heade
 `stet build` doesn't run the prover, so a header from it calls the same claims "not proved".
 
 - **A layout is accepted just when it's valid:** its numbers are in range, each makeup has one amount
-  for each grade, no tank is above its high limit, and each pipe is full and joins two places.
+  for each grade, no tank is above its high limit, and each pipe is full and has different ends.
 - **No liter of any grade is made or lost.** What's in the tanks and pipes, plus what ships received,
   less what ships sent, stays what the layout gave. The makeups that C reads are those same amounts,
   and a ship sends only the grade that its order names.
 - **Every pipe holds exactly its volume,** and nothing moves in a closed one.
 - **A delivery begins with what was in the line** when its pump started, from the far end back, and
-  new oil follows behind. That's proved liter by liter, up to the arrivals that C reads. That `new`
-  and `pipe` keep a pipe's parcels in the caller's order is only tested.
+  new oil follows behind. That's proved liter by liter, in either direction, up to the arrivals that
+  C reads. That `new` and `pipe` keep a pipe's parcels in the caller's order is only tested.
 - **No tank goes above its high limit, or is drawn below its low one.** An order pumps at its full
   rate until it's complete or a tank is at its limit, and it reports which.
-- **No ship is supplied from a tank that's settling.** A loading starts only after the tank's first
+- **No order loads a ship from a tank that's settling.** A loading starts only after the tank's first
   wait, and a full settling time after the last liter of every earlier filling. No filling starts
-  until it has ended. That holds wherever the ticks fall.
+  until it has ended. That holds wherever the ticks fall. It doesn't cover oil that's already in the
+  line, which may have come from an unsettled tank (see NOTES.md).
 - **A pipe or a tank serves one order at a time,** in the order placed. An order is `queued` just
   while an earlier one that shares either hasn't ended. Oil only moves for an order that uses it.
 - **`cancel_order` ends the order at once,** and changes no other order's record and no oil.
@@ -80,6 +82,7 @@ lists the claims of the terminal and of each call, all as proved, and slow/heade
 ## What's only tested
 
 - That a tank's oil comes out in its true proportions, apart from rounding.
+- That a ship waits no longer than the settling time.
 - Where a delivery or a pipe is split at a change of grade, and the time of each arrival.
 - That the length of a tick changes no level, time or makeup.
 - Which reason is given for a refusal or a hold, or when two reasons to end coincide.
@@ -87,8 +90,9 @@ lists the claims of the terminal and of each call, all as proved, and slow/heade
 Besides examples, tests/ generates rehearsals and compares them with two models. One moves a few
 dozen liters or cells a millisecond at a time. The other has a real terminal's numbers: tens of
 millions of liters in uneven amounts, uneven rates, and ticks from a second to hours. There, levels
-and times have to match exactly, and makeups to within 10 liters. Rehearsals of both sizes are also
-run with different ticks, and have to give exactly the same readings.
+and times have to match exactly, and makeups to within 10 liters. That's for three grades and about
+20 orders, and rounding can add up to more in a longer run. Rehearsals of both sizes are also run
+with different ticks, and have to give exactly the same readings.
 
 The C interface is tested by hosts/c/tests.c. hosts/c/large.c runs 100,000 orders through 200 tanks
 with 50 grades, which takes about 9 s and 330 MB. At that size, a tick costs about 4 µs for each

@@ -2,7 +2,8 @@
 //
 // If each cut were rounded by itself, many small ticks would give another makeup than one long
 // tick, and a trace of one grade might never leave its tank. So a blend's liters are lined up once,
-// with each grade spread evenly along the line, and a parcel is a range of that line.
+// with each grade spread evenly along the line, and a parcel is a range of that line. Filling a
+// tank makes a new blend, so its rounding starts again.
 
 import ./makeup { Makeup }
 import ./units { Liters }
