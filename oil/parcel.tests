@@ -26,7 +26,13 @@ test "a cut's share of a grade is off by under a liter for each grade in the ble
   skipped: u32,
   wanted: u32,
 ) {
-  var oil = parcel(amounts.map(amount => Int(amount)))
+  blend = amounts.map(amount => Int(amount))
+  if blend.sum() > max_liters {
+    expect Makeup.from(blend) is none
+    return
+  }
+
+  var oil = parcel(blend)
   whole = oil.liters()
   _ = oil.cut(min(Int(skipped), whole))
   piece = oil.cut(min(Int(wanted), oil.liters())).makeup()
