@@ -26,7 +26,8 @@ test "a cut's share of a grade is off by under a liter for each grade in the ble
   skipped: u32,
   wanted: u32,
 ) {
-  blend = amounts.map(amount => Int(amount))
+  scale = each(1, 101)
+  blend = amounts.map(amount => Int(amount) * scale)
   if blend.sum() > max_liters {
     expect Makeup.from(blend) is none
     return
@@ -39,7 +40,7 @@ test "a cut's share of a grade is off by under a liter for each grade in the ble
   if whole == 0 { return }
 
   grade_count = amounts.count(amount => amount > 0)
-  for grade, amount in amounts {
+  for grade, amount in blend {
     error = i128(piece.of(grade)) * whole - i128(amount) * piece.total
     expect error.abs() < i128(grade_count) * whole
     expect piece.of(grade) <= amount
