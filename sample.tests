@@ -1,11 +1,12 @@
 // A small terminal that several modules' tests share.
 
-import ./orders/plan { Order }
+import ./orders/plan { Destination, Order, Source }
 import ./plant/pipe { Place, PipeSetup }
 import ./plant/plant { Layout }
 import ./plant/tank { TankSetup }
 
 pub const minute = 60_000
+pub const hour = 60 * minute
 
 // The grades are light, heavy and sour.
 //
@@ -47,4 +48,13 @@ pub fn tank_of(makeup: [Int]) -> TankSetup {
 
 pub fn pipe_of(first_end: Place, second_end: Place, makeup: [Int]) -> PipeSetup {
   PipeSetup { first_end, second_end, volume: makeup.sum(), contents: [makeup] }
+}
+
+// A tank of a real size, with no wait, whose limits won't be met.
+pub fn big_tank_of(makeup: [Int]) -> TankSetup {
+  TankSetup { low_limit: 0, high_limit: 100_000_000, settling_ms: 0, settling_left_ms: 0, makeup }
+}
+
+pub fn big_order(source: Source, destination: Destination, route: [Int], liters: Int) -> Order {
+  Order { source, destination, route, liters, liters_per_hour: 10_000_000, not_before_ms: 0 }
 }
