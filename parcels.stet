@@ -13,7 +13,7 @@ import ./orders/plan { BadOrder, Order, Plan, is_unchanged }
 import ./orders/queue { Equipment, Queue }
 import ./orders/schedule {
   endings_count_down, unended, has_ended_by, has_turn, is_queue_for, moves_only_for_orders,
-  never_overlap, ready_is_turn, settling_is_kept, ships_wait_for_settling, tanks_remember_fillings,
+  never_overlap, ready_is_turn, settling_is_kept, draws_wait_for_settling, tanks_remember_fillings,
   turns_are_apart,
 }
 import ./plant/pipe { listed }
@@ -35,8 +35,8 @@ pub type Terminal {
   claim every job in @jobs { job.begins_with_line(@plant) }
   // **One at a time.** No two orders pump through the same pipe or tank together.
   claim never_overlap(@jobs)
-  // **Settling.** No ship was ever supplied too soon after a filling, wherever the ticks fell.
-  claim ships_wait_for_settling(@jobs, @layout)
+  // **Settling.** No tank was ever drawn from too soon after a filling, wherever the ticks fell.
+  claim draws_wait_for_settling(@jobs, @layout)
   claim tanks_remember_fillings(@plant, @jobs)
   // **Conservation.** No liter of any grade is made or lost.
   claim every grade: Int { @balance(grade) == @layout.amount(grade) }
@@ -191,6 +191,9 @@ export fn Terminal.advance(edit self, ms: Int) fails BadTick {
     if job.end is not none { @jobs.get(id) == job }
   }
 
+  // **Settling.** No liter leaves a tank before its wait is over, wherever it's going.
+  claim @plant.keeps_unsettled_oil(old @plant, @now)
+
   // Nothing that was due in the tick is left for the next.
   claim if succeeds { not @has_event_by(@now) }
 
@@ -226,6 +229,7 @@ spec fn Terminal.can_follow(self, earlier: Terminal) -> Bool {
   @layout == earlier.layout
     and @now >= earlier.now
     and @plant.can_follow(earlier.plant, earlier.now)
+    and @plant.keeps_unsettled_oil(earlier.plant, @now)
     and @jobs.size == earlier.jobs.size
     and moves_only_for_orders(@plant, @jobs, earlier.plant, earlier.jobs)
     and every id, job in earlier.jobs {
@@ -338,6 +342,7 @@ fn Terminal.run_order(edit self, id: Size, since: Ms) {
 
   claim if @jobs[id].sent.total == old @jobs[id].sent.total { @plant == old @plant }
   claim if (old @jobs[id]).is_too_soon(old @plant, since) { @jobs[id] == old @jobs[id] }
+  claim @plant.keeps_unsettled_oil(old @plant, @now)
 
   proof ready_is_turn(@queue, @jobs, id)
   @jobs[id].run(edit @plant, since, @now)

@@ -115,12 +115,9 @@ spec fn Job.supply(self, plant: Plant) -> [Liter] {
   }
 }
 
-// This would load a ship from a tank that's still settling at `time`.
+// This would draw from a tank that's still settling at `time`.
 pub spec fn Job.is_too_soon(self, plant: Plant, time: Int) -> Bool {
-  @plan.destination is :ship(_)
-    and @plan.source is :tank(id)
-    and plant.tanks.get(id) is some(tank)
-    and time < tank.settled_at
+  @plan.source is :tank(id) and plant.tanks.get(id) is some(tank) and time < tank.settled_at
 }
 
 pub fn Job.hold(self, plant: Plant, now: Ms) -> Hold? {
@@ -235,6 +232,7 @@ pub fn Job.run(edit self, edit plant: Plant, now: Ms, until: Ms) {
 
   // **Settling.**
   claim if (old self).is_too_soon(old plant, now) { self == old self and plant == old plant }
+  claim plant.keeps_unsettled_oil(old plant, until)
 
   claim if @plan.destination is :tank(id) and @sent.total > old @sent.total {
     plant.tanks[id].settled_at

@@ -65,20 +65,18 @@ pub proof fn endings_count_down(before: [Job], after: [Job]) {
   }
 }
 
-// No ship's loading overlaps a tank's first wait, any filling of it, or the settling time after
-// one. This speaks only of the layout and of when orders pumped, and not of the time that a tank
-// keeps.
-pub spec fn ships_wait_for_settling(jobs: [Job], layout: Layout) -> Bool {
-  every loading in jobs {
-    if loading.has_started()
-        and loading.plan.destination is :ship(_)
-        and loading.plan.source is :tank(id) {
+// No order that draws from a tank overlaps its first wait, any filling of it, or the settling time
+// after one. This speaks only of the layout and of when orders pumped, and not of the time that a
+// tank keeps.
+pub spec fn draws_wait_for_settling(jobs: [Job], layout: Layout) -> Bool {
+  every draw in jobs {
+    if draw.has_started() and draw.plan.source is :tank(id) {
       layout.tanks.get(id) is some(tank)
-        and loading.history.started_at >= tank.settling_left_ms
+        and draw.history.started_at >= tank.settling_left_ms
         and every filling in jobs {
           if has_filled(filling, id) {
-            loading.history.started_at >= filling.history.last_liter_at + tank.settling_ms
-              or has_ended_by(loading, filling.history.started_at)
+            draw.history.started_at >= filling.history.last_liter_at + tank.settling_ms
+              or has_ended_by(draw, filling.history.started_at)
           }
         }
     }
@@ -114,8 +112,8 @@ pub spec fn moves_only_for_orders(
   }
 }
 
-// Running the order whose turn it is keeps the rule on settling. A loading only starts from a
-// settled tank, and a filling only has its turn once any loading that has started is over.
+// Running the order whose turn it is keeps the rule on settling. A draw only starts from a
+// settled tank, and a filling only has its turn once any draw that has started is over.
 pub proof fn settling_is_kept(
   before: [Job],
   after: [Job],
@@ -132,19 +130,16 @@ pub proof fn settling_is_kept(
   require if after[id].sent.total > 0 { after[id].has_started() }
   require plant.is_built_from(layout) and before[id].plan.fits(plant)
   require never_overlap(before) and never_overlap(after)
-  require ships_wait_for_settling(before, layout) and tanks_remember_fillings(plant, before)
-  claim ships_wait_for_settling(after, layout)
+  require draws_wait_for_settling(before, layout) and tanks_remember_fillings(plant, before)
+  claim draws_wait_for_settling(after, layout)
 
-  prove every other, loading in after {
-    if loading.has_started()
-        and loading.plan.destination is :ship(_)
-        and loading.plan.source is :tank(tank)
-        and has_filled(after[id], tank) {
-      has_ended_by(loading, after[id].history.started_at)
+  prove every other, draw in after {
+    if draw.has_started() and draw.plan.source is :tank(tank) and has_filled(after[id], tank) {
+      has_ended_by(draw, after[id].history.started_at)
     }
   } by {
-    if loading.plan.source is :tank(shared) {
-      prove loading.plan.uses(:tank(shared)) and after[id].plan.uses(:tank(shared))
+    if draw.plan.source is :tank(shared) {
+      prove draw.plan.uses(:tank(shared)) and after[id].plan.uses(:tank(shared))
     }
 
     prove other < id

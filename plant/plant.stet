@@ -111,6 +111,15 @@ pub spec fn Plant.can_follow(self, earlier: Plant, since: Int) -> Bool {
     and (every id, pipe in @pipes { pipe.can_follow(earlier.pipes[id]) })
 }
 
+// No tank has lost a liter of any grade, if its wait was to last until `time` or later.
+pub spec fn Plant.keeps_unsettled_oil(self, earlier: Plant, time: Int) -> Bool {
+  @tanks.size == earlier.tanks.size and every id, tank in earlier.tanks {
+    if time <= tank.settled_at {
+      every grade: Int { @tanks[id].amount(grade) >= tank.amount(grade) }
+    }
+  }
+}
+
 // Every liter is where it was.
 pub spec fn Plant.has_same_oil(self, earlier: Plant) -> Bool {
   @tanks == earlier.tanks

@@ -115,10 +115,7 @@ fn Model.start_of(self, id: Int) -> Int? {
     if shares_equipment(earlier.order, order) { start = max(start, (try earlier.end).at_ms) }
   }
 
-  if order.source is :tank(tank) and order.destination is :ship(_) {
-    start = max(start, @tanks[tank].settled_at)
-  }
-
+  if order.source is :tank(tank) { start = max(start, @tanks[tank].settled_at) }
   start
 }
 

@@ -85,9 +85,7 @@ fn Model.status(self, id: Int) -> Status {
 
   if order.route.any(pipe => not @pipes[pipe].is_open) { return :held(:valve_closed) }
   if @now < order.not_before_ms { return :held(:before_start) }
-  if order.source is :tank(tank)
-      and order.destination is :ship(_)
-      and @now < @tanks[tank].settled_at {
+  if order.source is :tank(tank) and @now < @tanks[tank].settled_at {
     return :held(:source_settling)
   }
 
