@@ -3,9 +3,6 @@
 ## Open questions
 SPEC.md is a short brief. These are the choices that its owner is likeliest to want changed.
 
-- **May an unsettled tank feed another tank?** Here it may, since SPEC.md only speaks of ships. But
-  what it leaves in a shared line is then pushed to the next ship, so a whole line's worth of its oil
-  can be aboard while it's still settling. The alternative is to hold every order from such a tank.
 - **How large a difference is a change of grade?** Here it's any difference between two blends,
   however small. So one blend that's been divided between two tanks can count as two, by rounding
   alone. And a tank that held one stray liter when it was last filled can give a change from pure
@@ -28,7 +25,7 @@ SPEC.md is a short brief. These are the choices that its owner is likeliest to w
 3. Oil leaves a pipe in the order that it lies there, so a delivery begins with what was in the line.
 4. Pumping never takes a tank above its high limit or below its low one, and stops right at the
    limit, even partway through a tick.
-5. A tank supplies no ship until its settling time has passed since it was last filled.
+5. No liter leaves a tank before its settling time has passed, wherever it's going.
 6. Oil only moves along an open route, and a pipe or a tank serves one order at a time.
 7. The length of the caller's ticks changes no level, time or makeup.
 
@@ -41,6 +38,8 @@ SPEC.md is a short brief. These are the choices that its owner is likeliest to w
   that are reported. It's timed by the arrival of its first whole liter at the order's destination,
   rounded up to a millisecond.
 - Settling runs from the last liter that entered the tank, and a filling never shortens a wait.
+- An order from a settling tank is held, keeps its place among the orders, and starts at the very
+  millisecond that the wait ends, even partway through a tick. A settling tank can still be filled.
 - A tank may begin below its low limit, but not above its high one.
 - A junction is a manifold, so routes that share only a junction don't mix or wait for each other. A
   shared header has to be given as a pipe. A berth can also serve several pipes at once.

@@ -38,6 +38,8 @@ dist/c/parcels.h describes each type. Each of these names begins with `parcels_T
 - Grades are numbered from 0, and you keep their names. There can be 65,535. A *makeup* is a list
   with the liters of each grade.
 - Orders that share a pipe or a tank run in the order they were placed. Others run side by side.
+- A settling tank supplies nothing, to a ship or to another tank. Only tanks have a wait, so oil that
+  the layout or a discharging ship put in a line goes to the next delivery, settled or not.
 - A bad number or route is returned as a failure, and changes nothing. A bad `kind` or a lack of
   memory aborts the process, unless you make the call inside `parcels_TRY`. Even then the terminal
   is lost, as is all else that was made with the same heap.
@@ -63,10 +65,9 @@ lists the claims of the terminal and of each call, all as proved, and slow/heade
   C reads. That `new` and `pipe` keep a pipe's parcels in the caller's order is only tested.
 - **No tank goes above its high limit, or is drawn below its low one.** An order pumps at its full
   rate until it's complete or a tank is at its limit, and it reports which.
-- **No order loads a ship from a tank that's settling.** A loading starts only after the tank's first
-  wait, and a full settling time after the last liter of every earlier filling. No filling starts
-  until it has ended. That holds wherever the ticks fall. It doesn't cover oil that's already in the
-  line, which may have come from an unsettled tank (see NOTES.md).
+- **No liter leaves a tank that's settling,** wherever it's going. An order from a tank starts only
+  after the tank's first wait, and a full settling time after the last liter of every earlier
+  filling. No filling starts until it has ended. That holds wherever the ticks fall.
 - **A pipe or a tank serves one order at a time,** in the order placed. An order is `queued` just
   while an earlier one that shares either hasn't ended. Oil only moves for an order that uses it.
 - **`cancel_order` ends the order at once,** and changes no other order's record and no oil.
@@ -82,7 +83,7 @@ lists the claims of the terminal and of each call, all as proved, and slow/heade
 ## What's only tested
 
 - That a tank's oil comes out in its true proportions, apart from rounding.
-- That a ship waits no longer than the settling time.
+- That an order waits no longer than the settling time.
 - Where a delivery or a pipe is split at a change of grade, and the time of each arrival.
 - That the length of a tick changes no level, time or makeup.
 - Which reason is given for a refusal or a hold, or when two reasons to end coincide.

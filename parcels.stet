@@ -53,7 +53,7 @@ pub data TankState {
   level: Int,
   // The liters of each grade.
   makeup: List<Int>,
-  // How long it has to rest before it may supply a ship, or 0 if it has settled.
+  // How long it has to rest before it may supply a ship or a tank, or 0 if it has settled.
   settling_left_ms: Int,
 }
 

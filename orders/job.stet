@@ -138,11 +138,7 @@ fn Job.is_route_open(self, plant: Plant) -> Bool {
 fn Job.source_ready_at(self, plant: Plant) -> Size {
   proved require @plan.fits(plant)
 
-  if @plan.source is :tank(id) and @plan.destination is :ship(_) {
-    plant.tanks[id].settled_at
-  } else {
-    0
-  }
+  if @plan.source is :tank(id) { plant.tanks[id].settled_at } else { 0 }
 }
 
 // Returns how much more can be pumped, and what will stop it there. An order that's filled just as

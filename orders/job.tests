@@ -44,15 +44,13 @@ test "an order on a tank that's below its low limit ends at once" {
   expect plant == Plant.new(layout)
 }
 
-test "an unsettled tank may feed a tank, but not a ship" {
+test "an unsettled tank feeds neither a ship nor a tank" {
   var unsettled = layout
   unsettled.tanks[0].settling_left_ms = minute
   plant = Plant.new(unsettled)
 
-  job = Job.new(Plan.new(loading, plant))
+  transfer = Order { ..loading, destination: :tank(2), route: [0, 2] }
+  job = Job.new(Plan.new(each(loading, transfer), plant))
   expect job.hold(plant, minute - 1) == :source_settling and job.hold(plant, minute) is none
   expect job.next_event(plant, 0) == minute
-
-  transfer = Job.new(Plan.new(Order { ..loading, destination: :tank(2), route: [0, 2] }, plant))
-  expect transfer.hold(plant, 0) is none
 }

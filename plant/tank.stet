@@ -10,7 +10,7 @@ pub data TankSetup {
   low_limit: Int,
   // Pumping in stops at this level, in liters.
   high_limit: Int,
-  // How long the tank has to rest after a filling, before it may supply a ship.
+  // How long the tank has to rest after a filling, before it may supply a ship or a tank.
   settling_ms: Int,
   // How much longer it has to rest after a filling before the rehearsal, or 0 if it has settled.
   settling_left_ms: Int,
