@@ -7,6 +7,7 @@ must only panic explicitly
 
 import ./oil/batch
 import ./oil/parcel { amount_in_row }
+import ./oil/stretch { stretches_of }
 import ./oil/units { Ms, max_ms }
 import ./orders/job { End, Hold, Job }
 import ./orders/plan { BadOrder, Order, Plan, is_unchanged }
@@ -431,6 +432,14 @@ export fn Terminal.pipe(self, id: Int) -> PipeState? {
 
   claim if result is some(state) { state.is_open == @plant.pipes[id].is_open }
 
+  // **Changes of grade.** A pipe is read from its first end, which oil leaves by going backward.
+  claim if result is some(state) {
+    stretches = stretches_of(@plant.pipes[id].row(:backward))
+    state.contents.size == stretches.size and every at, makeup in state.contents {
+      every grade, liters in makeup { liters == amount_in_row(stretches[at], grade) }
+    }
+  }
+
   pipe = try @plant.pipes.get(id)
   PipeState {
     is_open: pipe.is_open,
@@ -460,6 +469,14 @@ export fn Terminal.delivery(self, order: Int) -> Delivery? {
       arrival.at_ms == stretches[at].at_ms and every grade, liters in arrival.makeup {
         liters == amount_in_row(stretches[at].row, grade)
       }
+    }
+  }
+
+  // **Changes of grade.**
+  claim if result is some(delivery) {
+    stretches = stretches_of(@jobs[order].receipt.row())
+    delivery.arrivals.size == stretches.size and every at, arrival in delivery.arrivals {
+      every grade, liters in arrival.makeup { liters == amount_in_row(stretches[at], grade) }
     }
   }
 

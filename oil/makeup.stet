@@ -65,6 +65,13 @@ pub fn Makeup.list(self, grade_count: Size) -> List<Int> {
   List.filled_by(grade_count, grade => Int(@of(grade)))
 }
 
+// Some grade's share of one blend differs from its share of the other by 1 part in 10,000 or more.
+pub spec fn is_change_of_grade(a: Makeup, b: Makeup) -> Bool {
+  any grade in 0..max(a.by_grade.size, b.by_grade.size) {
+    (a.of(grade) * b.total - b.of(grade) * a.total).abs() * 10_000 >= a.total * b.total
+  }
+}
+
 pub fn Makeup.has_same_proportions(self, other: Makeup) -> Bool {
   for grade in 0..max(@by_grade.size, other.by_grade.size) {
     if i128(@of(grade)) * other.total != i128(other.of(grade)) * @total { return false }

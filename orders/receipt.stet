@@ -3,6 +3,7 @@
 import /oil/batch { amount_in, liters_in, row_of }
 import /oil/makeup { Makeup }
 import /oil/parcel { Liter, Parcel, amount_in_row }
+import /oil/stretch { one_blend_stays_together, stretches_of }
 import /oil/units { Liters, Ms, max_liters }
 import ./pump { Pump }
 
@@ -11,15 +12,18 @@ pub type Stretch {
   // When its first liter arrived.
   pub readonly at_ms: Int,
   pub readonly makeup: Makeup,
-  // Grades are compared by this, since `makeup` is rounded to whole liters.
+  // The blend that it began with. Grades are compared by this, since `makeup` is rounded to whole
+  // liters, and would follow a slow drift.
   blend: Makeup,
   // Its liters, in the order that they arrived.
   pub readonly row: ProofOnly<List<Liter>>,
 }
   claim @row.size == @makeup.total
+  claim @row.first()?.blend == @blend
   claim every grade: Int { @makeup.of(grade) == amount_in_row(@row, grade) }
 
 fn Stretch.new(parcel: Parcel, at_ms: Int) -> Stretch {
+  proved require parcel.liters() > 0
   claim result.row == parcel.row() and result.at_ms == at_ms
   claim every grade: Int { result.makeup.of(grade) == parcel.amount(grade) }
 
@@ -52,6 +56,8 @@ pub type Receipt { pub readonly makeup: Makeup, pub readonly stretches: List<Str
   claim every grade: Int {
     @makeup.of(grade) == @stretches.sum(stretch => stretch.makeup.of(grade))
   }
+  // **Changes of grade.**
+  claim @stretches.map(stretch => stretch.row) == stretches_of(row_through(@stretches))
 
 pub fn Receipt.new() -> Receipt {
   claim result.makeup.total == 0 and result.row().is_empty()
@@ -87,6 +93,7 @@ pub fn Receipt.record(edit self, arrived: [Parcel], pump: Pump, start: Ms) -> Ma
 }
 
 fn Receipt.add(edit self, take next: Stretch) {
+  proved require next.blend.total > 0 and every liter in next.row { liter.blend == next.blend }
   proved require @makeup.total + next.makeup.total <= max_liters
   claim @makeup.total == old @makeup.total + next.makeup.total
   claim every grade: Int {
@@ -95,6 +102,7 @@ fn Receipt.add(edit self, take next: Stretch) {
 
   claim @row() == (old self).row() + next.row
 
+  proof one_blend_stays_together(@row(), next.row)
   @makeup.add(next.makeup)
   if edit @stretches.last() is some(last) and last.blend.has_same_proportions(next.blend) {
     last.extend(next)

@@ -11,8 +11,9 @@ import ./rehearsals { Step, grade_count, real_rehearsal, take_step }
 
 const hour = 3_600_000
 
-// Evenly mixed oil, with the share of each grade.
-type Slug { liters: Int, shares: List<F64> }
+// Evenly mixed oil, with the share of each grade. The library's shares of the same blend can be off
+// by up to `doubt`, if it was made in a tank from whole liters.
+type Slug { liters: Int, shares: List<F64>, doubt: F64 = 1e-12 }
 
 type ModelTank { oil: Slug, settled_at: Int }
 
@@ -53,7 +54,7 @@ fn blend(slugs: [Slug]) -> Slug {
     }
   }
 
-  Slug { liters, shares }
+  Slug { liters, shares, doubt: rounding_liters / F64(max(liters, 1)) }
 }
 
 fn remove_front(edit slugs: List<Slug>, liters: Int) -> List<Slug> {
@@ -205,17 +206,37 @@ fn Model.push(edit self, order: Order, sent: Slug) -> List<Slug> {
 // Each cut is rounded by under a liter for each grade, and later blends inherit that.
 const rounding_liters = 10.0
 
-// Expects that `makeup` is just these slugs, and that they're all of one blend.
+// Expects that `makeup` is just these slugs.
 fn expect_makeup(makeup: [Int], slugs: [Slug]) {
   expect makeup.sum() == liters_of(slugs)
 
   whole = blend(slugs)
   for grade, liters in makeup {
     expect (whole.shares[grade] * F64(whole.liters) - F64(liters)).abs() < rounding_liters
-    for slug in slugs {
-      expect (slug.shares[grade] - whole.shares[grade]).abs() * F64(slug.liters) < rounding_liters
-    }
   }
+}
+
+// The largest difference between two slugs in any grade's share.
+fn gap(a: Slug, b: Slug) -> F64 {
+  var most = 0.0
+  for grade, share in a.shares { most = max(most, (share - b.shares[grade]).abs()) }
+  most
+}
+
+// Expects that `makeups` are just these slugs, split at each change of grade and nowhere else.
+fn expect_stretches(makeups: [List<Int>], slugs: [Slug]) {
+  var rest = copy slugs, previous: Slug? = none
+  for makeup in makeups {
+    stretch = remove_front(edit rest, makeup.sum())
+    expect_makeup(makeup, stretch)
+
+    first = stretch[0]
+    for slug in stretch { expect gap(first, slug) < 0.0001 + first.doubt + slug.doubt }
+    if previous is some(slug) { expect gap(first, slug) > 0.0001 - first.doubt - slug.doubt }
+    previous = first
+  }
+
+  expect liters_of(rest) == 0
 }
 
 fn Model.expect_same(self, terminal: Terminal) {
@@ -227,12 +248,7 @@ fn Model.expect_same(self, terminal: Terminal) {
   }
 
   for id, model in @pipes {
-    var rest = copy model.slugs
-    for makeup in terminal.pipe(id)?.contents else panic("it's in the layout") {
-      expect_makeup(makeup, remove_front(edit rest, makeup.sum()))
-    }
-
-    expect liters_of(rest) == 0
+    expect_stretches(terminal.pipe(id)?.contents else panic("it's in the layout"), model.slugs)
   }
 
   for id, model in @orders {
@@ -240,11 +256,12 @@ fn Model.expect_same(self, terminal: Terminal) {
     expect (delivery.status is :ended(_)) == (model.end is not none)
     if model.end is some(end) { expect delivery.status == :ended(end) }
     expect_makeup(delivery.sent, model.sent)
+    expect_stretches(delivery.arrivals.map(arrival => arrival.makeup), model.arrived)
 
     var rest = copy model.arrived
     for arrival in delivery.arrivals {
       expect arrival.at_ms == model.arrived_at[model.arrived.size - rest.size]
-      expect_makeup(arrival.makeup, remove_front(edit rest, arrival.makeup.sum()))
+      _ = remove_front(edit rest, arrival.makeup.sum())
     }
 
     expect rest.is_empty()

@@ -1,5 +1,5 @@
-// Checks that a change of grade is reported just where two blends meet. The models only check that
-// each reported part is of one blend, to within some liters, so they'd allow a change too many.
+// Checks exactly where and when a change of grade is reported. The models don't round their blends,
+// so they can't judge a difference that's close to 1 part in 10,000.
 
 import /orders/plan { Cargo, Order }
 import /parcels { Arrival, Terminal }
@@ -75,7 +75,7 @@ test "one liter of another grade is reported" {
   expect line_of(2, contents).pipe(0)?.contents == contents
 }
 
-// No two have the same proportions, though some are close. The first is what the ship sends.
+// Each is a change of grade from every other. The first is what the ship sends.
 const blends: List<List<Int>> = [
   [1, 0, 0, 0, 0],
   [40, 0, 0, 0, 1],
@@ -96,23 +96,16 @@ test "a pipe and a delivery are split just where the blend changes" (
   is_forward: Bool,
 ) {
   // The row has each liter's blend, with the next to arrive first.
-  var pipe = pipe_of(:berth(0), :berth(1), []), row = List<Int>()
-  pipe.contents = fill.map(((blend, times)) => blends[blend].map(liters => liters * times))
+  var row = List<Int>()
   for (blend, times) in fill { row.grow_by(blends[blend].sum() * times, blend) }
-  pipe.volume = row.size
+  volume = row.size
   if is_forward { row.reverse() }
 
-  var terminal = Terminal.new(Layout { grade_count: 5, tanks: [], pipes: [pipe] })
-  _ = terminal.place_order(Order {
-    source: :ship(Cargo { berth: if is_forward { 0 } else { 1 }, grade: 0 }),
-    destination: :ship(if is_forward { 1 } else { 0 }),
-    route: [0],
-    liters: 1_000_000,
-    liters_per_hour: 3_600_000,  // The nth liter arrives after n ms.
-    not_before_ms: 0,
-  })
+  var terminal =
+    line_of(5, fill.map(((blend, times)) => blends[blend].map(liters => liters * times)))
+  _ = terminal.place_order(flush_from(if is_forward { 0 } else { 1 }, 1_000_000))
 
-  for ms in ticks.map(tick => Int(tick)) + [pipe.volume] {
+  for ms in ticks.map(tick => Int(tick)) + [volume] {
     terminal.advance(ms)
     row.grow_by(ms, 0)
     moved = terminal.now_ms()
@@ -125,5 +118,66 @@ test "a pipe and a delivery are split just where the blend changes" (
     expected = runs(row[..moved])
     expect arrivals.map(arrival => arrival.makeup.sum()) == expected
     for at, arrival in arrivals { expect arrival.at_ms == expected[..at].sum() + 1 }
+  }
+}
+
+// The parts in 20,000 of grades 1 and 2. The rest is grade 0. A difference of two parts is a
+// change.
+type Traces = (Trace, Trace)
+type Trace = Int where 0 <= it <= 3
+
+// Oil is moved in slugs of this many liters, so that parcels are cut at several places.
+const slug_liters = 5000
+
+// The liters in each stretch of a row of slugs.
+fn stretch_sizes(row: [Traces]) -> List<Int> {
+  var sizes = List<Int>(), began_with: Traces = (0, 0)
+  for slug in row {
+    (one, two) = (slug.0 - began_with.0, slug.1 - began_with.1)
+    if sizes.is_empty() or [one, two, one + two].any(parts => parts.abs() >= 2) {
+      sizes.push(0)
+      began_with = slug
+    }
+
+    sizes[sizes.size - 1] += slug_liters
+  }
+
+  sizes
+}
+
+test "blends that are close are split by the rule, in any ticks and either way" (
+  fill: List<(Traces, Few)>,
+  flushes: List<(Bool, List<Few>)>,
+) {
+  // The row goes from the pipe's first end to its second.
+  var contents = List<List<Int>>(), row = List<Traces>()
+  for ((one, two), times) in fill {
+    contents.push([20_000 - one - two, one, two].map(parts => parts * times))
+    row.grow_by(20_000 * times / slug_liters, (one, two))
+  }
+
+  var terminal = line_of(3, contents)
+  expect terminal.pipe(0)?.contents.map(makeup => makeup.sum()) == stretch_sizes(row)
+
+  for (is_forward, ticks) in flushes {
+    order = terminal.place_order(flush_from(if is_forward { 0 } else { 1 }, 1_000_000_000))
+    start = terminal.now_ms()
+    var arrived = List<Traces>()
+    for slugs in ticks {
+      terminal.advance(slugs * slug_liters)
+      for _ in 0..slugs {
+        row.insert(if is_forward { 0 } else { row.size }, (0, 0))
+        arrived.push(row.remove(if is_forward { row.size - 1 } else { 0 }))
+      }
+
+      expect terminal.pipe(0)?.contents.map(makeup => makeup.sum()) == stretch_sizes(row)
+
+      arrivals = terminal.delivery(order)?.arrivals else panic("it was placed")
+      expected = stretch_sizes(arrived)
+      expect arrivals.map(arrival => arrival.makeup.sum()) == expected
+      for at, arrival in arrivals { expect arrival.at_ms == start + expected[..at].sum() + 1 }
+    }
+
+    terminal.cancel_order(order)
   }
 }

@@ -164,16 +164,20 @@ fn Model.move_cell(edit self, id: Int) {
 // Each cut is rounded by under a liter for each grade, and later blends inherit that.
 const rounding_liters = 10.0
 
-// Whether `makeup` is just these cells, and they're all of one blend.
+// Whether `makeup` is just these cells, and none of them is a change of grade from the first.
 fn Model.is_makeup_of(self, makeup: [Int], cells: [Cell]) -> Bool {
   if makeup.sum() != cells.size * @cell_liters { return false }
   if @cell_liters == 1 { return true }  // Rounding is all that there is to see at this size.
 
-  cells.all(
-    cell => List
-      .filled_by(grade_count, grade => grade)
-      .all(grade => (cell[grade] * F64(makeup.sum()) - F64(makeup[grade])).abs() < rounding_liters)
-  )
+  // The library compares blends of whole liters, and a blend can be as small as one cell.
+  least_change = 0.0001 + rounding_liters / F64(@cell_liters)
+  for grade, liters in makeup {
+    expected = cells.sum(cell => cell[grade]) * F64(@cell_liters)
+    if (expected - F64(liters)).abs() >= rounding_liters { return false }
+    if cells.any(cell => (cell[grade] - cells[0][grade]).abs() >= least_change) { return false }
+  }
+
+  true
 }
 
 fn Model.expect_same(self, terminal: Terminal) {
