@@ -3,10 +3,6 @@
 ## Open questions
 SPEC.md is a short brief. These are the choices that its owner is likeliest to want changed.
 
-- **How large a difference is a change of grade?** Here it's any difference between two blends,
-  however small. So one blend that's been divided between two tanks can count as two, by rounding
-  alone. And a tank that held one stray liter when it was last filled can give a change from pure
-  heavy to pure heavy. The alternative is a threshold, such as 0.01% of any grade.
 - **Do traces have to be followed over many fillings?** Here rounding favors the lower-numbered
   grades, and starts again at each filling, so it can add up. Take a tank of 50 million liters with
   5,000 of a trace, and draw and replace 5,000 liters a thousand times. 4,524 should be left, but
@@ -28,15 +24,23 @@ SPEC.md is a short brief. These are the choices that its owner is likeliest to w
 5. No liter leaves a tank before its settling time has passed, wherever it's going.
 6. Oil only moves along an open route, and a pipe or a tank serves one order at a time.
 7. The length of the caller's ticks changes no level, time or makeup.
+8. A delivery's arrivals and a pipe's contents are lists of stretches. A new one begins just where
+   some grade's share differs by 1 part in 10,000 of the whole, or more, from its share in the blend
+   with which the current one began, whatever the length of the ticks.
+9. A delivery's stretches add up, grade by grade, to what it received, and a pipe's to what it holds.
 
 ## Other rules
 - A tank blends at once and completely, with all that's in it, including what's below its low limit.
 - A blend is cut into whole liters. A cut's share of a grade is off by under a liter for each grade
   in the blend, and what one cut lacks stays behind for the next. Which grade each liter is stays
   fixed while it's in the pipes, even if it's pumped back.
-- A change of grade is judged by the blends that the oil was cut from, and not by the whole liters
-  that are reported. It's timed by the arrival of its first whole liter at the order's destination,
-  rounded up to a millisecond.
+- A change of grade is judged exactly, by the blends that the oil was cut from, and not by the whole
+  liters that are reported. It's timed by the arrival of its first whole liter at the order's
+  destination, rounded up to a millisecond.
+- A delivery is read in the order of arrival, and a pipe from its first end, whichever way it last
+  flowed. So the same slow drift can be split at one place in a pipe, and at another as it arrives.
+- A stretch's makeup is the exact sum of the oil in it. It has no least length, so one liter of
+  another grade is reported. Stretches are only a report, and the oil in one isn't blended by it.
 - Settling runs from the last liter that entered the tank, and a filling never shortens a wait.
 - An order from a settling tank is held, keeps its place among the orders, and starts at the very
   millisecond that the wait ends, even partway through a tick. A settling tank can still be filled.

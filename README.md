@@ -37,6 +37,8 @@ dist/c/parcels.h describes each type. Each of these names begins with `parcels_T
   from the start, up to 10^15. `next_event_ms` can name a later one, which `advance` won't reach.
 - Grades are numbered from 0, and you keep their names. There can be 65,535. A *makeup* is a list
   with the liters of each grade.
+- A delivery's arrivals and a pipe's contents are split into *stretches*. A new one begins where some
+  grade's share differs by 0.01 percentage points or more from the blend that began the current one.
 - Orders that share a pipe or a tank run in the order they were placed. Others run side by side.
 - A settling tank supplies nothing, to a ship or to another tank. Only tanks have a wait, so oil that
   the layout or a discharging ship put in a line goes to the next delivery, settled or not.
@@ -63,6 +65,10 @@ lists the claims of the terminal and of each call, all as proved, and slow/heade
 - **A delivery begins with what was in the line** when its pump started, from the far end back, and
   new oil follows behind. That's proved liter by liter, in either direction, up to the arrivals that
   C reads. That `new` and `pipe` keep a pipe's parcels in the caller's order is only tested.
+- **A change of grade is reported just where the rule above says,** going by the blends that the oil
+  was cut from. A delivery is read in the order of arrival and a pipe from its first end, liter by
+  liter, so it doesn't matter where ticks cut the oil. Each stretch is the exact sum of its oil, and
+  they add up to what the delivery received or the pipe holds.
 - **No tank goes above its high limit, or is drawn below its low one.** An order pumps at its full
   rate until it's complete or a tank is at its limit, and it reports which.
 - **No liter leaves a tank that's settling,** wherever it's going. An order from a tank starts only
@@ -84,8 +90,8 @@ lists the claims of the terminal and of each call, all as proved, and slow/heade
 
 - That a tank's oil comes out in its true proportions, apart from rounding.
 - That an order waits no longer than the settling time.
-- Where a delivery or a pipe is split at a change of grade, and the time of each arrival.
-- That the length of a tick changes no level, time or makeup.
+- The time of each arrival.
+- That the length of a tick changes no level, time, makeup or blend.
 - Which reason is given for a refusal or a hold, or when two reasons to end coincide.
 
 Besides examples, tests/ generates rehearsals and compares them with two models. One moves a few

@@ -61,15 +61,16 @@ pub data TankState {
 // A pipe as it stands.
 pub data PipeState {
   is_open: Bool,
-  // Its oil from its first end to its second, split where the grade changes. Each part is the
-  // liters of each grade.
+  // Its oil from its first end to its second, split where the grade changes, as an order's arrivals
+  // are. Each part is the liters of each grade.
   contents: List<List<Int>>,
 }
 
 // An order is `queued` while an earlier one needs one of its pipes or tanks.
 pub type Status = queued | held(Hold) | pumping | ended(End)
 
-// Oil that reached an order's destination with no change of grade.
+// Oil that reached an order's destination with no change of grade. That is, each grade's share
+// stayed less than 1 part in 10,000 from its share in the blend that this began with.
 pub data Arrival {
   // When its first liter arrived.
   at_ms: Int,

@@ -1,7 +1,8 @@
 // Parcels that lie one behind another, with the leading one first.
 
 import ./makeup { Makeup }
-import ./parcel { Liter, Parcel }
+import ./parcel { Liter, Parcel, amount_in_row }
+import ./stretch { one_blend_stays_together, stretches_of }
 import ./units { Liters, max_liters }
 
 pub spec fn liters_in(batch: [Parcel]) -> Int { batch.sum(parcel => parcel.liters()) }
@@ -96,16 +97,37 @@ pub fn stretches(batch: [Parcel]) -> List<Makeup> {
     result.sum(makeup => makeup.of(grade)) == amount_in(batch, grade)
   }
 
-  var found = List<Makeup>()
+  claim are_makeups_of(result, stretches_of(row_of(batch)))
+
+  // `first` is the parcel that began the last stretch.
+  var found = List<Makeup>(), first: Size = 0
   for at, parcel in batch {
-    if at > 0 and batch[at - 1].blend.has_same_proportions(parcel.blend) {
+    invariant are_makeups_of(found, stretches_of(row_of(batch[..at])))
+    invariant if stretches_of(row_of(batch[..at])).last() is some(last) {
+      first < at and last[0].blend == batch[first].blend
+    }
+
+    if parcel.liters() == 0 { continue }
+    proof one_blend_stays_together(row_of(batch[..at]), parcel.row())
+    prove every grade: Int { amount_in_row(parcel.row(), grade) == parcel.amount(grade) } by {
+      parcel.row_adds_up(grade)
+    }
+
+    if not found.is_empty() and batch[first].blend.is_same_grade(parcel.blend) {
       found[found.size - 1].add(parcel.makeup())
     } else {
       found.push(parcel.makeup())
+      first = at
     }
   }
 
   found
+}
+
+spec fn are_makeups_of(makeups: [Makeup], rows: [List<Liter>]) -> Bool {
+  makeups.size == rows.size and every at, makeup in makeups {
+    every grade: Int { makeup.of(grade) == amount_in_row(rows[at], grade) }
+  }
 }
 
 proof fn rows_join(front: [Parcel], back: [Parcel]) {

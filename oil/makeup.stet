@@ -72,9 +72,16 @@ pub spec fn is_change_of_grade(a: Makeup, b: Makeup) -> Bool {
   }
 }
 
-pub fn Makeup.has_same_proportions(self, other: Makeup) -> Bool {
+// Whether two blends are too alike to report a change between them. A blend can be like two others
+// that aren't like each other, so compare it with the one that began its stretch.
+pub fn Makeup.is_same_grade(self, other: Makeup) -> Bool {
+  claim result == not is_change_of_grade(self, other)
+
+  // Both shares are put over this denominator, so that nothing is rounded.
+  whole = i128(@total) * other.total
   for grade in 0..max(@by_grade.size, other.by_grade.size) {
-    if i128(@of(grade)) * other.total != i128(other.of(grade)) * @total { return false }
+    difference = i128(@of(grade)) * other.total - i128(other.of(grade)) * @total
+    if difference.abs() * 10_000 >= whole { return false }
   }
 
   true

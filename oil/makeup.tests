@@ -13,8 +13,14 @@ test "makeups are added grade by grade" {
   expect sum.list(4) == [11, 2, 30, 0] and sum.total == 43
 }
 
-test "proportions don't depend on the volume" {
-  expect makeup([1, 2]).has_same_proportions(makeup([300, 600, 0]))
-  expect not makeup([1, 2]).has_same_proportions(makeup([300, 601]))
-  expect not makeup([1]).has_same_proportions(makeup([0, 1]))
+test "a change of grade doesn't depend on the volume" {
+  expect makeup([1, 2]).is_same_grade(makeup([300, 600, 0]))
+  expect not makeup([1, 2]).is_same_grade(makeup([300, 601]))
+  expect not makeup([1]).is_same_grade(makeup([0, 1]))
+}
+
+test "the largest blends are compared to the liter" {
+  (pure, change) = (makeup([max_liters]), max_liters / 10_000)
+  expect not pure.is_same_grade(makeup([max_liters - change, change]))
+  expect pure.is_same_grade(makeup([max_liters - change + 1, change - 1]))
 }

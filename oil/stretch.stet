@@ -13,7 +13,7 @@ pub spec fn stretches_of(row: [Liter]) -> [List<Liter>] {
 }
 
 // Puts some liters of one blend behind some stretches.
-pub spec fn followed_by(stretches: [List<Liter>], more: [Liter]) -> [List<Liter>] {
+spec fn followed_by(stretches: [List<Liter>], more: [Liter]) -> [List<Liter>] {
   if stretches.last() is some(last)
       and last.first() is some(first)
       and more.first() is some(next)

@@ -104,7 +104,7 @@ fn Receipt.add(edit self, take next: Stretch) {
 
   proof one_blend_stays_together(@row(), next.row)
   @makeup.add(next.makeup)
-  if edit @stretches.last() is some(last) and last.blend.has_same_proportions(next.blend) {
+  if edit @stretches.last() is some(last) and last.blend.is_same_grade(next.blend) {
     last.extend(next)
   } else {
     @stretches.push(next)
