@@ -1,19 +1,7 @@
 # Notes
 
 ## Open questions
-SPEC.md is a short brief. These are the choices that its owner is likeliest to want changed.
-
-- **Do traces have to be followed over many fillings?** Here rounding favors the lower-numbered
-  grades, and starts again at each filling, so it can add up. Take a tank of 50 million liters with
-  5,000 of a trace, and draw and replace 5,000 liters a thousand times. 4,524 should be left, but
-  4,000 are if it's the first grade, and all 5,000 if it's the last. The alternative is for each
-  tank to carry fractions of a liter across fillings.
-- **May a tank serve two orders at once?** Here it can't, and nor can a pipe. Orders that share
-  either one run in the order they were placed, even while the earlier one is held up, since the
-  sequence decides what's in the line. So an order from a tank back into itself is refused.
-- **Does an order go on after a tank's limit stops it?** Here it ends short, says which limit it
-  met, and frees its route.
-- **Do grades mix in a pipe?** Here they don't. The boundary between two parcels stays sharp.
+None.
 
 ## Rules that must always hold
 1. No liter of any grade is ever made or lost.
@@ -30,10 +18,16 @@ SPEC.md is a short brief. These are the choices that its owner is likeliest to w
 9. A delivery's stretches add up, grade by grade, to what it received, and a pipe's to what it holds.
 
 ## Other rules
+- Orders that share a pipe or a tank run in the order they were placed, even while the earlier one is
+  held up, since the sequence decides what's in the line. An order from a tank back into itself is
+  refused.
+- An order that meets a tank's limit ends short, says which limit it met, and frees its route.
+- Grades don't mix in a pipe. The boundary between two parcels stays sharp.
 - A tank blends at once and completely, with all that's in it, including what's below its low limit.
 - A blend is cut into whole liters. A cut's share of a grade is off by under a liter for each grade
   in the blend, and what one cut lacks stays behind for the next. Which grade each liter is stays
   fixed while it's in the pipes, even if it's pumped back.
+- Rounding starts again at each filling, so it may add up. README.md has an example.
 - A change of grade is judged exactly, by the blends that the oil was cut from, and not by the whole
   liters that are reported. It's timed by the arrival of its first whole liter at the order's
   destination, rounded up to a millisecond.

@@ -39,6 +39,10 @@ dist/c/parcels.h describes each type. Each of these names begins with `parcels_T
   with the liters of each grade.
 - A delivery's arrivals and a pipe's contents are split into *stretches*. A new one begins where some
   grade's share differs by 0.01 percentage points or more from the blend that began the current one.
+- Blends are cut into whole liters. The rounding favors the lower-numbered grades and starts again at
+  each filling, so it can add up, and a trace can't be followed over many fillings. Take a tank of 50
+  million liters with 5,000 of a trace, and draw and replace 5,000 liters a thousand times. 4,524
+  should be left, but 4,000 are if it's the first grade, and all 5,000 if it's the last.
 - Orders that share a pipe or a tank run in the order they were placed. Others run side by side.
 - A settling tank supplies nothing, to a ship or to another tank. Only tanks have a wait, so oil that
   the layout or a discharging ship put in a line goes to the next delivery, settled or not.

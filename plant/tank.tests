@@ -16,6 +16,21 @@ test "a tank gives a blend of all that's in it" {
   expect tank.draw(200).makeup().list(2) == [100, 100]
 }
 
+// README.md gives this as a limit. With no rounding, 4,524 liters would be left.
+test "rounding starts again at each filling, and can add up" {
+  (trace, left) = each((0, 4000), (1, 5000))
+  var stock: List<Int> = [49_995_000, 49_995_000], refill: List<Int> = [5000, 5000]
+  (stock[trace], refill[trace]) = (5000, 0)
+
+  var tank = Tank.new(TankSetup { ..setup, high_limit: 50_000_000, makeup: stock }, 2)
+  for _ in 0..1000 {
+    _ = tank.draw(5000)
+    tank.fill(makeup(refill), 0)
+  }
+
+  expect tank.oil.makeup().of(trace) == left
+}
+
 test "the limits say how much can be pumped" {
   tank = Tank.new(setup, 2)
   expect tank.available() == 200 and tank.room() == 700
