@@ -68,11 +68,12 @@ lists the claims of the terminal and of each call, all as proved, and slow/heade
 - **Every pipe holds exactly its volume,** and nothing moves in a closed one.
 - **A delivery begins with what was in the line** when its pump started, from the far end back, and
   new oil follows behind. That's proved liter by liter, in either direction, up to the arrivals that
-  C reads. That `new` and `pipe` keep a pipe's parcels in the caller's order is only tested.
+  C reads. That `new` lays a pipe's parcels in the caller's order is only tested.
 - **A change of grade is reported just where the rule above says,** going by the blends that the oil
   was cut from. A delivery is read in the order of arrival and a pipe from its first end, liter by
   liter, so it doesn't matter where ticks cut the oil. Each stretch is the exact sum of its oil, and
-  they add up to what the delivery received or the pipe holds.
+  they add up to what the delivery received or the pipe holds. That a liter's blend is the one that
+  the layout or its tank's last filling gave it is only tested.
 - **No tank goes above its high limit, or is drawn below its low one.** An order pumps at its full
   rate until it's complete or a tank is at its limit, and it reports which.
 - **No liter leaves a tank that's settling,** wherever it's going. An order from a tank starts only
