@@ -16,6 +16,12 @@ None.
    some grade's share differs by 1 part in 10,000 of the whole, or more, from its share in the blend
    with which the current one began, whatever the length of the ticks.
 9. A delivery's stretches add up, grade by grade, to what it received, and a pipe's to what it holds.
+10. A cargo's figures are exactly the sum of its stages'. It never moves more than its total, or a
+    stage more than its cap.
+11. A cargo's stages pump one at a time, in the order listed, whatever the length of the ticks.
+
+Each stage of a cargo is an order, so every rule for orders holds for it. All that a cargo's stages
+delivered is also read as one delivery, by rules 8 and 9.
 
 ## Other rules
 - Orders that share a pipe or a tank run in the order they were placed, even while the earlier one is
@@ -50,3 +56,22 @@ None.
   `advance`, even one of 0 ms.
 - If an order is held for several reasons, it reports a closed valve first, then its start time, and
   then settling.
+- A cargo is refused if it has no stages, then if its total isn't from 1 to 10^12, and then for its
+  first stage whose cap isn't in that range, or that would be refused as an order. A stage's cap is
+  checked before the rest of it. A bad start time or grade would refuse every stage, so it's reported
+  for stage 0.
+- A stage is queued until every earlier stage of its cargo has ended, even if they share nothing, and
+  can start at that very millisecond. One that's held or queued is never skipped, even if its tank has
+  no oil or room for it.
+- A stage is complete when it reaches its cap or the cargo's total, even if the same liter meets a
+  tank's limit. No fraction of a liter is carried from one stage to the next.
+- At the millisecond that a cargo reaches its total, each stage that hasn't ended ends as not needed,
+  whatever it was waiting for, and gives up its place.
+- Canceling a stage leaves its liters to the later ones, within their caps. A cargo whose stages have
+  all ended before its total ends short, when the last of them to end does, even if that one was
+  canceled. Only `cancel_cargo` ends a cargo as canceled.
+- A cargo's liters left are its total less what it has moved, even after it has ended.
+- A cargo doesn't reserve its berth. A later order waits only for the stages with which it shares a
+  pipe or a tank.
+- A switch of tanks is not in itself a change of grade. So a slow drift can be split at one place in
+  a stage's arrivals, and at another in its cargo's.
