@@ -57,13 +57,16 @@ pub type Plan {
   pub readonly liters: Liters,
   pub readonly rate: LitersPerHour,
   pub readonly not_before: Ms,
+  // The number of its cargo, if it's a stage.
+  pub readonly stage_of: Size?,
 }
   // A tank is never filled and drawn from by the same order.
   claim if @source is :tank(from) and @destination is :tank(to) { from != to }
   claim if @source is :ship(cargo) { 0 <= cargo.grade <= u16.max_value() }
   claim not @legs.is_empty() and has_no_pipe_twice(@legs)
 
-pub fn Plan.new(order: Order, plant: Plant) -> Plan fails BadOrder {
+pub fn Plan.new(order: Order, plant: Plant, stage_of: Size? = none) -> Plan fails BadOrder {
+  claim if succeeds { result.stage_of == stage_of }
   claim if succeeds {
     result.fits(plant) and result.follows(order) and result.is_connected(plant)
   }
@@ -88,7 +91,15 @@ pub fn Plan.new(order: Order, plant: Plant) -> Plan fails BadOrder {
   if start == end { fail :source_is_destination }
 
   legs = trace_route(plant, start, order.route, end)
-  Plan { source: order.source, destination: order.destination, legs, liters, rate, not_before }
+  Plan {
+    source: order.source,
+    destination: order.destination,
+    legs,
+    liters,
+    rate,
+    not_before,
+    stage_of,
+  }
 }
 
 // The plant has every tank and pipe that the plan names.
@@ -146,6 +157,7 @@ pub spec fn Plan.uses(self, equipment: Equipment) -> Bool {
     :pipe(pipe) => goes_through(@legs, pipe)
     :tank(tank) =>
       (@source is :tank(from) and from == tank) or (@destination is :tank(to) and to == tank)
+    :cargo(cargo) => @stage_of is some(own) and own == cargo
   }
 }
 
@@ -157,6 +169,7 @@ pub spec fn is_unchanged(equipment: Equipment, plant: Plant, earlier: Plant) -> 
   match equipment {
     :pipe(pipe) => plant.pipes.get(pipe) == earlier.pipes.get(pipe)
     :tank(tank) => plant.tanks.get(tank) == earlier.tanks.get(tank)
+    :cargo(_) => true
   }
 }
 
@@ -167,6 +180,7 @@ pub fn Plan.equipment(self) -> List<Equipment> {
   var equipment = @legs.map(leg => Equipment.pipe(leg.pipe))
   if @source is :tank(id) { equipment.push(:tank(id)) }
   if @destination is :tank(id) { equipment.push(:tank(id)) }
+  if @stage_of is some(cargo) { equipment.push(:cargo(cargo)) }
   equipment
 }
 

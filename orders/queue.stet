@@ -1,7 +1,8 @@
 // Decides whose turn it is. Each pipe and tank has a line of the orders that need it, and an order
 // may pump when it's first in all of its lines. The oldest one always is, so there's no deadlock.
 
-pub type Equipment = pipe(Int) | tank(Int)
+// A cargo has a line too, which is what makes its stages run one at a time.
+pub type Equipment = pipe(Int) | tank(Int) | cargo(Int)
 
 // What each order needs, by its number. One that has left needs nothing.
 type Needs = List<List<Equipment>>

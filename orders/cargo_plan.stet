@@ -1,0 +1,72 @@
+// Cargoes that are loaded or discharged across several tanks, and the checks that turn one into a
+// plan for each of its stages.
+
+import /oil/units { max_liters }
+import /plant/plant { Plant }
+import ./plan { BadOrder, Cargo, Destination, Order, Plan, Source }
+
+// A discharge is of one grade.
+pub type Operation = loading | discharge(Int)
+
+// One tank's part in a cargo.
+pub data Stage {
+  tank: Int,
+  // The pipes from the source: from the tank in a loading, and from the berth in a discharge.
+  route: List<Int>,
+  liters_per_hour: Int,
+  // The most liters that it may move, if it has a limit of its own.
+  cap: Int?,
+}
+
+pub data CargoOrder {
+  berth: Int,
+  operation: Operation,
+  // The total. The caps needn't add up to it, and the tanks needn't have enough oil or room.
+  liters: Int,
+  // The earliest time at which to pump. With 0, or any time that has passed, it needn't wait.
+  not_before_ms: Int,
+  // These pump one at a time, in this order. A tank may appear more than once.
+  stages: List<Stage>,
+}
+
+pub type StageProblem = cap_out_of_range | order(BadOrder)
+
+// The first stage that's at fault, counting from 0.
+pub data BadStage { stage: Int, problem: StageProblem }
+pub type BadCargo = no_stages | total_out_of_range | stage(BadStage)
+
+// Returns the order that a stage becomes. It's for all that the stage could have to move.
+pub fn CargoOrder.order_for(self, stage: Stage) -> Order {
+  (source, destination) = match @operation {
+    :loading => (Source.tank(stage.tank), Destination.ship(@berth))
+    :discharge(grade) => (Source.ship(Cargo { berth: @berth, grade }), Destination.tank(stage.tank))
+  }
+
+  Order {
+    source,
+    destination,
+    route: stage.route,
+    liters: min(stage.cap else @liters, @liters),
+    liters_per_hour: stage.liters_per_hour,
+    not_before_ms: @not_before_ms,
+  }
+}
+
+// Checks the cargo that's to have this number, and returns a plan for each of its stages.
+pub fn plan_stages(cargo: CargoOrder, number: Size, plant: Plant) -> List<Plan> fails BadCargo {
+  if cargo.stages.is_empty() { fail :no_stages }
+  if not 1 <= cargo.liters <= max_liters { fail :total_out_of_range }
+
+  var plans = List<Plan>()
+  for at, stage in cargo.stages {
+    if stage.cap is some(cap) and not 1 <= cap <= max_liters {
+      fail :stage(BadStage { stage: at, problem: :cap_out_of_range })
+    }
+
+    plans.push(Plan.new(cargo.order_for(stage), plant, stage_of: number) catch problem {
+      fail :stage(BadStage { stage: at, problem: :order(problem) })
+    })
+  }
+
+  plans
+}
