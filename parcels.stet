@@ -9,6 +9,8 @@ import ./oil/batch
 import ./oil/parcel { amount_in_row }
 import ./oil/stretch { stretches_of }
 import ./oil/units { Ms, max_ms }
+import ./orders/cargo_job { CargoJob }
+import ./orders/cargo_plan { BadCargo, CargoOrder, plan_stages }
 import ./orders/job { End, Hold, Job }
 import ./orders/plan { BadOrder, Order, Plan, is_unchanged }
 import ./orders/queue { Equipment, Queue }
@@ -26,6 +28,7 @@ pub type Terminal {
   layout: ProofOnly<Layout>,
   plant: Plant,
   jobs: List<Job>,
+  cargoes: List<CargoJob>,
   queue: Queue,
   now: Ms,
 }
@@ -66,7 +69,8 @@ pub data PipeState {
   contents: List<List<Int>>,
 }
 
-// An order is `queued` while an earlier one needs one of its pipes or tanks.
+// An order is `queued` while an earlier one needs one of its pipes or tanks, or is a stage of the
+// same cargo.
 pub type Status = queued | held(Hold) | pumping | ended(End)
 
 // Oil that reached an order's destination with no change of grade. That is, each grade's share
@@ -105,6 +109,7 @@ export fn Terminal.new(layout: Layout) -> Terminal fails BadLayout {
     layout: proof_only(layout),
     plant: Plant.new(layout),
     jobs: [],
+    cargoes: [],
     queue: Queue.new(),
     now: 0,
   }
@@ -142,15 +147,37 @@ export fn Terminal.place_order(edit self, order: Order) -> Int fails BadOrder {
   @jobs.size - 1
 }
 
-// Ends an order now. What it has pumped stays where it is.
+// Puts each of a cargo's stages in the queue as an order, and returns the cargo's number. Cargoes
+// are numbered from 0, and the stages take the next order numbers.
+export fn Terminal.place_cargo(edit self, cargo: CargoOrder) -> Int fails BadCargo {
+  plans = plan_stages(cargo, @cargoes.size, @plant)
+  first = @jobs.size
+  for plan in take plans {
+    @queue.join(plan.equipment())
+    @jobs.push(Job.new(plan))
+  }
+
+  @cargoes.push(CargoJob.new(cargo.liters, first, @jobs.size))
+  @cargoes.size - 1
+}
+
+// Ends an order now. What it has pumped stays where it is. If it's a stage, it leaves the rest of
+// its liters to the later ones.
 export fn Terminal.cancel_order(edit self, order: Int) fails BadCommand {
   claim @layout == old @layout and @plant == old @plant and @now == old @now
   claim succeeds == (0 <= order < @jobs.size and old @jobs[order].end is none)
   claim if fails { identical(self, old self) }
 
-  // **Canceling.** No other order changes, and `advance` never changes one that has ended.
-  claim @jobs.size == old @jobs.size
-    and every id, job in @jobs { id == order or job == old @jobs[id] }
+  // **Canceling.** No other order changes, except that one of the same cargo may be left more to
+  // move. `advance` never changes an order that has ended.
+  claim @jobs.size == old @jobs.size and every id, job in old @jobs {
+    id == order
+      or @jobs[id] == job
+      or (job.plan.stage_of == @jobs[order].plan.stage_of
+        and @jobs[id].has_stood_still(job)
+        and @jobs[id].end == job.end)
+  }
+
   claim if succeeds {
     @jobs[order].end == End { reason: :canceled, at_ms: @now }
       and @jobs[order].sent == old @jobs[order].sent
@@ -159,8 +186,11 @@ export fn Terminal.cancel_order(edit self, order: Int) fails BadCommand {
 
   edit job = @jobs.get(order) else fail :unknown_order
   if job.end is not none { fail :already_ended }
-  job.cancel(@now)
+  job.call_off(:canceled, @now)
   @queue.leave(order)
+  if @jobs[order].plan.stage_of is some(cargo) {
+    @cargoes[cargo].move_on(edit @jobs, edit @queue, @now)
+  }
 }
 
 // Opens or closes a pipe. While it's closed, an order that goes through it pauses, and keeps its
@@ -240,7 +270,7 @@ spec fn Terminal.can_follow(self, earlier: Terminal) -> Bool {
         and (if job.end is not none { @jobs[id] == job })
         and @jobs[id].history_follows(job, earlier.now)
         // **Settling.**
-        and if job.is_too_soon(earlier.plant, @now) { @jobs[id] == job }
+        and if job.is_too_soon(earlier.plant, @now) { @jobs[id].has_stood_still(job) }
     }
 }
 
@@ -254,7 +284,7 @@ fn Terminal.run_until(edit self, until: Ms) {
     if has_turn(old @jobs, id) {
       @jobs[id].has_run(job, old @plant, old @now, until)
     } else {
-      @jobs[id] == job
+      @jobs[id].has_stood_still(job)
     }
   }
 
@@ -269,7 +299,11 @@ fn Terminal.run_until(edit self, until: Ms) {
 
     // Those that have yet to run are as they were.
     invariant every each in turns[at..] { @queue.ready.has(each) }
-    invariant every each, job in old @jobs { turns[..at].has(each) or @jobs[each] == job }
+    invariant every each, job in old @jobs {
+      turns[..at].has(each) or @jobs[each].has_stood_still(job)
+    }
+
+    invariant every each in turns[at..] { @jobs[each] == old @jobs[each] }
 
     // So are their pipes and tanks.
     invariant every each in turns[at..] {
@@ -334,8 +368,14 @@ fn Terminal.run_order(edit self, id: Size, since: Ms) {
   }
 
   claim @now == old @now and @layout == old @layout and @plant.can_follow(old @plant, since)
-  claim @jobs.size == old @jobs.size
-    and every other, job in @jobs { other == id or job == old @jobs[other] }
+  claim @jobs.size == old @jobs.size and every other, job in old @jobs {
+    other == id
+      or @jobs[other] == job
+      or (@jobs[id].end is not none
+        and job.plan.stage_of == @jobs[id].plan.stage_of
+        and @jobs[other].has_stood_still(job))
+  }
+
   claim every other in old @queue.ready { other == id or @queue.ready.has(other) }
   claim @jobs[id].plan == old @jobs[id].plan and @jobs[id].sent.total >= old @jobs[id].sent.total
   claim every equipment: Equipment {
@@ -347,7 +387,8 @@ fn Terminal.run_order(edit self, id: Size, since: Ms) {
   claim @plant.keeps_unsettled_oil(old @plant, @now)
 
   proof ready_is_turn(@queue, @jobs, id)
-  @jobs[id].run(edit @plant, since, @now)
+  pump = @jobs[id].pump  // Arrivals are timed by the pump as it was before it ran.
+  arrived = @jobs[id].run(edit @plant, since, @now)
 
   // Any other order that's under way has its turn too, so its line wasn't touched.
   prove every other, job in old @jobs {
@@ -365,7 +406,12 @@ fn Terminal.run_order(edit self, id: Size, since: Ms) {
 
   prove never_overlap(@jobs)
   proof settling_is_kept(old @jobs, @jobs, id, old @plant, @layout, since)
-  if @jobs[id].end is not none { @queue.leave(id) }
+  has_ended = @jobs[id].end is not none
+  if has_ended { @queue.leave(id) }
+  if @jobs[id].plan.stage_of is some(cargo) {
+    @cargoes[cargo].record(arrived, pump, since)
+    if has_ended { @cargoes[cargo].move_on(edit @jobs, edit @queue, @now) }
+  }
 }
 
 // Returns a separate copy. Advance it to forecast arrivals, or to try out another order.

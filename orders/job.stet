@@ -12,7 +12,13 @@ import ./receipt { Receipt }
 // Why an order that has its route to itself isn't pumping.
 pub type Hold = valve_closed | before_start | source_settling
 
-pub type Ending = complete | source_at_low_limit | destination_at_high_limit | canceled
+pub type Ending =
+  | complete
+  | source_at_low_limit
+  | destination_at_high_limit
+  | canceled
+  // It's a stage, and its cargo reached its total without it.
+  | not_needed
 
 pub data End { reason: Ending, at_ms: Int }
 
@@ -29,7 +35,9 @@ pub spec data History {
 
 pub type Job {
   pub readonly plan: Plan,
-  pump: Pump,
+  // The liters at which it's complete. A stage's are cut to what the earlier ones have left for it.
+  pub readonly goal: Liters,
+  pub readonly pump: Pump,
   // What a discharging ship has yet to send. It's empty if the source is a tank.
   cargo: Parcel,
   pub readonly sent: Makeup,
@@ -39,7 +47,8 @@ pub type Job {
 }
   claim @pump.rate == @plan.rate
   // As much arrives as is sent, and never more than was ordered.
-  claim @receipt.makeup.total == @sent.total <= @plan.liters
+  claim @receipt.makeup.total == @sent.total <= @goal <= @plan.liters
+  claim if @plan.stage_of is none { @goal == @plan.liters }
   claim if @plan.source is :ship(_) { @cargo.liters() + @sent.total == @plan.liters }
   // A ship sends only the grade that its order names.
   claim if @plan.source is :ship(ship) {
@@ -58,6 +67,7 @@ pub fn Job.new(take plan: Plan) -> Job {
   var cargo = Makeup.empty()
   if plan.source is :ship(ship) { cargo.add_grade(ship.grade, plan.liters) }
   Job {
+    goal: plan.liters,
     pump: Pump.new(plan.rate),
     plan,
     cargo: Parcel.new(cargo),
@@ -146,7 +156,7 @@ fn Job.source_ready_at(self, plant: Plant) -> Size {
 fn Job.next_stop(self, plant: Plant) -> (Liters, Ending) {
   proved require @plan.fits(plant)
 
-  var liters: Liters = @plan.liters - @sent.total, reason = Ending.complete
+  var liters: Liters = @goal - @sent.total, reason = Ending.complete
   if @plan.source is :tank(id) and plant.tanks[id].available() < liters {
     (liters, reason) = (plant.tanks[id].available(), :source_at_low_limit)
   }
@@ -181,7 +191,7 @@ pub spec fn Job.may_pump(self, plant: Plant, time: Int) -> Bool {
 
 // This many more liters would fill the order, or bring one of its tanks to a limit.
 spec fn Job.runs_out(self, plant: Plant, liters: Int) -> Bool {
-  @sent.total + liters >= @plan.liters
+  @sent.total + liters >= @goal
     or (@plan.source is :tank(id)
       and plant.tanks.get(id) is some(tank)
       and tank.level() - liters <= tank.low_limit)
@@ -205,8 +215,8 @@ pub fn Job.next_event(self, plant: Plant, now: Ms) -> Int? {
   }
 }
 
-// Pumps from `now` to `until`, unless it's held at `now`.
-pub fn Job.run(edit self, edit plant: Plant, now: Ms, until: Ms) {
+// Pumps from `now` to `until`, unless it's held at `now`. Returns the oil that arrived.
+pub fn Job.run(edit self, edit plant: Plant, now: Ms, until: Ms) -> List<Parcel> {
   proved require @plan.fits(plant) and now <= until and @is_true_to_history(now)
   claim @plan == old @plan and plant.can_follow(old plant, now)
 
@@ -268,7 +278,7 @@ pub fn Job.run(edit self, edit plant: Plant, now: Ms, until: Ms) {
     plant.tanks[id].settled_at >= @history.last_liter_at + plant.tanks[id].settling_ms
   }
 
-  if @end is not none or @hold(plant, now) is not none { return }
+  if @end is not none or @hold(plant, now) is not none { return [] }
 
   (most, reason) = @next_stop(plant)
   liters = @pump.liters_after(until - now, most)
@@ -289,9 +299,10 @@ pub fn Job.run(edit self, edit plant: Plant, now: Ms, until: Ms) {
     last_liter_at - @history.started_at,
   )
 
-  if liters > 0 { @move(edit plant, liters, now, last_liter_at) }
+  arrived = if liters > 0 { @move(edit plant, liters, now, last_liter_at) } else { [] }
   @pump.run(until - now)
   if liters == most { @end = End { reason, at_ms: last_liter_at } }
+  arrived
 }
 
 // It pumped at its full rate all the way from `now` to `until`, and can only have ended then. Or
@@ -323,16 +334,36 @@ pub spec fn Job.history_follows(self, earlier: Job, since: Int) -> Bool {
     }
 }
 
-pub fn Job.cancel(edit self, now: Ms) {
-  claim self == Job { ..old self, end: End { reason: :canceled, at_ms: now } }
+// Ends it now, wherever it has got to.
+pub fn Job.call_off(edit self, reason: Ending, now: Ms) {
+  claim self == Job { ..old self, end: End { reason, at_ms: now } }
 
-  @end = End { reason: :canceled, at_ms: now }
+  @end = End { reason, at_ms: now }
+}
+
+// Lets a stage move no more than its cargo has left.
+pub fn Job.limit_to(edit self, liters_left: Liters) {
+  proved require @plan.stage_of is not none
+
+  @goal = min(@plan.liters, @sent.total + liters_left)
+}
+
+// It's as it was, except that its cargo may have changed its goal, or ended it.
+pub spec fn Job.has_stood_still(self, earlier: Job) -> Bool {
+  if earlier.plan.stage_of is none or earlier.end is not none { return self == earlier }
+
+  @plan == earlier.plan
+    and @pump == earlier.pump
+    and @cargo == earlier.cargo
+    and @sent == earlier.sent
+    and @receipt == earlier.receipt
+    and @history == earlier.history
 }
 
 spec fn Job.has_met(self, reason: Ending, plant: Plant) -> Bool {
   match reason {
-    :canceled => false
-    :complete => @sent.total == @plan.liters
+    :canceled | :not_needed => false
+    :complete => @sent.total == @goal
     :source_at_low_limit => @plan.source is :tank(id)
       and plant.tanks.get(id) is some(tank)
       and tank.level() <= tank.low_limit
@@ -342,7 +373,13 @@ spec fn Job.has_met(self, reason: Ending, plant: Plant) -> Bool {
   }
 }
 
-fn Job.move(edit self, edit plant: Plant, liters: Liters, now: Ms, last_liter_at: Ms) {
+fn Job.move(
+  edit self,
+  edit plant: Plant,
+  liters: Liters,
+  now: Ms,
+  last_liter_at: Ms,
+) -> List<Parcel> {
   proved require @plan.fits(plant) and @is_route_open(plant)
   proved require 0 < liters <= @next_stop(plant).0 and now <= last_liter_at
   claim @stream(plant) == (old self).stream(old plant) + (old self).supply(old plant)[..liters]
@@ -353,8 +390,10 @@ fn Job.move(edit self, edit plant: Plant, liters: Liters, now: Ms, last_liter_at
   }
 
   @sent.add(parcel.makeup())
-  arrived = @receipt.record(plant.push(@plan.legs, parcel), @pump, now)
-  if @plan.destination is :tank(id) { plant.fill(id, arrived, last_liter_at) }
+  arrived = plant.push(@plan.legs, parcel)
+  makeup = @receipt.record(arrived, @pump, now)
+  if @plan.destination is :tank(id) { plant.fill(id, makeup, last_liter_at) }
+  arrived
 }
 
 // What becomes of an order depends on no pipes or tanks but its own.

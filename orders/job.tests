@@ -4,7 +4,7 @@ import ./plan { Cargo, Order, Source }
 // Runs an order for one long tick, and returns the job and the plant that it leaves.
 fn run_for(order: Order, ms: Ms) -> (Job, Plant) {
   var plant = Plant.new(layout), job = Job.new(Plan.new(order, plant))
-  job.run(edit plant, 0, ms)
+  _ = job.run(edit plant, 0, ms)
   (job, plant)
 }
 

@@ -5,8 +5,8 @@ import ./job { Job }
 import ./plan { is_unchanged }
 import ./queue { Equipment, Queue, is_first }
 
-// An order has its turn from when every earlier one that shares a pipe or a tank with it has ended,
-// until it ends itself.
+// An order has its turn from when every earlier one that shares a pipe, a tank or a cargo with it
+// has ended, until it ends itself.
 pub spec fn has_turn(jobs: [Job], id: Int) -> Bool {
   0 <= id < jobs.size and jobs[id].end is none and every earlier in 0..id {
     if jobs[earlier].plan.shares_with(jobs[id].plan) { jobs[earlier].end is not none }

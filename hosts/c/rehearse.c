@@ -103,6 +103,7 @@ static void print_ended_delivery(const parcels_Terminal *terminal, int id) {
     [parcels_Ending_source_at_low_limit] = "stopped by the low limit",
     [parcels_Ending_destination_at_high_limit] = "stopped by the high limit",
     [parcels_Ending_canceled] = "canceled",
+    [parcels_Ending_not_needed] = "not needed",
   };
 
   parcels_DeliveryOrNone found = parcels_Terminal_delivery(terminal, id);

@@ -1,0 +1,192 @@
+// Checks cargoes that go across several tanks. The grades are heavy and sour.
+
+import /orders/cargo_plan { BadStage, CargoOrder, Stage }
+import /orders/job { End, Ending }
+import /orders/plan { Cargo }
+import /parcels { Status, Terminal }
+import /plant/plant { Layout }
+import /plant/tank { TankSetup }
+import /sample { big_order, big_tank_of, hour, minute, pipe_of }
+
+const million = 1_000_000
+const day = 24 * hour
+
+fn tank_of(makeup: [Int]) -> TankSetup {
+  TankSetup { ..big_tank_of(makeup), low_limit: 5 * million, high_limit: 80 * million }
+}
+
+// Each tank holds so many million liters of heavy, and only the jetty line has a volume.
+//
+//   tank 0 --pipe 0--+
+//   tank 1 --pipe 1--+ junction 0 --pipe 3-- berth 0
+//   tank 2 --pipe 2--+
+fn jetty(millions: [Int]) -> Layout {
+  Layout {
+    grade_count: 2,
+    tanks: millions.map(heavy => tank_of([heavy * million, 0])),
+    pipes: List.filled_by(3, id => pipe_of(:tank(id), :junction(0), [0, 0]))
+      + [pipe_of(:junction(0), :berth(0), [0, 2 * million])],
+  }
+}
+
+// Each tank has a pipe of its own to the berth, with the tank's number and no volume.
+const separate_lines = Layout {
+  grade_count: 2,
+  tanks: List.filled(3, tank_of([50 * million, 0])),
+  pipes: List.filled_by(3, id => pipe_of(:tank(id), :berth(0), [0, 0])),
+}
+
+fn stage(tank: Int, route: [Int]) -> Stage {
+  Stage { tank, route, liters_per_hour: 10 * million, cap: none }
+}
+
+fn into(tank: Int) -> Stage { stage(tank, [3, tank]) }
+fn out_of(tank: Int) -> Stage { stage(tank, [tank, 3]) }
+fn straight_from(tank: Int) -> Stage { stage(tank, [tank]) }
+fn Stage.capped(self, cap: Int) -> Stage { Stage { ..self, cap } }
+
+fn load(liters: Int, stages: [Stage]) -> CargoOrder {
+  CargoOrder { berth: 0, operation: :loading, liters, not_before_ms: 0, stages }
+}
+
+fn discharge(liters: Int, stages: [Stage]) -> CargoOrder {
+  CargoOrder { ..load(liters, stages), operation: :discharge(0) }
+}
+
+fn with_cargo(layout: Layout, cargo: CargoOrder) -> Terminal {
+  var terminal = Terminal.new(layout)
+  expect terminal.place_cargo(cargo) == 0
+  terminal
+}
+
+fn ended(reason: Ending, at_ms: Int) -> Status { :ended(End { reason, at_ms }) }
+
+// An order's status, and the liters that it has moved.
+fn Terminal.progress(self, order: Int) -> (Status, Int) {
+  delivery = @delivery(order) else panic("it was placed")
+  (delivery.status, delivery.liters)
+}
+
+const large_discharge = discharge(150 * million, [into(0), into(1), into(2)])
+
+const capped_loading =
+  load(30 * million, [straight_from(0).capped(10 * million), straight_from(1), straight_from(2)])
+
+test "a discharge fills one tank after another, in a single tick" {
+  var terminal = with_cargo(jetty([5, 11, 5]), large_discharge)
+  terminal.advance(day)
+  expect terminal.progress(0)
+    == (ended(:destination_at_high_limit, 7 * hour + 30 * minute), 75 * million)
+  expect terminal.progress(1)
+    == (ended(:destination_at_high_limit, 14 * hour + 24 * minute), 69 * million)
+  expect terminal.progress(2) == (ended(:complete, 15 * hour), 6 * million)
+}
+
+test "a slow, capped stage clears the line" {
+  clearing = Stage { ..into(2), liters_per_hour: 2 * million, cap: 2 * million }
+  var terminal = with_cargo(jetty([5, 11, 5]), discharge(30 * million, [clearing, into(0)]))
+  terminal.advance(day)
+  expect terminal.delivery(0)?.status == ended(:complete, hour)
+  expect terminal.delivery(0)?.received == [0, 2 * million]
+  expect terminal.delivery(1)?.status == ended(:complete, 3 * hour + 48 * minute)
+  expect terminal.delivery(1)?.received == [28 * million, 0]
+}
+
+test "a held stage is waited for, and one that isn't needed gives up its place" {
+  var layout = jetty([25, 50, 50])
+  layout.tanks[1].settling_left_ms = 3 * hour
+  layout.tanks[2].settling_left_ms = 12 * hour
+  var terminal = with_cargo(layout, load(40 * million, [out_of(0), out_of(1), out_of(2)]))
+  next_ship = big_order(:ship(Cargo { berth: 0, grade: 0 }), :tank(2), [3, 2], 10 * million)
+  expect terminal.place_order(next_ship) == 3
+
+  terminal.advance(2 * hour + 30 * minute)
+  expect terminal.progress(0) == (ended(:source_at_low_limit, 2 * hour), 20 * million)
+  expect terminal.progress(1) == (:held(:source_settling), 0)
+  expect terminal.progress(each(2, 3)) == (:queued, 0) and terminal.next_event_ms() == 3 * hour
+
+  terminal.advance(day)
+  expect terminal.progress(1) == (ended(:complete, 5 * hour), 20 * million)
+  expect terminal.progress(2) == (ended(:not_needed, 5 * hour), 0)
+  expect terminal.progress(3) == (ended(:complete, 6 * hour), 10 * million)
+}
+
+test "a canceled stage leaves its liters to a later one, which still waits for the first" {
+  var terminal = with_cargo(separate_lines, capped_loading)
+  terminal.advance(30 * minute)
+  terminal.cancel_order(1)
+  expect terminal.progress(2) == (:queued, 0)
+
+  terminal.advance(30 * minute)
+  expect terminal.progress(2) == (:pumping, 0) and terminal.next_event_ms() == 3 * hour
+  terminal.advance(day)
+  expect terminal.progress(2) == (ended(:complete, 3 * hour), 20 * million)
+}
+
+test "a stage that's canceled as it pumps leaves the rest, within the later caps" {
+  stages = [straight_from(0), straight_from(1).capped(10 * million), straight_from(2)]
+  var terminal = with_cargo(separate_lines, load(30 * million, stages))
+  terminal.advance(30 * minute)
+  terminal.cancel_order(0)
+  terminal.advance(day)
+  expect terminal.progress(0) == (ended(:canceled, 30 * minute), 5 * million)
+  expect terminal.progress(1) == (ended(:complete, 90 * minute), 10 * million)
+  expect terminal.progress(2) == (ended(:complete, 3 * hour), 15 * million)
+}
+
+test "a stage is complete if the same liter meets a limit, and either its cap or the total" {
+  stages = [into(0).capped(75 * million), into(1), into(2)]
+  var terminal = with_cargo(jetty([5, 11, 5]), discharge(144 * million, stages))
+  terminal.advance(day)
+  expect terminal.progress(0) == (ended(:complete, 7 * hour + 30 * minute), 75 * million)
+  expect terminal.progress(1) == (ended(:complete, 14 * hour + 24 * minute), 69 * million)
+  expect terminal.progress(2) == (ended(:not_needed, 14 * hour + 24 * minute), 0)
+}
+
+test "no fraction of a liter is carried from one stage to the next" {
+  // This is 0.7 liters a millisecond, so one liter takes 2 ms, and two together would take 3.
+  one_liter = Stage { ..straight_from(0), liters_per_hour: 2_520_000, cap: 1 }
+  var terminal = with_cargo(separate_lines, load(2, [one_liter, one_liter]))
+  terminal.advance(hour)
+  expect terminal.progress(1) == (ended(:complete, 4), 1)
+}
+
+test "a stage that's queued behind another order isn't skipped" {
+  var terminal = Terminal.new(separate_lines)
+  _ = terminal.place_order(big_order(:tank(1), :ship(0), [1], 20 * million))
+  _ = terminal.place_cargo(capped_loading)
+  terminal.advance(90 * minute)
+  expect terminal.progress(each(2, 3)) == (:queued, 0)
+
+  terminal.advance(day)
+  expect terminal.progress(2) == (ended(:complete, 4 * hour), 20 * million)
+  expect terminal.progress(3) == (ended(:not_needed, 4 * hour), 0)
+}
+
+test "a stage isn't needed even if it's behind a closed valve and an order that never ends" {
+  var terminal = Terminal.new(separate_lines)
+  terminal.set_valve(1, false)
+  _ = terminal.place_order(big_order(:tank(1), :ship(0), [1], million))
+  _ = terminal.place_cargo(load(10 * million, [straight_from(0), straight_from(1)]))
+  terminal.advance(day)
+  expect terminal.progress(2) == (ended(:not_needed, hour), 0)
+  expect terminal.cancel_order(2) fails :already_ended
+}
+
+test "a refusal names the first stage at fault, and uses up no number" {
+  var terminal = Terminal.new(jetty([5, 11, 5])), bad = large_discharge
+  bad.stages[2].route = [3, 1]
+  expect terminal.place_cargo(bad) fails :stage(BadStage {
+    stage: 2,
+    problem: :order(:route_not_connected),
+  })
+
+  bad.stages[1].cap = 0
+  expect terminal.place_cargo(bad) fails :stage(BadStage { stage: 1, problem: :cap_out_of_range })
+  expect terminal.place_cargo(CargoOrder { ..large_discharge, stages: [] }) fails :no_stages
+  expect terminal.place_cargo(CargoOrder { ..large_discharge, liters: 0 }) fails :total_out_of_range
+  expect terminal.delivery(0) is none
+
+  expect terminal.place_cargo(large_discharge) == 0
+  expect terminal.delivery(2) is not none and terminal.delivery(3) is none
+}
