@@ -6,14 +6,16 @@
 must only panic explicitly
 
 import ./oil/batch
+import ./oil/makeup { Makeup }
 import ./oil/parcel { amount_in_row }
 import ./oil/stretch { stretches_of }
 import ./oil/units { Ms, max_ms }
-import ./orders/cargo_job { CargoJob }
+import ./orders/cargo_job { CargoEnd, CargoJob }
 import ./orders/cargo_plan { BadCargo, CargoOrder, plan_stages }
 import ./orders/job { End, Hold, Job }
 import ./orders/plan { BadOrder, Order, Plan, is_unchanged }
 import ./orders/queue { Equipment, Queue }
+import ./orders/receipt { Receipt }
 import ./orders/schedule {
   endings_count_down, unended, has_ended_by, has_turn, is_queue_for, moves_only_for_orders,
   never_overlap, ready_is_turn, settling_is_kept, draws_wait_for_settling, tanks_remember_fillings,
@@ -92,6 +94,29 @@ pub data Delivery {
   // The liters of each grade that arrived. The difference from `sent` is what the line did.
   received: List<Int>,
   // What arrived, in order. Each after the first is a change of grade.
+  arrivals: List<Arrival>,
+}
+
+// The first of a cargo's stages that hasn't ended, counting from 0.
+pub data CurrentStage { stage: Int, status: Status }
+
+pub type CargoStatus = at_stage(CurrentStage) | ended(CargoEnd)
+
+// What a cargo has done so far.
+pub data CargoState {
+  status: CargoStatus,
+  // Its stages' order numbers, by which each can be read or canceled.
+  orders: List<Int>,
+  // How much its stages have moved.
+  liters: Int,
+  // The rest of its total, even if it has ended.
+  liters_left: Int,
+  // The liters of each grade that left its stages' sources.
+  sent: List<Int>,
+  // The liters of each grade that arrived.
+  received: List<Int>,
+  // All that its stages delivered, read as one delivery. A switch of tanks is not in itself a
+  // change of grade.
   arrivals: List<Arrival>,
 }
 
@@ -534,11 +559,39 @@ export fn Terminal.delivery(self, order: Int) -> Delivery? {
     liters: job.sent.total,
     sent: job.sent.list(grade_count),
     received: job.receipt.makeup.list(grade_count),
-    arrivals: job.receipt.stretches.map(stretch => Arrival {
-      at_ms: stretch.at_ms,
-      makeup: stretch.makeup.list(grade_count),
-    }),
+    arrivals: arrivals_of(job.receipt, grade_count),
   }
+}
+
+// Returns none if there's no such cargo.
+export fn Terminal.cargo(self, id: Int) -> CargoState? {
+  cargo = try @cargoes.get(id)
+  var sent = Makeup.empty()
+  for stage in @jobs[cargo.first..cargo.stop] { sent.add(stage.sent) }
+
+  status: CargoStatus = match cargo.end {
+    some(end) => :ended(end)
+    none =>
+      :at_stage(CurrentStage { stage: cargo.current - cargo.first, status: @status(cargo.current) })
+  }
+
+  grade_count = @plant.grade_count
+  CargoState {
+    status,
+    orders: List.filled_by(cargo.stop - cargo.first, stage => cargo.first + stage),
+    liters: sent.total,
+    liters_left: cargo.liters_left(),
+    sent: sent.list(grade_count),
+    received: cargo.receipt.makeup.list(grade_count),
+    arrivals: arrivals_of(cargo.receipt, grade_count),
+  }
+}
+
+fn arrivals_of(receipt: Receipt, grade_count: Size) -> List<Arrival> {
+  receipt.stretches.map(stretch => Arrival {
+    at_ms: stretch.at_ms,
+    makeup: stretch.makeup.list(grade_count),
+  })
 }
 
 fn Terminal.status(self, order: Size) -> Status {

@@ -1,9 +1,10 @@
 // Checks cargoes that go across several tanks. The grades are heavy and sour.
 
+import /orders/cargo_job { CargoEnd, CargoEnding }
 import /orders/cargo_plan { BadStage, CargoOrder, Stage }
 import /orders/job { End, Ending }
 import /orders/plan { Cargo }
-import /parcels { Status, Terminal }
+import /parcels { Arrival, CargoState, CargoStatus, CurrentStage, Status, Terminal }
 import /plant/plant { Layout }
 import /plant/tank { TankSetup }
 import /sample { big_order, big_tank_of, hour, minute, pipe_of }
@@ -61,6 +62,18 @@ fn with_cargo(layout: Layout, cargo: CargoOrder) -> Terminal {
 
 fn ended(reason: Ending, at_ms: Int) -> Status { :ended(End { reason, at_ms }) }
 
+fn cargo_ended(reason: CargoEnding, at_ms: Int) -> CargoStatus {
+  :ended(CargoEnd { reason, at_ms })
+}
+
+fn at_stage(stage: Int, status: Status) -> CargoStatus { :at_stage(CurrentStage { stage, status }) }
+
+// The first cargo's status, and the liters that it has moved and has left.
+fn Terminal.cargo_progress(self) -> (CargoStatus, Int, Int) {
+  cargo = @cargo(0) else panic("it was placed")
+  (cargo.status, cargo.liters, cargo.liters_left)
+}
+
 // An order's status, and the liters that it has moved.
 fn Terminal.progress(self, order: Int) -> (Status, Int) {
   delivery = @delivery(order) else panic("it was placed")
@@ -80,6 +93,25 @@ test "a discharge fills one tank after another, in a single tick" {
   expect terminal.progress(1)
     == (ended(:destination_at_high_limit, 14 * hour + 24 * minute), 69 * million)
   expect terminal.progress(2) == (ended(:complete, 15 * hour), 6 * million)
+  expect terminal.cargo(0) == CargoState {
+    status: cargo_ended(:complete, 15 * hour),
+    orders: [0, 1, 2],
+    liters: 150 * million,
+    liters_left: 0,
+    sent: [150 * million, 0],
+    received: [148 * million, 2 * million],
+    arrivals: [
+      Arrival { at_ms: 1, makeup: [0, 2 * million] },
+      Arrival { at_ms: 720_001, makeup: [148 * million, 0] },
+    ],
+  }
+}
+
+test "a cargo that its tanks have no room for ends short" {
+  var terminal = with_cargo(jetty([5, 11, 5]), discharge(150 * million, [into(0), into(1)]))
+  terminal.advance(day)
+  expect terminal.cargo_progress()
+    == (cargo_ended(:short, 14 * hour + 24 * minute), 144 * million, 6 * million)
 }
 
 test "a slow, capped stage clears the line" {
@@ -104,11 +136,18 @@ test "a held stage is waited for, and one that isn't needed gives up its place" 
   expect terminal.progress(0) == (ended(:source_at_low_limit, 2 * hour), 20 * million)
   expect terminal.progress(1) == (:held(:source_settling), 0)
   expect terminal.progress(each(2, 3)) == (:queued, 0) and terminal.next_event_ms() == 3 * hour
+  expect terminal.cargo_progress()
+    == (at_stage(1, :held(:source_settling)), 20 * million, 20 * million)
 
   terminal.advance(day)
   expect terminal.progress(1) == (ended(:complete, 5 * hour), 20 * million)
   expect terminal.progress(2) == (ended(:not_needed, 5 * hour), 0)
   expect terminal.progress(3) == (ended(:complete, 6 * hour), 10 * million)
+  expect terminal.cargo_progress() == (cargo_ended(:complete, 5 * hour), 40 * million, 0)
+  expect terminal.cargo(0)?.arrivals == [
+    Arrival { at_ms: 1, makeup: [0, 2 * million] },
+    Arrival { at_ms: 720_001, makeup: [38 * million, 0] },
+  ]
 }
 
 test "a canceled stage leaves its liters to a later one, which still waits for the first" {
@@ -121,6 +160,16 @@ test "a canceled stage leaves its liters to a later one, which still waits for t
   expect terminal.progress(2) == (:pumping, 0) and terminal.next_event_ms() == 3 * hour
   terminal.advance(day)
   expect terminal.progress(2) == (ended(:complete, 3 * hour), 20 * million)
+  expect terminal.cargo_progress() == (cargo_ended(:complete, 3 * hour), 30 * million, 0)
+}
+
+test "a cargo ends short when the last stage that could run is canceled" {
+  var terminal = with_cargo(separate_lines, capped_loading)
+  terminal.cancel_order(2)
+  terminal.advance(90 * minute)
+  expect terminal.cargo(0)?.status == at_stage(1, :pumping)
+  terminal.cancel_order(1)
+  expect terminal.cargo_progress() == (cargo_ended(:short, 90 * minute), 15 * million, 15 * million)
 }
 
 test "a stage that's canceled as it pumps leaves the rest, within the later caps" {
@@ -157,6 +206,8 @@ test "a stage that's queued behind another order isn't skipped" {
   _ = terminal.place_cargo(capped_loading)
   terminal.advance(90 * minute)
   expect terminal.progress(each(2, 3)) == (:queued, 0)
+  expect terminal.cargo(0)?.status == at_stage(1, :queued)
+    and terminal.cargo(0)?.orders == [1, 2, 3]
 
   terminal.advance(day)
   expect terminal.progress(2) == (ended(:complete, 4 * hour), 20 * million)
@@ -173,6 +224,32 @@ test "a stage isn't needed even if it's behind a closed valve and an order that 
   expect terminal.cancel_order(2) fails :already_ended
 }
 
+test "a cargo judges a slow drift from its own first liter, and not from a stage's" {
+  var layout = separate_lines
+  layout.tanks[0].makeup = [5_100_000, 0]
+  layout.tanks[1].makeup = [49_994_000, 6000]
+  layout.pipes[1] = pipe_of(:tank(1), :berth(0), [99_994, 6])
+  stages = List.filled_by(2, tank => Stage { ..straight_from(tank), liters_per_hour: 3_600_000 })
+  var terminal = with_cargo(layout, load(300_000, stages))
+  tick = each(hour, 777)
+  while terminal.next_event_ms() is not none { terminal.advance(tick) }
+
+  expect terminal.delivery(1)?.arrivals == [Arrival { at_ms: 100_001, makeup: [199_982, 18] }]
+  expect terminal.cargo(0)?.arrivals == [
+    Arrival { at_ms: 1, makeup: [199_994, 6] },
+    Arrival { at_ms: 200_001, makeup: [99_988, 12] },
+  ]
+}
+
+test "a snapshot forecasts a cargo without moving it" {
+  var terminal = with_cargo(separate_lines, CargoOrder { ..capped_loading, not_before_ms: hour })
+  var ahead = terminal.snapshot()
+  ahead.advance(day)
+  expect ahead.cargo_progress() == (cargo_ended(:complete, 4 * hour), 30 * million, 0)
+  expect terminal.cargo_progress() == (at_stage(0, :held(:before_start)), 0, 30 * million)
+  expect terminal.next_event_ms() == hour and terminal.cargo(each(-1, 1)) is none
+}
+
 test "a refusal names the first stage at fault, and uses up no number" {
   var terminal = Terminal.new(jetty([5, 11, 5])), bad = large_discharge
   bad.stages[2].route = [3, 1]
@@ -185,8 +262,8 @@ test "a refusal names the first stage at fault, and uses up no number" {
   expect terminal.place_cargo(bad) fails :stage(BadStage { stage: 1, problem: :cap_out_of_range })
   expect terminal.place_cargo(CargoOrder { ..large_discharge, stages: [] }) fails :no_stages
   expect terminal.place_cargo(CargoOrder { ..large_discharge, liters: 0 }) fails :total_out_of_range
-  expect terminal.delivery(0) is none
+  expect terminal.delivery(0) is none and terminal.cargo(0) is none
 
   expect terminal.place_cargo(large_discharge) == 0
-  expect terminal.delivery(2) is not none and terminal.delivery(3) is none
+  expect terminal.cargo(0)?.orders == [0, 1, 2] and terminal.delivery(3) is none
 }
