@@ -121,7 +121,7 @@ pub data CargoState {
 }
 
 pub type BadTick = negative | past_max_ms
-pub type BadCommand = unknown_pipe | unknown_order | already_ended
+pub type BadCommand = unknown_pipe | unknown_order | already_ended | unknown_cargo
 
 // Begins a rehearsal, at time 0, with every valve open.
 export fn Terminal.new(layout: Layout) -> Terminal fails BadLayout {
@@ -216,6 +216,13 @@ export fn Terminal.cancel_order(edit self, order: Int) fails BadCommand {
   if @jobs[order].plan.stage_of is some(cargo) {
     @cargoes[cargo].move_on(edit @jobs, edit @queue, @now)
   }
+}
+
+// Ends a cargo now, with each of its stages that hasn't ended.
+export fn Terminal.cancel_cargo(edit self, id: Int) fails BadCommand {
+  edit cargo = @cargoes.get(id) else fail :unknown_cargo
+  if cargo.end is not none { fail :already_ended }
+  cargo.cancel(edit @jobs, edit @queue, @now)
 }
 
 // Opens or closes a pipe. While it's closed, an order that goes through it pauses, and keeps its

@@ -10,7 +10,7 @@ import ./queue { Queue }
 import ./receipt { Receipt }
 
 // A cargo is `short` if all of its stages ended before it reached its total.
-pub type CargoEnding = complete | short
+pub type CargoEnding = complete | short | canceled
 
 pub data CargoEnd { reason: CargoEnding, at_ms: Int }
 
@@ -55,6 +55,11 @@ pub fn CargoJob.move_on(edit self, edit jobs: List<Job>, edit queue: Queue, now:
   } else {
     @end = CargoEnd { reason: :short, at_ms: now }
   }
+}
+
+pub fn CargoJob.cancel(edit self, edit jobs: List<Job>, edit queue: Queue, now: Ms) {
+  @end_stages(edit jobs, edit queue, :canceled, now)
+  @end = CargoEnd { reason: :canceled, at_ms: now }
 }
 
 fn CargoJob.end_stages(

@@ -112,6 +112,8 @@ test "a cargo that its tanks have no room for ends short" {
   terminal.advance(day)
   expect terminal.cargo_progress()
     == (cargo_ended(:short, 14 * hour + 24 * minute), 144 * million, 6 * million)
+  expect terminal.cancel_cargo(0) fails :already_ended
+  expect terminal.cargo(0)?.status == cargo_ended(:short, 14 * hour + 24 * minute)
 }
 
 test "a slow, capped stage clears the line" {
@@ -170,6 +172,31 @@ test "a cargo ends short when the last stage that could run is canceled" {
   expect terminal.cargo(0)?.status == at_stage(1, :pumping)
   terminal.cancel_order(1)
   expect terminal.cargo_progress() == (cargo_ended(:short, 90 * minute), 15 * million, 15 * million)
+}
+
+test "canceling a cargo ends all of its stages at once" {
+  var terminal = with_cargo(separate_lines, capped_loading)
+  terminal.advance(30 * minute)
+  expect terminal.cancel_cargo(each(-1, 1)) fails :unknown_cargo
+  terminal.cancel_cargo(0)
+  expect terminal.cargo_progress()
+    == (cargo_ended(:canceled, 30 * minute), 5 * million, 25 * million)
+  expect terminal.delivery(each(0..3))?.status == ended(:canceled, 30 * minute)
+  expect terminal.next_event_ms() is none
+  expect terminal.cancel_cargo(0) fails :already_ended
+}
+
+test "canceling a cargo leaves a stage that has ended, and lets the next cargo start" {
+  var terminal = with_cargo(separate_lines, capped_loading)
+  expect terminal.place_cargo(load(10 * million, [straight_from(2)])) == 1
+  terminal.advance(90 * minute)
+  expect terminal.cargo(1)?.status == at_stage(0, :queued)
+
+  terminal.cancel_cargo(0)
+  terminal.advance(day)
+  expect terminal.progress(0) == (ended(:complete, hour), 10 * million)
+  expect terminal.progress(1) == (ended(:canceled, 90 * minute), 5 * million)
+  expect terminal.cargo(1)?.status == cargo_ended(:complete, 150 * minute)
 }
 
 test "a stage that's canceled as it pumps leaves the rest, within the later caps" {
