@@ -2,12 +2,13 @@
 // none of the library's code. It has no queue and no events. No order depends on a later one, so it
 // runs each through the whole tick in turn. It blends in floating point with no rounding.
 
+import /orders/cargo_job { CargoEnd }
 import /orders/job { End, Ending }
 import /orders/plan { Order }
-import /parcels { Terminal }
+import /parcels { Arrival, Terminal }
 import /plant/pipe { Place }
 import /plant/plant { Layout }
-import ./rehearsals { Step, grade_count, real_rehearsal, take_step }
+import ./rehearsals { Step, grade_count, orders_of, real_rehearsal, take_step }
 
 const hour = 3_600_000
 
@@ -22,6 +23,7 @@ type ModelPipe { slugs: List<Slug>, is_open: Bool = true }
 
 type ModelOrder {
   order: Order,
+  cargo: Int? = none,
   pumped_ms: Int = 0,
   sent: List<Slug> = [],
   arrived: List<Slug> = [],
@@ -30,11 +32,14 @@ type ModelOrder {
   end: End? = none,
 }
 
+type ModelCargo { total: Int, stages: List<Int>, canceled_at: Int? = none }
+
 type Model {
   layout: Layout,
   tanks: List<ModelTank>,
   pipes: List<ModelPipe>,
   orders: List<ModelOrder> = [],
+  cargoes: List<ModelCargo> = [],
   now: Int = 0,
 }
 
@@ -84,6 +89,15 @@ fn Model.take_step(edit self, step: Step) {
   match step {
     :place(order) => @orders.push(ModelOrder { order })
     :cancel(id) => @orders[id].end = @orders[id].end else End { reason: :canceled, at_ms: @now }
+    :place_cargo(cargo) => {
+      stages = List.filled_by(cargo.stages.size, at => @orders.size + at)
+      for order in orders_of(cargo) { @orders.push(ModelOrder { order, cargo: @cargoes.size }) }
+      @cargoes.push(ModelCargo { total: cargo.liters, stages })
+    }
+    :cancel_cargo(id) => if @end_of_cargo(id) is none {
+      @cargoes[id].canceled_at = @now
+      @end_stages(id, End { reason: :canceled, at_ms: @now })
+    }
     :set_valve(pipe, is_open) => @pipes[pipe].is_open = is_open
     :advance(ms) => {
       for id in 0..@orders.size {
@@ -93,6 +107,22 @@ fn Model.take_step(edit self, step: Step) {
       @now += ms
     }
   }
+}
+
+fn Model.left_of(self, cargo: Int) -> Int {
+  @cargoes[cargo].total - @cargoes[cargo].stages.sum(id => liters_of(@orders[id].sent))
+}
+
+fn Model.end_stages(edit self, cargo: Int, end: End) {
+  for id in @cargoes[cargo].stages { @orders[id].end = @orders[id].end else end }
+}
+
+fn Model.end_of_cargo(self, cargo: Int) -> CargoEnd? {
+  if @cargoes[cargo].canceled_at is some(at_ms) { return CargoEnd { reason: :canceled, at_ms } }
+
+  var at_ms = 0
+  for id in @cargoes[cargo].stages { at_ms = max(at_ms, (try @orders[id].end).at_ms) }
+  CargoEnd { reason: if @left_of(cargo) == 0 { :complete } else { :short }, at_ms }
 }
 
 fn shares_equipment(a: Order, b: Order) -> Bool {
@@ -113,7 +143,10 @@ fn Model.start_of(self, id: Int) -> Int? {
 
   var start = max(@now, order.not_before_ms)
   for earlier in @orders[..id] {
-    if shares_equipment(earlier.order, order) { start = max(start, (try earlier.end).at_ms) }
+    is_same_cargo = earlier.cargo is not none and earlier.cargo == @orders[id].cargo
+    if is_same_cargo or shares_equipment(earlier.order, order) {
+      start = max(start, (try earlier.end).at_ms)
+    }
   }
 
   if order.source is :tank(tank) { start = max(start, @tanks[tank].settled_at) }
@@ -124,6 +157,7 @@ fn Model.start_of(self, id: Int) -> Int? {
 fn Model.stop_of(self, id: Int) -> (Int, Ending) {
   order = @orders[id].order
   var stops: List<(Int, Ending)> = [(order.liters - liters_of(@orders[id].sent), :complete)]
+  if @orders[id].cargo is some(cargo) { stops.push((@left_of(cargo), :complete)) }
   if order.source is :tank(tank) {
     above = @tanks[tank].oil.liters - @layout.tanks[tank].low_limit
     stops.push((max(above, 0), :source_at_low_limit))
@@ -169,6 +203,9 @@ fn Model.pump(edit self, id: Int, start: Int, until: Int) {
 
   @orders[id].pumped_ms += until - start
   if liters == most { @orders[id].end = End { reason, at_ms: last_liter_at } }
+  if @orders[id].cargo is some(cargo) and @left_of(cargo) == 0 {
+    @end_stages(cargo, End { reason: :not_needed, at_ms: last_liter_at })
+  }
 }
 
 fn Model.draw(edit self, order: Order, liters: Int) -> Slug {
@@ -239,6 +276,18 @@ fn expect_stretches(makeups: [List<Int>], slugs: [Slug]) {
   expect liters_of(rest) == 0
 }
 
+fn expect_arrivals(arrivals: [Arrival], arrived: [Slug], arrived_at: [Int]) {
+  expect_stretches(arrivals.map(arrival => arrival.makeup), arrived)
+
+  var rest = copy arrived
+  for arrival in arrivals {
+    expect arrival.at_ms == arrived_at[arrived.size - rest.size]
+    _ = remove_front(edit rest, arrival.makeup.sum())
+  }
+
+  expect rest.is_empty()
+}
+
 fn Model.expect_same(self, terminal: Terminal) {
   for id, model in @tanks {
     tank = terminal.tank(id) else panic("it's in the layout")
@@ -256,15 +305,19 @@ fn Model.expect_same(self, terminal: Terminal) {
     expect (delivery.status is :ended(_)) == (model.end is not none)
     if model.end is some(end) { expect delivery.status == :ended(end) }
     expect_makeup(delivery.sent, model.sent)
-    expect_stretches(delivery.arrivals.map(arrival => arrival.makeup), model.arrived)
+    expect_arrivals(delivery.arrivals, model.arrived, model.arrived_at)
+  }
 
-    var rest = copy model.arrived
-    for arrival in delivery.arrivals {
-      expect arrival.at_ms == model.arrived_at[model.arrived.size - rest.size]
-      _ = remove_front(edit rest, arrival.makeup.sum())
-    }
-
-    expect rest.is_empty()
+  for id, model in @cargoes {
+    cargo = terminal.cargo(id) else panic("it was placed")
+    expect (cargo.status is :ended(_)) == (@end_of_cargo(id) is not none)
+    if @end_of_cargo(id) is some(end) { expect cargo.status == :ended(end) }
+    expect cargo.liters_left == @left_of(id)
+    expect_arrivals(
+      cargo.arrivals,
+      model.stages.flat_map(stage => @orders[stage].arrived),
+      model.stages.flat_map(stage => @orders[stage].arrived_at),
+    )
   }
 }
 

@@ -1,12 +1,13 @@
 // Compares the library with a slow model, which calls none of its code. The model moves oil a cell
 // at a time and a millisecond at a time, and blends it in floating point with no rounding.
 
+import /orders/cargo_job { CargoEnd }
 import /orders/job { End, Ending }
 import /orders/plan { Order }
-import /parcels { Delivery, Status, Terminal }
+import /parcels { Arrival, CurrentStage, Delivery, Status, Terminal }
 import /plant/pipe { PipeSetup, Place }
 import /plant/plant { Layout }
-import ./rehearsals { Step, grade_count, rehearsal, take_step }
+import ./rehearsals { Step, grade_count, orders_of, rehearsal, take_step }
 
 // The share of each grade in one cell of oil.
 type Cell = List<F64>
@@ -16,10 +17,13 @@ type ModelPipe { cells: List<Cell>, is_open: Bool = true }
 
 type ModelOrder {
   order: Order,
+  cargo: Int? = none,
   pumped_ms: Int = 0,
   arrived: List<(Int, Cell)> = [],
   end: End? = none,
 }
+
+type ModelCargo { total: Int, stages: List<Int>, end: CargoEnd? = none }
 
 type Model {
   layout: Layout,
@@ -27,6 +31,7 @@ type Model {
   tanks: List<ModelTank>,
   pipes: List<ModelPipe>,
   orders: List<ModelOrder> = [],
+  cargoes: List<ModelCargo> = [],
   now: Int = 0,
 }
 
@@ -53,7 +58,16 @@ fn Model.new(layout: Layout, cell_liters: Int) -> Model {
 fn Model.take_step(edit self, step: Step) {
   match step {
     :place(order) => @orders.push(ModelOrder { order })
-    :cancel(id) => @orders[id].end = @orders[id].end else End { reason: :canceled, at_ms: @now }
+    :cancel(id) => @end_order(id, :canceled)
+    :place_cargo(cargo) => {
+      stages = List.filled_by(cargo.stages.size, at => @orders.size + at)
+      for order in orders_of(cargo) { @orders.push(ModelOrder { order, cargo: @cargoes.size }) }
+      @cargoes.push(ModelCargo { total: cargo.liters, stages })
+    }
+    :cancel_cargo(id) => if @cargoes[id].end is none {
+      @cargoes[id].end = CargoEnd { reason: :canceled, at_ms: @now }
+      for stage in copy @cargoes[id].stages { @end_order(stage, :canceled) }
+    }
     :set_valve(pipe, is_open) => @pipes[pipe].is_open = is_open
     :advance(ms) => {
       @end_orders()
@@ -77,6 +91,7 @@ fn Model.status(self, id: Int) -> Status {
   order = @orders[id].order
   for earlier in @orders[..id] {
     if earlier.end is not none { continue }
+    if earlier.cargo is not none and earlier.cargo == @orders[id].cargo { return :queued }
     if earlier.order.route.any(pipe => order.route.has(pipe)) { return :queued }
     for tank in 0..@tanks.size {
       if uses_tank(earlier.order, tank) and uses_tank(order, tank) { return :queued }
@@ -94,10 +109,15 @@ fn Model.status(self, id: Int) -> Status {
 
 fn Model.level(self, tank: Int) -> Int { @tanks[tank].cells * @cell_liters }
 fn Model.delivered(self, id: Int) -> Int { @orders[id].arrived.size * @cell_liters }
+fn Model.moved(self, cargo: Int) -> Int { @cargoes[cargo].stages.sum(id => @delivered(id)) }
 
 fn Model.reason_to_end(self, id: Int) -> Ending? {
   order = @orders[id].order
   if @delivered(id) == order.liters { return :complete }
+  if @orders[id].cargo is some(cargo) and @moved(cargo) == @cargoes[cargo].total {
+    return :complete
+  }
+
   if order.source is :tank(tank) and @level(tank) <= @layout.tanks[tank].low_limit {
     return :source_at_low_limit
   }
@@ -111,9 +131,24 @@ fn Model.reason_to_end(self, id: Int) -> Ending? {
 
 fn Model.end_orders(edit self) {
   for id in 0..@orders.size {
-    if @status(id) is :pumping and @reason_to_end(id) is some(reason) {
-      @orders[id].end = End { reason, at_ms: @now }
-    }
+    if @status(id) is :pumping and @reason_to_end(id) is some(reason) { @end_order(id, reason) }
+  }
+}
+
+// Ends an order if it hasn't ended, and then its cargo, if that has nothing left to do.
+fn Model.end_order(edit self, id: Int, reason: Ending) {
+  if @orders[id].end is not none { return }
+  @orders[id].end = End { reason, at_ms: @now }
+
+  cargo = @orders[id].cargo else return
+  if @cargoes[cargo].end is not none { return }
+
+  stages = copy @cargoes[cargo].stages
+  if @moved(cargo) == @cargoes[cargo].total {
+    @cargoes[cargo].end = CargoEnd { reason: :complete, at_ms: @now }
+    for stage in stages { @end_order(stage, :not_needed) }
+  } else if stages.all(stage => @orders[stage].end is not none) {
+    @cargoes[cargo].end = CargoEnd { reason: :short, at_ms: @now }
   }
 }
 
@@ -201,17 +236,32 @@ fn Model.expect_same(self, terminal: Terminal) {
   for id, model in @orders {
     delivery = terminal.delivery(id) else panic("it was placed")
     expect delivery.status == @status(id) and delivery.liters == @delivered(id)
+    @expect_arrivals(delivery.arrivals, model.arrived)
+  }
 
-    var at = 0
-    for arrival in delivery.arrivals {
-      end = at + arrival.makeup.sum() / @cell_liters
-      expect arrival.at_ms == model.arrived[at].0
-      expect @is_makeup_of(arrival.makeup, model.arrived[at..end].map(((_, cell)) => cell))
-      at = end
+  for id, model in @cargoes {
+    cargo = terminal.cargo(id) else panic("it was placed")
+    expect cargo.orders == model.stages and cargo.liters == @moved(id)
+    if model.stages.find_where(stage => @orders[stage].end is none) is some(stage) {
+      expect cargo.status == :at_stage(CurrentStage { stage, status: @status(model.stages[stage]) })
+    } else {
+      expect cargo.status is :ended(end) and end == model.end
     }
 
-    expect at == model.arrived.size
+    @expect_arrivals(cargo.arrivals, model.stages.flat_map(stage => @orders[stage].arrived))
   }
+}
+
+fn Model.expect_arrivals(self, arrivals: [Arrival], arrived: [(Int, Cell)]) {
+  var at = 0
+  for arrival in arrivals {
+    end = at + arrival.makeup.sum() / @cell_liters
+    expect arrival.at_ms == arrived[at].0
+    expect @is_makeup_of(arrival.makeup, arrived[at..end].map(((_, cell)) => cell))
+    at = end
+  }
+
+  expect at == arrived.size
 }
 
 fn compare(seed: u32, cell_liters: Int) {

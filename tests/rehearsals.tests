@@ -1,6 +1,8 @@
 // Makes up busy rehearsals from a seed, for the tests beside this file.
 
 import random { Rng }
+import /oil/units { max_liters }
+import /orders/cargo_plan { CargoOrder, Operation, Stage }
 import /orders/plan { Cargo, Destination, Order, Source }
 import /parcels { Terminal }
 import /plant/pipe { PipeSetup, Place }
@@ -11,7 +13,14 @@ pub const grade_count = 3
 const million = 1_000_000
 const hour = 3_600_000
 
-pub type Step = place(Order) | cancel(Int) | set_valve(Int, Bool) | advance(Int)
+pub type Step =
+  | place(Order)
+  | cancel(Int)
+  | place_cargo(CargoOrder)
+  | cancel_cargo(Int)
+  | set_valve(Int, Bool)
+  | advance(Int)
+
 pub data Rehearsal { layout: Layout, steps: List<Step> }
 
 // Each place has a pipe of the same number to a junction. The tanks share one junction and the
@@ -29,15 +38,22 @@ pub fn rehearsal(seed: u32, unit: Int) -> Rehearsal {
   var rng = random.new(seed)
   layout = some_layout(edit rng, unit)
 
-  var steps = List<Step>(), placed = 0
-  for _ in 0..60 {
-    steps.push(match rng.below(10) {
+  var steps = List<Step>(), placed = 0, cargoes = 0
+  for _ in 0..66 {
+    steps.push(match rng.below(11) {
       0..=2 => {
         placed += 1
         :place(some_order(edit rng, unit))
       }
       3 if placed > 0 => :cancel(max(placed - 1 - rng.below(4), 0))
       4 => :set_valve(rng.below(pipe_count), rng.below(4) > 0)
+      5 if cargoes > 0 and rng.below(4) == 0 => :cancel_cargo(rng.below(cargoes))
+      5 => {
+        cargo = some_cargo(edit rng, unit)
+        placed += cargo.stages.size
+        cargoes += 1
+        :place_cargo(cargo)
+      }
       else => :advance(rng.below(25))
     })
   }
@@ -73,6 +89,13 @@ pub fn real_rehearsal(seed: u32) -> Rehearsal {
         liters_per_hour: million / 2 + rng.below(15 * million),
         not_before_ms: rng.below(2) * rng.below(24 * hour),
       })
+    } else if edit step is :place_cargo(cargo) {
+      cargo.liters = 1 + rng.below(60 * million)
+      cargo.not_before_ms = rng.below(2) * rng.below(24 * hour)
+      for edit stage in cargo.stages {
+        stage.liters_per_hour = million / 2 + rng.below(15 * million)
+        if stage.cap is not none { stage.cap = 1 + rng.below([2, 30][rng.below(2)] * million) }
+      }
     } else if step is :advance(_) {
       step = :advance(some_tick(edit rng))
     }
@@ -96,9 +119,32 @@ pub fn take_step(edit terminal: Terminal, step: Step) {
   match step {
     :place(order) => _ = terminal.place_order(order)
     :cancel(order) => terminal.cancel_order(order) catch :already_ended {}
+    :place_cargo(cargo) => _ = terminal.place_cargo(cargo)
+    :cancel_cargo(cargo) => terminal.cancel_cargo(cargo) catch :already_ended {}
     :set_valve(pipe, is_open) => terminal.set_valve(pipe, is_open)
     :advance(ms) => terminal.advance(ms)
   }
+}
+
+// Returns a cargo's stages as orders, each for its cap. The total is left to the caller.
+pub fn orders_of(cargo: CargoOrder) -> List<Order> {
+  cargo.stages.map(stage => {
+    var order = Order {
+      source: :tank(stage.tank),
+      destination: :ship(cargo.berth),
+      route: stage.route,
+      liters: stage.cap else max_liters,
+      liters_per_hour: stage.liters_per_hour,
+      not_before_ms: cargo.not_before_ms,
+    }
+
+    if cargo.operation is :discharge(grade) {
+      order.source = :ship(Cargo { berth: cargo.berth, grade })
+      order.destination = :tank(stage.tank)
+    }
+
+    order
+  })
 }
 
 fn some_layout(edit rng: Rng, unit: Int) -> Layout {
@@ -165,11 +211,40 @@ fn some_order(edit rng: Rng, unit: Int) -> Order {
     destination,
     route: some_route(edit rng, from, to),
     liters: rng.below(30) * unit,
-    liters_per_hour: if unit == 1 {
-      1_000_000 + rng.below(9_000_000)
-    } else {
-      (1 + rng.below(3)) * unit * 3_600_000
-    },
+    liters_per_hour: some_rate(edit rng, unit),
     not_before_ms: rng.below(2) * rng.below(200),
+  }
+}
+
+fn some_rate(edit rng: Rng, unit: Int) -> Int {
+  if unit == 1 { 1_000_000 + rng.below(9_000_000) } else { (1 + rng.below(3)) * unit * 3_600_000 }
+}
+
+fn some_cargo(edit rng: Rng, unit: Int) -> CargoOrder {
+  berth = rng.below(2)
+  operation: Operation = if rng.below(2) == 0 {
+    :loading
+  } else {
+    :discharge(rng.below(grade_count))
+  }
+
+  var stages = List<Stage>()
+  for _ in 0..=rng.below(4) {
+    tank = rng.below(4)
+    route = some_route(edit rng, tank, 4 + berth)
+    stages.push(Stage {
+      tank,
+      route: if operation is :loading { route } else { route.reversed() },
+      liters_per_hour: some_rate(edit rng, unit),
+      cap: if rng.below(2) == 0 { none } else { (1 + rng.below(12)) * unit },
+    })
+  }
+
+  CargoOrder {
+    berth,
+    operation,
+    liters: (1 + rng.below(30)) * unit,
+    not_before_ms: rng.below(2) * rng.below(200),
+    stages,
   }
 }

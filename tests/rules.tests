@@ -1,10 +1,13 @@
 // Checks the rules in NOTES.md over whole rehearsals, by what a caller can see.
 
 import random
+import /orders/cargo_plan { CargoOrder }
 import /orders/plan { Order }
-import /parcels { Delivery, PipeState, TankState, Terminal }
+import /parcels { CargoState, Delivery, PipeState, TankState, Terminal }
 import /plant/plant { Layout }
-import ./rehearsals { grade_count, pipe_count, real_rehearsal, rehearsal, some_tick, take_step }
+import ./rehearsals {
+  grade_count, orders_of, pipe_count, real_rehearsal, rehearsal, some_tick, take_step,
+}
 
 test "the length of the ticks changes nothing" (seed: u32) {
   script = rehearsal(seed, 1)
@@ -63,15 +66,51 @@ test "what a caller reads adds up to the same liters of each grade" (seed: u32) 
   for step in script.steps {
     take_step(edit terminal, step)
     if step is :place(order) { orders.push(order) }
+    if step is :place_cargo(cargo) { orders.extend(orders_of(cargo)) }
     expect totals(terminal, script.layout, orders) == opening
   }
 }
 
-fn readings(terminal: Terminal) -> (List<TankState?>, List<PipeState?>, List<Delivery?>) {
+test "a cargo is the sum of its stages, which keep to their caps and take turns" (seed: u32) {
+  script = if each(false, true) { real_rehearsal(seed) } else { rehearsal(seed, 1) }
+  var terminal = Terminal.new(script.layout), cargoes = List<CargoOrder>()
+  for step in script.steps {
+    take_step(edit terminal, step)
+    if step is :place_cargo(cargo) { cargoes.push(cargo) }
+    for id, cargo in cargoes { expect_sound_cargo(terminal, id, cargo) }
+  }
+}
+
+fn expect_sound_cargo(terminal: Terminal, id: Int, placed: CargoOrder) {
+  cargo = terminal.cargo(id) else panic("it was placed")
+  stages = cargo.orders.map(order => terminal.delivery(order) else panic("it was placed"))
+  expect cargo.liters == stages.sum(stage => stage.liters)
+  expect cargo.liters_left == placed.liters - cargo.liters >= 0
+  for grade in 0..grade_count {
+    expect cargo.sent[grade] == stages.sum(stage => stage.sent[grade])
+    expect cargo.received[grade] == stages.sum(stage => stage.received[grade])
+    expect cargo.received[grade] == cargo.arrivals.sum(arrival => arrival.makeup[grade])
+  }
+
+  for at, stage in stages {
+    if placed.stages[at].cap is some(cap) { expect stage.liters <= cap }
+    first = stage.arrivals.first() else continue
+    expect stages[..at].all(earlier => earlier.status is :ended(end) and end.at_ms < first.at_ms)
+  }
+}
+
+fn readings(
+  terminal: Terminal,
+) -> (List<TankState?>, List<PipeState?>, List<Delivery>, List<CargoState>) {
+  var deliveries = List<Delivery>(), cargoes = List<CargoState>()
+  while terminal.delivery(deliveries.size) is some(delivery) { deliveries.push(delivery) }
+  while terminal.cargo(cargoes.size) is some(cargo) { cargoes.push(cargo) }
+
   (
     List.filled_by(4, id => terminal.tank(id)),
     List.filled_by(pipe_count, id => terminal.pipe(id)),
-    List.filled_by(60, id => terminal.delivery(id)),
+    deliveries,
+    cargoes,
   )
 }
 
