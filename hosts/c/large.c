@@ -179,6 +179,57 @@ static void cancel_a_long_queue(void) {
   parcels_drop_Terminal(&terminal);
 }
 
+// Discharges at the first berth, into each tank in turn.
+static int64_t place_cargo(parcels_Terminal *terminal, int count, int64_t liters, int64_t cap) {
+  static int64_t routes[TANKS][2];
+  static parcels_Stage stages[ORDERS];
+  for (int at = 0; at < count; at++) {
+    int tank = at % TANKS;
+    routes[tank][0] = TANKS;
+    routes[tank][1] = tank;
+    stages[at] = (parcels_Stage){tank, {routes[tank], 2, 0}, 10000000, {true, cap}};
+  }
+
+  parcels_Operation discharge = {.kind = parcels_Operation_discharge, .discharge = GRADES - 1};
+  parcels_CargoOrder cargo = {TANKS, discharge, liters, 0, {stages, count, 0}};
+  parcels_IntOrBadCargo placed = parcels_Terminal_place_cargo(terminal, &cargo);
+  expect(placed.kind == parcels_IntOrBadCargo_ok, "a cargo is accepted");
+  return placed.ok;
+}
+
+static void expect_cargo(const parcels_Terminal *terminal, int64_t id, parcels_CargoEnding reason, int64_t liters) {
+  parcels_CargoStateOrNone found = parcels_Terminal_cargo(terminal, id);
+  parcels_CargoStatus status = found.value.status;
+  expect(status.kind == parcels_CargoStatus_ended && status.ended.reason == reason, "a cargo ends as it should");
+  expect(found.value.liters == liters && found.value.sent.data[GRADES - 1] == liters, "a cargo moves what it should");
+  parcels_drop_CargoStateOrNone(&found);
+}
+
+// One cargo is canceled, one needs half of its stages, and one needs more than it has.
+static void long_cargoes(void) {
+  enum { CAP = 9999999 };
+  parcels_Terminal terminal = build_terminal(parcels_max_liters, 1000);
+  int64_t half = (int64_t)CAP * ORDERS / 2;
+  int64_t canceled = place_cargo(&terminal, ORDERS, parcels_max_liters, CAP);
+  int64_t complete = place_cargo(&terminal, ORDERS, half - 1, CAP);
+  int64_t too_large = place_cargo(&terminal, ORDERS, parcels_max_liters, CAP);
+  expect(parcels_Terminal_cancel_cargo(&terminal, canceled).kind == parcels_NothingOrBadCommand_ok, "a cargo is canceled");
+  run_to_the_end(&terminal, parcels_max_ms);
+  expect_cargo(&terminal, canceled, parcels_CargoEnding_canceled, 0);
+  expect_cargo(&terminal, complete, parcels_CargoEnding_complete, half - 1);
+  expect_cargo(&terminal, too_large, parcels_CargoEnding_short, 2 * half);
+  parcels_drop_Terminal(&terminal);
+}
+
+static void many_cargoes(void) {
+  enum { STAGES = 4, CARGOES = ORDERS / STAGES };
+  parcels_Terminal terminal = build_terminal(parcels_max_liters, 1000);
+  for (int id = 0; id < CARGOES; id++) place_cargo(&terminal, STAGES, 2500, 1000);
+  run_to_the_end(&terminal, parcels_max_ms);
+  for (int id = 0; id < CARGOES; id++) expect_cargo(&terminal, id, parcels_CargoEnding_complete, 2500);
+  parcels_drop_Terminal(&terminal);
+}
+
 static void timed(const char *name, void (*run)(void)) {
   clock_t start = clock();
   run();
@@ -192,4 +243,6 @@ int main(void) {
   timed("10,000 parcels in each of two pipes", crowded_line);
   timed("100,000 orders canceled, newest first", cancel_a_long_queue);
   timed("60 uneven orders in ticks of a second, a minute and hours", any_tick_length);
+  timed("3 cargoes of 100,000 stages", long_cargoes);
+  timed("25,000 cargoes of 4 stages", many_cargoes);
 }

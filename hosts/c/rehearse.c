@@ -1,5 +1,5 @@
-// A small rehearsal tool. It loads one ship with heavy crude, blends a second cargo, and shows what
-// the jetty line does to each.
+// A small rehearsal tool. It loads one ship with heavy crude, blends oil for a second, discharges a
+// third ship's cargo across several tanks, and shows what the jetty line does to each.
 //
 //   tank 0 --pipe 0--+
 //   tank 1 --pipe 1--+ junction --pipe 3-- berth
@@ -10,12 +10,13 @@
 #include "parcels.h"
 
 enum { LIGHT, HEAVY, SOUR, GRADES };
-enum { TANKS = 3, JETTY_LINE = 3, PIPES = 4, ORDERS = 4 };
+enum { TANKS = 3, JETTY_LINE = 3, PIPES = 4, STAGES = 3, ORDERS = 4 + STAGES };
 enum { SECOND = 1000, MINUTE = 60 * SECOND, HOUR = 60 * MINUTE };
 
 static const char *const grade_names[GRADES] = {"light", "heavy", "sour"};
 static const char *const order_names[ORDERS] = {
   "tank 1 to the first ship", "tank 0 to tank 2", "tank 1 to tank 2", "tank 2 to the second ship",
+  "the third ship to tank 2", "the third ship to tank 0", "the third ship to tank 1",
 };
 
 static void give_up(const char *what) {
@@ -73,6 +74,27 @@ static void order(parcels_Terminal *terminal, int64_t tank, parcels_Destination 
   if (parcels_Terminal_place_order(terminal, &order).kind != parcels_IntOrBadOrder_ok) give_up("an order");
 }
 
+// The first stage slowly clears the blend out of the jetty line, into the tank that it came from.
+// The last is there in case tank 0 fills up.
+static int64_t discharge(parcels_Terminal *terminal) {
+  int64_t routes[STAGES][2] = {{JETTY_LINE, 2}, {JETTY_LINE, 0}, {JETTY_LINE, 1}};
+  parcels_Stage stages[STAGES] = {
+    {.tank = 2, .route = list_of(routes[0], 2), .liters_per_hour = 2000000, .cap = {.is_some = true, .value = 1000000}},
+    {.tank = 0, .route = list_of(routes[1], 2), .liters_per_hour = 6000000},
+    {.tank = 1, .route = list_of(routes[2], 2), .liters_per_hour = 6000000},
+  };
+  parcels_CargoOrder cargo = {
+    .berth = 0,
+    .operation = {.kind = parcels_Operation_discharge, .discharge = LIGHT},
+    .liters = 16000000,
+    .not_before_ms = 8 * HOUR,
+    .stages = {stages, STAGES, 0},
+  };
+  parcels_IntOrBadCargo placed = parcels_Terminal_place_cargo(terminal, &cargo);
+  if (placed.kind != parcels_IntOrBadCargo_ok) give_up("a cargo");
+  return placed.ok;
+}
+
 static void print_time(int64_t ms) {
   printf("%02" PRId64 ":%02" PRId64 ":%02" PRId64, ms / HOUR, ms / MINUTE % 60, ms / SECOND % 60);
 }
@@ -84,7 +106,20 @@ static void print_makeup(parcels_IntList makeup) {
     printf("%s%" PRId64 " %s", separator, makeup.data[grade], grade_names[grade]);
     separator = " + ";
   }
-  putchar('\n');
+  puts(*separator ? "" : "nothing");
+}
+
+static void print_oil(parcels_IntList sent, parcels_IntList received, parcels_ArrivalList arrivals) {
+  printf("\n  sent           ");
+  print_makeup(sent);
+  printf("  received       ");
+  print_makeup(received);
+  for (size_t at = 0; at < arrivals.size; at++) {
+    printf("  from ");
+    print_time(arrivals.data[at].at_ms);
+    printf("  ");
+    print_makeup(arrivals.data[at].makeup);
+  }
 }
 
 static void print_levels(const parcels_Terminal *terminal) {
@@ -110,17 +145,26 @@ static void print_ended_delivery(const parcels_Terminal *terminal, int id) {
   const parcels_Delivery *delivery = &found.value;
   printf("\nOrder %d, %s: %s at ", id, order_names[id], endings[delivery->status.ended.reason]);
   print_time(delivery->status.ended.at_ms);
-  printf("\n  sent           ");
-  print_makeup(delivery->sent);
-  printf("  received       ");
-  print_makeup(delivery->received);
-  for (size_t at = 0; at < delivery->arrivals.size; at++) {
-    printf("  from ");
-    print_time(delivery->arrivals.data[at].at_ms);
-    printf("  ");
-    print_makeup(delivery->arrivals.data[at].makeup);
-  }
+  print_oil(delivery->sent, delivery->received, delivery->arrivals);
   parcels_drop_DeliveryOrNone(&found);
+}
+
+static void print_ended_cargo(const parcels_Terminal *terminal, int64_t id) {
+  static const char *const endings[] = {
+    [parcels_CargoEnding_complete] = "complete",
+    [parcels_CargoEnding_short] = "short",
+    [parcels_CargoEnding_canceled] = "canceled",
+  };
+
+  parcels_CargoStateOrNone found = parcels_Terminal_cargo(terminal, id);
+  const parcels_CargoState *cargo = &found.value;
+  printf("\nCargo %" PRId64 ", orders", id);
+  for (size_t at = 0; at < cargo->orders.size; at++) printf(" %" PRId64, cargo->orders.data[at]);
+  printf(": %s at ", endings[cargo->status.ended.reason]);
+  print_time(cargo->status.ended.at_ms);
+  printf(", with %" PRId64 " moved and %" PRId64 " left", cargo->liters, cargo->liters_left);
+  print_oil(cargo->sent, cargo->received, cargo->arrivals);
+  parcels_drop_CargoStateOrNone(&found);
 }
 
 int main(void) {
@@ -131,6 +175,7 @@ int main(void) {
   order(&terminal, 0, blend_tank, 10000000);
   order(&terminal, 1, blend_tank, 5000000);
   order(&terminal, 2, ship, 13000000);
+  int64_t cargo = discharge(&terminal);
 
   puts("Liters in each tank (* is still settling)\n             tank 0      tank 1      tank 2");
   print_levels(&terminal);
@@ -140,5 +185,6 @@ int main(void) {
   }
 
   for (int id = 0; id < ORDERS; id++) print_ended_delivery(&terminal, id);
+  print_ended_cargo(&terminal, cargo);
   parcels_drop_Terminal(&terminal);
 }

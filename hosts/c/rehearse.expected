@@ -8,6 +8,10 @@ Liters in each tank (* is still settling)
 05:00:00   20000000     9000000    13000000
 06:00:00   20000000     9000000     7000000
 07:00:00   20000000     9000000     2000000
+08:00:00   20000000     9000000     2000000
+09:00:00   23000000*    9000000     3000000*
+10:00:00   29000000*    9000000     3000000*
+11:00:00   35000000*    9000000     3000000
 
 Order 0, tank 1 to the first ship: complete at 02:00:00
   sent           12000000 heavy
@@ -32,3 +36,24 @@ Order 3, tank 2 to the second ship: complete at 06:50:00
   received       8033334 light + 4123167 heavy + 843499 sour
   from 04:40:00  950000 heavy
   from 04:49:30  8033334 light + 3173167 heavy + 843499 sour
+
+Order 4, the third ship to tank 2: complete at 08:30:00
+  sent           1000000 light
+  received       683333 light + 250167 heavy + 66500 sour
+  from 08:00:00  633333 light + 250167 heavy + 66500 sour
+  from 08:28:30  50000 light
+
+Order 5, the third ship to tank 0: complete at 11:00:00
+  sent           15000000 light
+  received       15000000 light
+  from 08:30:00  15000000 light
+
+Order 6, the third ship to tank 1: not needed at 11:00:00
+  sent           nothing
+  received       nothing
+
+Cargo 0, orders 4 5 6: complete at 11:00:00, with 16000000 moved and 0 left
+  sent           16000000 light
+  received       15683333 light + 250167 heavy + 66500 sour
+  from 08:00:00  633333 light + 250167 heavy + 66500 sour
+  from 08:28:30  15050000 light

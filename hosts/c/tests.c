@@ -146,6 +146,68 @@ static void test_valves_and_canceling(void) {
   parcels_drop_Terminal(&terminal);
 }
 
+// Discharges light crude at 100 liters a minute: into tank 0 with this cap, and then into tank 1 twice.
+static parcels_IntOrBadCargo discharge(parcels_Terminal *terminal, int64_t liters, int64_t cap, int64_t last_tank) {
+  int64_t to_0[] = {1, 0}, to_1[] = {1, 2};
+  parcels_Stage stages[] = {
+    {.tank = 0, .route = {to_0, 2, 0}, .liters_per_hour = 6000, .cap = {.is_some = true, .value = cap}},
+    {.tank = 1, .route = {to_1, 2, 0}, .liters_per_hour = 6000},
+    {.tank = last_tank, .route = {to_1, 2, 0}, .liters_per_hour = 6000},
+  };
+  return parcels_Terminal_place_cargo(terminal, &(parcels_CargoOrder){
+    .berth = 7,
+    .operation = {.kind = parcels_Operation_discharge, .discharge = LIGHT},
+    .liters = liters,
+    .stages = {stages, 3, 0},
+  });
+}
+
+static void test_forecast_and_canceling_of_a_cargo(void) {
+  parcels_Terminal terminal = new_terminal(), ahead;
+  parcels_IntOrBadCargo placed = discharge(&terminal, 1000, 500, 1);
+  EXPECT(placed.kind == parcels_IntOrBadCargo_ok && placed.ok == 0);
+  advance(&terminal, 6 * MINUTE);
+  parcels_CargoStateOrNone found = parcels_Terminal_cargo(&terminal, 0);
+  const parcels_CargoState *cargo = &found.value;
+  EXPECT(found.is_some && cargo->status.kind == parcels_CargoStatus_at_stage && cargo->status.at_stage.stage == 1);
+  EXPECT(cargo->status.at_stage.status.kind == parcels_Status_pumping);
+  EXPECT(cargo->liters == 600 && cargo->liters_left == 400 && cargo->orders.size == 3 && cargo->orders.data[2] == 2);
+  parcels_drop_CargoStateOrNone(&found);
+
+  parcels_Terminal_snapshot(&terminal, &ahead);
+  EXPECT(parcels_Terminal_cancel_cargo(&terminal, 0).kind == parcels_NothingOrBadCommand_ok);
+  EXPECT(has_ended(status_of(&terminal, 2), parcels_Ending_canceled, 6 * MINUTE));
+  EXPECT(parcels_Terminal_cancel_cargo(&terminal, 0).failed == parcels_BadCommand_already_ended);
+  parcels_drop_Terminal(&terminal);
+
+  advance(&ahead, 60 * MINUTE);
+  EXPECT(has_ended(status_of(&ahead, 2), parcels_Ending_not_needed, 10 * MINUTE));
+  found = parcels_Terminal_cargo(&ahead, 0);
+  parcels_drop_Terminal(&ahead);
+  EXPECT(cargo->status.kind == parcels_CargoStatus_ended && cargo->status.ended.reason == parcels_CargoEnding_complete);
+  EXPECT(is_makeup(cargo->sent, 1000, 0) && is_makeup(cargo->received, 400, 600));
+  EXPECT(cargo->arrivals.size == 4 && cargo->arrivals.data[3].at_ms == 7 * MINUTE + 600);
+  parcels_drop_CargoStateOrNone(&found);
+}
+
+static void test_bad_cargoes_fail_and_do_not_abort(void) {
+  parcels_Terminal terminal = new_terminal();
+  int64_t numbers[] = {INT64_MIN, -1, INT64_MAX};
+  for (int at = 0; at < 3; at++) {
+    int64_t bad = numbers[at];
+    EXPECT(discharge(&terminal, bad, 1, 1).failed.kind == parcels_BadCargo_total_out_of_range);
+    parcels_BadStage fault = discharge(&terminal, 1, bad, 1).failed.stage;
+    EXPECT(fault.stage == 0 && fault.problem.kind == parcels_StageProblem_cap_out_of_range);
+    fault = discharge(&terminal, 1, 1, bad).failed.stage;
+    EXPECT(fault.stage == 2 && fault.problem.order == parcels_BadOrder_unknown_tank);
+    EXPECT(parcels_Terminal_cancel_cargo(&terminal, bad).failed == parcels_BadCommand_unknown_cargo);
+    EXPECT(!parcels_Terminal_cargo(&terminal, bad).is_some);
+  }
+
+  EXPECT(!parcels_Terminal_cargo(&terminal, 0).is_some && !parcels_Terminal_delivery(&terminal, 0).is_some);
+  parcels_drop_Terminal(&terminal);
+}
+
 // Tank 0 has a pipe to berth 7, and so does tank 1, which also has one to tank 2.
 static void test_routes_pass_only_through_junctions(void) {
   int64_t light[GRADES] = {[LIGHT] = 200};
@@ -188,6 +250,8 @@ int main(void) {
   test_forecast_of_a_delivery();
   test_high_limit_and_settling();
   test_valves_and_canceling();
+  test_forecast_and_canceling_of_a_cargo();
+  test_bad_cargoes_fail_and_do_not_abort();
   test_routes_pass_only_through_junctions();
   test_bad_numbers_fail_and_do_not_abort();
   puts("The C tests passed.");
