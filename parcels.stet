@@ -5,7 +5,7 @@
 
 must only panic explicitly
 
-import ./oil/batch
+import ./oil/batch { row_of }
 import ./oil/makeup { Makeup }
 import ./oil/parcel { amount_in_row }
 import ./oil/stretch { stretches_of }
@@ -19,7 +19,11 @@ import ./orders/receipt { Receipt }
 import ./orders/schedule {
   endings_count_down, unended, has_ended_by, has_turn, is_queue_for, moves_only_for_orders,
   never_overlap, ready_is_turn, settling_is_kept, draws_wait_for_settling, tanks_remember_fillings,
-  turns_are_apart,
+  turns_are_apart, standing_still_is_safe,
+}
+import ./orders/stages {
+  accounts_for, all_carry_on, are_cargoes_of, cargoes_ignore_other_orders, delivered_by,
+  deliveries_add_up, has_same_terms, nothing_delivered, one_delivers_more, same_deliveries,
 }
 import ./plant/pipe { listed }
 import ./plant/plant { BadLayout, Layout, Leg, Plant, only_its_pipes_matter }
@@ -39,11 +43,14 @@ pub type Terminal {
   claim every job in @jobs { job.is_true_to_history(@now) }
   // **Order.** Each delivery begins with what was in the line.
   claim every job in @jobs { job.begins_with_line(@plant) }
-  // **One at a time.** No two orders pump through the same pipe or tank together.
+  // **One at a time.** No two orders pump through the same pipe or tank together, and no
+  // two stages of a cargo.
   claim never_overlap(@jobs)
   // **Settling.** No tank was ever drawn from too soon after a filling, wherever the ticks fell.
   claim draws_wait_for_settling(@jobs, @layout)
   claim tanks_remember_fillings(@plant, @jobs)
+  // **Cargoes.** Each has just the oil that its stages delivered, and ends when they have.
+  claim are_cargoes_of(@cargoes, @jobs)
   // **Conservation.** No liter of any grade is made or lost.
   claim every grade: Int { @balance(grade) == @layout.amount(grade) }
 
@@ -127,7 +134,10 @@ pub type BadCommand = unknown_pipe | unknown_order | already_ended | unknown_car
 export fn Terminal.new(layout: Layout) -> Terminal fails BadLayout {
   claim succeeds == layout.is_valid()
   claim if succeeds {
-    result.layout == layout and result.now == 0 and result.jobs.is_empty()
+    result.layout == layout
+      and result.now == 0
+      and result.jobs.is_empty()
+      and result.cargoes.is_empty()
   }
 
   Terminal {
@@ -143,6 +153,7 @@ export fn Terminal.new(layout: Layout) -> Terminal fails BadLayout {
 // Puts an order in the queue, and returns its number. Orders are numbered from 0.
 export fn Terminal.place_order(edit self, order: Order) -> Int fails BadOrder {
   claim @layout == old @layout and @plant == old @plant and @now == old @now
+  claim @cargoes == old @cargoes
   claim if fails {
     identical(self, old self)
   } else {
@@ -152,6 +163,7 @@ export fn Terminal.place_order(edit self, order: Order) -> Int fails BadOrder {
   claim if succeeds {
     @jobs[..result] == old @jobs
       and @jobs.size == result + 1
+      and @jobs[result].plan.stage_of is none
       and @jobs[result].end is none
       and @jobs[result].sent.total == 0
   }
@@ -169,19 +181,51 @@ export fn Terminal.place_order(edit self, order: Order) -> Int fails BadOrder {
   plan = Plan.new(order, @plant)
   @queue.join(plan.equipment())
   @jobs.push(Job.new(plan))
+  proof cargoes_ignore_other_orders(@cargoes, old @jobs, @jobs, none)
   @jobs.size - 1
 }
 
 // Puts each of a cargo's stages in the queue as an order, and returns the cargo's number. Cargoes
 // are numbered from 0, and the stages take the next order numbers.
 export fn Terminal.place_cargo(edit self, cargo: CargoOrder) -> Int fails BadCargo {
+  claim @layout == old @layout and @plant == old @plant and @now == old @now
+  claim succeeds == cargo.is_possible(@plant)
+  claim if fails :stage(bad) { cargo.first_goes_wrong_at(bad.stage, @plant) }
+  claim if fails { identical(self, old self) }
+  claim if succeeds {
+    result == old @cargoes.size
+      and @cargoes.size == result + 1
+      and @cargoes[..result] == old @cargoes
+      and @cargoes[result].total == cargo.liters == @cargoes[result].liters_left()
+      and @cargoes[result].first == old @jobs.size
+      and @cargoes[result].stop == @jobs.size == old @jobs.size + cargo.stages.size
+  }
+
+  // **Caps.** A stage is an order for no more than its cap, and no order moves more than it's for.
+  claim if succeeds {
+    @jobs[..old @jobs.size] == old @jobs and every at, stage in cargo.stages {
+      job = @jobs[old @jobs.size + at]
+      cargo.is_planned_as(stage, job.plan) and job.plan.is_connected(@plant) and job.end is none
+    }
+  }
+
   plans = plan_stages(cargo, @cargoes.size, @plant)
   first = @jobs.size
-  for plan in take plans {
+  for at, plan in plans {
+    invariant @jobs.size == first + at
+      and @jobs[..first] == old @jobs
+      and is_queue_for(@queue, @jobs)
+    invariant every id in first..@jobs.size { @jobs[id].is_new(plans[id - first]) }
+    invariant every grade: Int {
+      @jobs.sum(job => job.net_export(grade)) == (old @jobs).sum(job => job.net_export(grade))
+    }
+
     @queue.join(plan.equipment())
     @jobs.push(Job.new(plan))
   }
 
+  proof cargoes_ignore_other_orders(@cargoes, old @jobs, @jobs, none)
+  proof nothing_delivered(@jobs, first, @jobs.size)
   @cargoes.push(CargoJob.new(cargo.liters, first, @jobs.size))
   @cargoes.size - 1
 }
@@ -190,6 +234,7 @@ export fn Terminal.place_cargo(edit self, cargo: CargoOrder) -> Int fails BadCar
 // its liters to the later ones.
 export fn Terminal.cancel_order(edit self, order: Int) fails BadCommand {
   claim @layout == old @layout and @plant == old @plant and @now == old @now
+  claim all_carry_on(@cargoes, old @cargoes)
   claim succeeds == (0 <= order < @jobs.size and old @jobs[order].end is none)
   claim if fails { identical(self, old self) }
 
@@ -214,15 +259,45 @@ export fn Terminal.cancel_order(edit self, order: Int) fails BadCommand {
   job.call_off(:canceled, @now)
   @queue.leave(order)
   if @jobs[order].plan.stage_of is some(cargo) {
+    spec before = @jobs
+    proof same_deliveries(old @jobs, @jobs, @cargoes[cargo].first, @cargoes[cargo].stop)
     @cargoes[cargo].move_on(edit @jobs, edit @queue, @now)
+    proof standing_still_is_safe(before, @jobs, @plant, @layout, @now)
   }
+
+  proof cargoes_ignore_other_orders(old @cargoes, old @jobs, @jobs, @jobs[order].plan.stage_of)
 }
 
 // Ends a cargo now, with each of its stages that hasn't ended.
 export fn Terminal.cancel_cargo(edit self, id: Int) fails BadCommand {
+  claim @layout == old @layout and @plant == old @plant and @now == old @now
+  claim succeeds == (0 <= id < @cargoes.size and old @cargoes[id].end is none)
+  claim if fails { identical(self, old self) }
+
+  // **Canceling.** No other cargo or order changes, and no oil moves.
+  claim @cargoes.size == old @cargoes.size and every number, cargo in old @cargoes {
+    if succeeds and number == id {
+      has_same_terms(@cargoes[id], cargo)
+        and @cargoes[id].end == CargoEnd { reason: :canceled, at_ms: @now }
+    } else {
+      @cargoes[number] == cargo
+    }
+  }
+
+  claim @jobs.size == old @jobs.size and every order, job in old @jobs {
+    if succeeds and job.plan.uses(:cargo(id)) and job.end is none {
+      @jobs[order].has_stood_still(job)
+        and @jobs[order].end == End { reason: :canceled, at_ms: @now }
+    } else {
+      @jobs[order] == job
+    }
+  }
+
   edit cargo = @cargoes.get(id) else fail :unknown_cargo
   if cargo.end is not none { fail :already_ended }
-  cargo.cancel(edit @jobs, edit @queue, @now)
+  cargo.finish(edit @jobs, edit @queue, :canceled, @now)
+  proof standing_still_is_safe(old @jobs, @jobs, @plant, @layout, @now)
+  proof cargoes_ignore_other_orders(old @cargoes, old @jobs, @jobs, id)
 }
 
 // Opens or closes a pipe. While it's closed, an order that goes through it pauses, and keeps its
@@ -295,6 +370,7 @@ spec fn Terminal.can_follow(self, earlier: Terminal) -> Bool {
     and @plant.can_follow(earlier.plant, earlier.now)
     and @plant.keeps_unsettled_oil(earlier.plant, @now)
     and @jobs.size == earlier.jobs.size
+    and all_carry_on(@cargoes, earlier.cargoes)
     and moves_only_for_orders(@plant, @jobs, earlier.plant, earlier.jobs)
     and every id, job in earlier.jobs {
       @jobs[id].plan == job.plan
@@ -302,7 +378,7 @@ spec fn Terminal.can_follow(self, earlier: Terminal) -> Bool {
         and (if job.end is not none { @jobs[id] == job })
         and @jobs[id].history_follows(job, earlier.now)
         // **Settling.**
-        and if job.is_too_soon(earlier.plant, @now) { @jobs[id].has_stood_still(job) }
+        and if job.is_too_soon(earlier.plant, @now) { @jobs[id].has_only_waited(job) }
     }
 }
 
@@ -316,7 +392,7 @@ fn Terminal.run_until(edit self, until: Ms) {
     if has_turn(old @jobs, id) {
       @jobs[id].has_run(job, old @plant, old @now, until)
     } else {
-      @jobs[id].has_stood_still(job)
+      @jobs[id].has_only_waited(job)
     }
   }
 
@@ -332,10 +408,15 @@ fn Terminal.run_until(edit self, until: Ms) {
     // Those that have yet to run are as they were.
     invariant every each in turns[at..] { @queue.ready.has(each) }
     invariant every each, job in old @jobs {
-      turns[..at].has(each) or @jobs[each].has_stood_still(job)
+      turns[..at].has(each) or @jobs[each].has_only_waited(job)
     }
 
     invariant every each in turns[at..] { @jobs[each] == old @jobs[each] }
+
+    // Nothing happens to those that wait, unless an order ends.
+    invariant if not (old self).has_event_by(until) {
+      every each, job in old @jobs { turns[..at].has(each) or @jobs[each] == job }
+    }
 
     // So are their pipes and tanks.
     invariant every each in turns[at..] {
@@ -365,7 +446,15 @@ fn Terminal.run_until(edit self, until: Ms) {
       if each != id { turns_are_apart(old @jobs, id, each) }
     }
 
+    prove every each in turns {
+      if each != id and old @jobs[id].plan.stage_of is some(cargo) {
+        old @jobs[id].plan.uses(:cargo(cargo)) and not old @jobs[each].plan.uses(:cargo(cargo))
+      }
+    }
+
+    spec jobs_before = @jobs
     @run_order(id, since)
+    prove every each in turns { each == id or @jobs[each] == jobs_before[each] }
     prove every each in turns[..at] {
       @jobs[each].changes_by(@plant, until, until) == @jobs[each].changes_by(before, until, until)
     } by {
@@ -400,12 +489,13 @@ fn Terminal.run_order(edit self, id: Size, since: Ms) {
   }
 
   claim @now == old @now and @layout == old @layout and @plant.can_follow(old @plant, since)
+  claim all_carry_on(@cargoes, old @cargoes)
   claim @jobs.size == old @jobs.size and every other, job in old @jobs {
     other == id
       or @jobs[other] == job
       or (@jobs[id].end is not none
         and job.plan.stage_of == @jobs[id].plan.stage_of
-        and @jobs[other].has_stood_still(job))
+        and @jobs[other].has_only_waited(job))
   }
 
   claim every other in old @queue.ready { other == id or @queue.ready.has(other) }
@@ -441,9 +531,33 @@ fn Terminal.run_order(edit self, id: Size, since: Ms) {
   has_ended = @jobs[id].end is not none
   if has_ended { @queue.leave(id) }
   if @jobs[id].plan.stage_of is some(cargo) {
+    spec before = @jobs
+    prove every other in @cargoes[cargo].first..@cargoes[cargo].stop {
+      @jobs[other].plan.uses(:cargo(cargo))
+    }
+
+    prove @cargoes[cargo].current == id
+    prove every other in old @queue.ready {
+      other == id or not @jobs[other].plan.uses(:cargo(cargo))
+    }
+
+    proof one_delivers_more(
+      old @jobs,
+      @jobs,
+      @cargoes[cargo].first,
+      id,
+      @cargoes[cargo].stop,
+      row_of(arrived),
+    )
     @cargoes[cargo].record(arrived, pump, since)
-    if has_ended { @cargoes[cargo].move_on(edit @jobs, edit @queue, @now) }
+    prove accounts_for(@cargoes[cargo], @jobs)
+    if has_ended {
+      @cargoes[cargo].move_on(edit @jobs, edit @queue, @now)
+      proof standing_still_is_safe(before, @jobs, @plant, @layout, @now)
+    }
   }
+
+  proof cargoes_ignore_other_orders(old @cargoes, old @jobs, @jobs, @jobs[id].plan.stage_of)
 }
 
 // Returns a separate copy. Advance it to forecast arrivals, or to try out another order.
@@ -572,9 +686,75 @@ export fn Terminal.delivery(self, order: Int) -> Delivery? {
 
 // Returns none if there's no such cargo.
 export fn Terminal.cargo(self, id: Int) -> CargoState? {
+  claim (result is not none) == (0 <= id < @cargoes.size)
+
+  // **Cargoes.** Its figures are exactly the sum of its stages', and within its total.
+  claim if result is some(state) {
+    stages = @jobs[@cargoes[id].first..@cargoes[id].stop]
+    state.liters == stages.sum(stage => stage.sent.total)
+      and state.liters_left == @cargoes[id].total - state.liters >= 0
+      and every grade in 0..@plant.grade_count {
+        state.sent[grade] == stages.sum(stage => stage.sent.of(grade))
+          and state.received[grade] == stages.sum(stage => stage.receipt.makeup.of(grade))
+          and state.received[grade]
+            == state.arrivals.sum(arrival => arrival.makeup.get(grade) else 0)
+      }
+  }
+
+  // **One at a time.** No stage started before all the earlier ones had ended.
+  claim if result is some(state) {
+    state.orders.size == @cargoes[id].stop - @cargoes[id].first
+      and every at, order in state.orders {
+        order == @cargoes[id].first + at and every earlier in @cargoes[id].first..order {
+          if @jobs[order].has_started() {
+            has_ended_by(@jobs[earlier], @jobs[order].history.started_at)
+          }
+        }
+      }
+  }
+
+  claim if result is some(state) {
+    match state.status {
+      :ended(end) => @cargoes[id].end == end
+      :at_stage(current) => 0 <= current.stage < state.orders.size
+        and current.status == @status(state.orders[current.stage])
+        and current.status is not :ended(_)
+        and every earlier in 0..current.stage { @jobs[state.orders[earlier]].end is not none }
+    }
+  }
+
+  // **Changes of grade.**
+  claim if result is some(state) {
+    stretches = stretches_of(delivered_by(@jobs, @cargoes[id].first, @cargoes[id].stop))
+    state.arrivals.size == stretches.size and every at, arrival in state.arrivals {
+      every grade, liters in arrival.makeup { liters == amount_in_row(stretches[at], grade) }
+    }
+  }
+
   cargo = try @cargoes.get(id)
+  stages = @jobs[cargo.first..cargo.stop]
+  prove every order in cargo.first..cargo.stop { @jobs[order].plan.uses(:cargo(id)) }
+  prove cargo.receipt.makeup.total == stages.sum(stage => stage.sent.total) by {
+    deliveries_add_up(@jobs, cargo.first, cargo.stop, 0)
+    cargo.receipt.row_adds_up(0)
+  }
+
+  prove every grade: Int {
+    cargo.receipt.makeup.of(grade) == stages.sum(stage => stage.receipt.makeup.of(grade))
+  } by {
+    deliveries_add_up(@jobs, cargo.first, cargo.stop, grade)
+    cargo.receipt.row_adds_up(grade)
+  }
+
   var sent = Makeup.empty()
-  for stage in @jobs[cargo.first..cargo.stop] { sent.add(stage.sent) }
+  for at, stage in stages {
+    invariant sent.total == stages[..at].sum(each => each.sent.total)
+    invariant every grade: Int {
+      sent.of(grade) == stages[..at].sum(each => each.sent.of(grade))
+    }
+
+    sent.add(stage.sent)
+  }
 
   status: CargoStatus = match cargo.end {
     some(end) => :ended(end)

@@ -1,13 +1,15 @@
 // A cargo as it's carried out. Its stages are ordinary jobs, and the queue makes them take turns.
 // This tells each how much is left for it, and ends those that aren't needed.
 
-import /oil/batch { liters_in }
+import /oil/batch { liters_in, row_of }
 import /oil/parcel { Parcel }
 import /oil/units { Liters, Ms }
-import ./job { Ending, Job }
+import ./job { End, Ending, Job }
 import ./pump { Pump }
 import ./queue { Queue }
 import ./receipt { Receipt }
+import ./schedule { has_ended_by, have_stood_still, is_queue_for }
+import ./stages { accounts_for, carries_on, has_same_terms, is_up_to_date, same_deliveries }
 
 // A cargo is `short` if all of its stages ended before it reached its total.
 pub type CargoEnding = complete | short | canceled
@@ -26,8 +28,15 @@ pub type CargoJob {
   pub readonly receipt: Receipt,
   pub readonly end: CargoEnd?,
 }
+  claim @first < @stop and @first <= @current <= @stop and (@end is none) == (@current < @stop)
+  // **Totals.**
+  claim @receipt.makeup.total <= @total
 
 pub fn CargoJob.new(total: Liters, first: Size, stop: Size) -> CargoJob {
+  proved require first < stop
+  claim result.total == total and result.first == first == result.current and result.stop == stop
+  claim result.liters_left() == total and result.receipt.row().is_empty()
+
   CargoJob { total, first, stop, current: first, receipt: Receipt.new(), end: none }
 }
 
@@ -36,6 +45,9 @@ pub fn CargoJob.liters_left(self) -> Liters { @total - @receipt.makeup.total }
 // Records the oil that its current stage's pump delivers from `start` on.
 pub fn CargoJob.record(edit self, arrived: [Parcel], pump: Pump, start: Ms) {
   proved require liters_in(arrived) <= @liters_left()
+  claim has_same_terms(self, old self) and @current == old @current and @end == old @end
+  claim @receipt.row() == (old @receipt).row() + row_of(arrived)
+  claim @liters_left() == (old self).liters_left() - liters_in(arrived)
 
   _ = @receipt.record(arrived, pump, start)
 }
@@ -43,37 +55,102 @@ pub fn CargoJob.record(edit self, arrived: [Parcel], pump: Pump, start: Ms) {
 // Follows the end of one of its stages. Either it ends too, or the first stage that hasn't ended
 // is given what's left.
 pub fn CargoJob.move_on(edit self, edit jobs: List<Job>, edit queue: Queue, now: Ms) {
-  if @liters_left() == 0 {
-    @end_stages(edit jobs, edit queue, :not_needed, now)
-    @end = CargoEnd { reason: :complete, at_ms: now }
-    return
+  proved require @is_under_way(jobs, queue, now)
+  proved require any id in @first..@stop { jobs[id].end?.at_ms == now }
+  claim carries_on(self, old self)
+    and @has_kept_to_its_stages(jobs, queue, old jobs, old queue, now)
+  claim if @liters_left() > 0 {
+    every id, job in jobs { job.end == old jobs[id].end }
   }
 
-  while @current < @stop and jobs[@current].end is not none { @current += 1 }
+  claim @receipt == old @receipt and every id, job in jobs { job.has_only_waited(old jobs[id]) }
+
+  if @liters_left() == 0 { return @finish(edit jobs, edit queue, :complete, now) }
+
+  while @current < @stop and jobs[@current].end is not none {
+    invariant old @current <= @current <= @stop
+    invariant every id in @first..@current { jobs[id].end is not none }
+    decreases @stop - @current
+
+    @current += 1
+  }
+
   if @current < @stop {
     jobs[@current].limit_to(@liters_left())
+    proof same_deliveries(old jobs, jobs, @first, @stop)
   } else {
     @end = CargoEnd { reason: :short, at_ms: now }
   }
 }
 
-pub fn CargoJob.cancel(edit self, edit jobs: List<Job>, edit queue: Queue, now: Ms) {
-  @end_stages(edit jobs, edit queue, :canceled, now)
-  @end = CargoEnd { reason: :canceled, at_ms: now }
-}
-
-fn CargoJob.end_stages(
+// Ends it now, with each of its stages that hasn't ended.
+pub fn CargoJob.finish(
   edit self,
   edit jobs: List<Job>,
   edit queue: Queue,
-  reason: Ending,
+  reason: CargoEnding,
   now: Ms,
 ) {
+  proved require @is_under_way(jobs, queue, now) and (reason is :complete) == (@liters_left() == 0)
+  proved require any id in @first..@stop { jobs[id].end is none or jobs[id].end?.at_ms == now }
+  claim has_same_terms(self, old self)
+    and @receipt == old @receipt
+    and @end == CargoEnd { reason, at_ms: now }
+  claim @has_kept_to_its_stages(jobs, queue, old jobs, old queue, now)
+  claim every id in @first..@stop {
+    if old jobs[id].end is none {
+      jobs[id].end
+        == End { reason: if reason is :complete { :not_needed } else { :canceled }, at_ms: now }
+    }
+  }
+
+  ending: Ending = if reason is :complete { :not_needed } else { :canceled }
   for id in @current..@stop {
+    invariant is_queue_for(queue, jobs) and jobs.size == old jobs.size
+    invariant every each, job in old jobs {
+      if @current <= each < id and job.end is none {
+        jobs[each].has_stood_still(job) and jobs[each].end == End { reason: ending, at_ms: now }
+      } else {
+        jobs[each] == job
+      }
+    }
+
+    invariant every each in old queue.ready { @first <= each < @stop or queue.ready.has(each) }
+
     if jobs[id].end is not none { continue }
-    jobs[id].call_off(reason, now)
+    jobs[id].call_off(ending, now)
     queue.leave(id)
   }
 
+  proof same_deliveries(old jobs, jobs, @first, @stop)
   @current = @stop
+  @end = CargoEnd { reason, at_ms: now }
+}
+
+// It hasn't ended, though its current stage may just have.
+spec fn CargoJob.is_under_way(self, jobs: [Job], queue: Queue, now: Int) -> Bool {
+  @end is none
+    and is_queue_for(queue, jobs)
+    and accounts_for(self, jobs)
+    and every id in @first..@stop {
+      jobs[id].plan.stage_of is not none and (jobs[id].end is none or has_ended_by(jobs[id], now))
+    }
+}
+
+// It's true to its stages again, none of them has pumped, and no other order has changed or lost
+// its turn.
+spec fn CargoJob.has_kept_to_its_stages(
+  self,
+  jobs: [Job],
+  queue: Queue,
+  earlier: [Job],
+  earlier_queue: Queue,
+  now: Int,
+) -> Bool {
+  have_stood_still(jobs, earlier, now)
+    and is_queue_for(queue, jobs)
+    and accounts_for(self, jobs)
+    and is_up_to_date(self, jobs)
+    and (every id, job in jobs { @first <= id < @stop or job == earlier[id] })
+    and every id in earlier_queue.ready { @first <= id < @stop or queue.ready.has(id) }
 }

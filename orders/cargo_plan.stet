@@ -2,7 +2,7 @@
 // plan for each of its stages.
 
 import /oil/units { max_liters }
-import /plant/plant { Plant }
+import /plant/plant { Leg, Plant }
 import ./plan { BadOrder, Cargo, Destination, Order, Plan, Source }
 
 // A discharge is of one grade.
@@ -27,6 +27,39 @@ pub data CargoOrder {
   not_before_ms: Int,
   // These pump one at a time, in this order. A tank may appear more than once.
   stages: List<Stage>,
+}
+
+pub spec fn CargoOrder.is_possible(self, plant: Plant) -> Bool {
+  not @stages.is_empty()
+    and 1 <= @liters <= max_liters
+    and every stage in @stages { @can_run(stage, plant) }
+}
+
+pub spec fn CargoOrder.first_goes_wrong_at(self, at: Int, plant: Plant) -> Bool {
+  0 <= at < @stages.size
+    and not @can_run(@stages[at], plant)
+    and every earlier in 0..at { @can_run(@stages[earlier], plant) }
+}
+
+// The stage's cap is in range, and it would be accepted as an order.
+spec fn CargoOrder.can_run(self, stage: Stage, plant: Plant) -> Bool {
+  (if stage.cap is some(cap) { 1 <= cap <= max_liters })
+    and any legs: List<Leg> { @order_for(stage).is_possible(plant, legs) }
+}
+
+// The plan is for this stage's tank, route and rate, and for as much as its cap and the total
+// allow.
+pub spec fn CargoOrder.is_planned_as(self, stage: Stage, plan: Plan) -> Bool {
+  (match @operation {
+    :loading => plan.source == :tank(stage.tank) and plan.destination == :ship(@berth)
+    :discharge(grade) =>
+      plan.source == :ship(Cargo { berth: @berth, grade }) and plan.destination == :tank(stage.tank)
+  })
+    and plan.liters == (if stage.cap is some(cap) and cap < @liters { cap } else { @liters })
+    and plan.rate == stage.liters_per_hour
+    and plan.not_before == @not_before_ms
+    and plan.legs.size == stage.route.size
+    and every at, leg in plan.legs { leg.pipe == stage.route[at] }
 }
 
 pub type StageProblem = cap_out_of_range | order(BadOrder)
@@ -54,11 +87,30 @@ pub fn CargoOrder.order_for(self, stage: Stage) -> Order {
 
 // Checks the cargo that's to have this number, and returns a plan for each of its stages.
 pub fn plan_stages(cargo: CargoOrder, number: Size, plant: Plant) -> List<Plan> fails BadCargo {
+  claim succeeds == cargo.is_possible(plant)
+  claim if fails :stage(bad) { cargo.first_goes_wrong_at(bad.stage, plant) }
+  claim if succeeds {
+    result.size == cargo.stages.size and every at, plan in result {
+      cargo.is_planned_as(cargo.stages[at], plan)
+        and plan.stage_of == number
+        and plan.fits(plant)
+        and plan.is_connected(plant)
+    }
+  }
+
   if cargo.stages.is_empty() { fail :no_stages }
   if not 1 <= cargo.liters <= max_liters { fail :total_out_of_range }
 
   var plans = List<Plan>()
   for at, stage in cargo.stages {
+    invariant plans.size == at and every done, plan in plans {
+      cargo.can_run(cargo.stages[done], plant)
+        and cargo.is_planned_as(cargo.stages[done], plan)
+        and plan.stage_of == number
+        and plan.fits(plant)
+        and plan.is_connected(plant)
+    }
+
     if stage.cap is some(cap) and not 1 <= cap <= max_liters {
       fail :stage(BadStage { stage: at, problem: :cap_out_of_range })
     }

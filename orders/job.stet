@@ -1,5 +1,6 @@
 // An order as it's carried out.
 
+import /oil/batch { liters_in, row_of }
 import /oil/makeup { Makeup }
 import /oil/parcel { Liter, Parcel }
 import /oil/units { Liters, Ms, max_ms }
@@ -58,11 +59,7 @@ pub type Job {
   }
 
 pub fn Job.new(take plan: Plan) -> Job {
-  claim result.plan == plan and result.sent.total == 0 and result.end is none
-  claim every grade: Int { result.net_export(grade) == 0 }
-  claim not result.has_started()
-    and result.is_true_to_history(0)
-    and result.receipt.row().is_empty()
+  claim result.is_new(plan) and every grade: Int { result.net_export(grade) == 0 }
 
   var cargo = Makeup.empty()
   if plan.source is :ship(ship) { cargo.add_grade(ship.grade, plan.liters) }
@@ -76,6 +73,17 @@ pub fn Job.new(take plan: Plan) -> Job {
     end: none,
     history: proof_only(History { started_at: 0, pumped_ms: 0, last_liter_at: 0, line: [] }),
   }
+}
+
+// It's for all of this plan, and has done nothing yet.
+pub spec fn Job.is_new(self, plan: Plan) -> Bool {
+  @plan == plan
+    and @goal == plan.liters
+    and @sent.total == 0
+    and @end is none
+    and not @has_started()
+    and @is_true_to_history(0)
+    and @receipt.row().is_empty()
 }
 
 // The liters of a grade that this has put on a ship, less those that it has taken off one.
@@ -218,7 +226,9 @@ pub fn Job.next_event(self, plant: Plant, now: Ms) -> Int? {
 // Pumps from `now` to `until`, unless it's held at `now`. Returns the oil that arrived.
 pub fn Job.run(edit self, edit plant: Plant, now: Ms, until: Ms) -> List<Parcel> {
   proved require @plan.fits(plant) and now <= until and @is_true_to_history(now)
-  claim @plan == old @plan and plant.can_follow(old plant, now)
+  claim @plan == old @plan and @goal == old @goal and plant.can_follow(old plant, now)
+  claim @receipt.row() == (old @receipt).row() + row_of(result)
+    and liters_in(result) == @sent.total - old @sent.total
 
   // **Conservation.**
   claim every grade: Int {
@@ -343,7 +353,9 @@ pub fn Job.call_off(edit self, reason: Ending, now: Ms) {
 
 // Lets a stage move no more than its cargo has left.
 pub fn Job.limit_to(edit self, liters_left: Liters) {
-  proved require @plan.stage_of is not none
+  proved require @plan.stage_of is not none and @end is none
+  claim @has_stood_still(old self) and @end is none
+  claim @goal == min(@plan.liters, @sent.total + liters_left)
 
   @goal = min(@plan.liters, @sent.total + liters_left)
 }
@@ -358,6 +370,11 @@ pub spec fn Job.has_stood_still(self, earlier: Job) -> Bool {
     and @sent == earlier.sent
     and @receipt == earlier.receipt
     and @history == earlier.history
+}
+
+// It has stood still, and if it has ended meanwhile, that's because it wasn't needed.
+pub spec fn Job.has_only_waited(self, earlier: Job) -> Bool {
+  @has_stood_still(earlier) and (@end == earlier.end or @end?.reason == :not_needed)
 }
 
 spec fn Job.has_met(self, reason: Ending, plant: Plant) -> Bool {
@@ -383,6 +400,7 @@ fn Job.move(
   proved require @plan.fits(plant) and @is_route_open(plant)
   proved require 0 < liters <= @next_stop(plant).0 and now <= last_liter_at
   claim @stream(plant) == (old self).stream(old plant) + (old self).supply(old plant)[..liters]
+  claim @receipt.row() == (old @receipt).row() + row_of(result) and liters_in(result) == liters
 
   parcel = match @plan.source {
     :tank(id) => plant.draw(id, liters)

@@ -67,6 +67,20 @@ pub fn Receipt.new() -> Receipt {
 
 pub spec fn Receipt.row(self) -> [Liter] { row_through(@stretches) }
 
+pub proof fn Receipt.row_adds_up(self, grade: Int) {
+  claim @row().size == @makeup.total and amount_in_row(@row(), grade) == @makeup.of(grade)
+
+  stretches_add_up(@stretches, grade)
+}
+
+proof fn stretches_add_up(stretches: [Stretch], grade: Int) {
+  claim row_through(stretches).size == stretches.sum(stretch => stretch.makeup.total)
+  claim amount_in_row(row_through(stretches), grade)
+    == stretches.sum(stretch => stretch.makeup.of(grade))
+
+  if not stretches.is_empty() { stretches_add_up(stretches[..stretches.size - 1], grade) }
+}
+
 // Records the oil that a pump delivers from `start` on, and returns its makeup.
 pub fn Receipt.record(edit self, arrived: [Parcel], pump: Pump, start: Ms) -> Makeup {
   proved require @makeup.total + liters_in(arrived) <= max_liters

@@ -29,7 +29,7 @@ pub proof fn ready_is_turn(queue: Queue, jobs: [Job], id: Int) {
   claim queue.ready.has(id) == has_turn(jobs, id)
 }
 
-// No two orders that share a pipe or a tank have their turns together.
+// No two orders that share a pipe, a tank or a cargo have their turns together.
 pub proof fn turns_are_apart(jobs: [Job], a: Int, b: Int) {
   require has_turn(jobs, a) and has_turn(jobs, b) and a != b
   claim every equipment: Equipment {
@@ -37,7 +37,8 @@ pub proof fn turns_are_apart(jobs: [Job], a: Int, b: Int) {
   }
 }
 
-// Of two orders that share a pipe or a tank, the earlier has ended by the time the later starts.
+// Of two orders that share a pipe, a tank or a cargo, the earlier has ended by the time the later
+// starts.
 pub spec fn never_overlap(jobs: [Job]) -> Bool {
   every id, job in jobs {
     every earlier in 0..id {
@@ -49,6 +50,41 @@ pub spec fn never_overlap(jobs: [Job]) -> Bool {
 }
 
 pub spec fn has_ended_by(job: Job, time: Int) -> Bool { job.end is some(end) and end.at_ms <= time }
+
+// No order has pumped, and those that have ended since did so at `now`.
+pub spec fn have_stood_still(jobs: [Job], earlier: [Job], now: Int) -> Bool {
+  jobs.size == earlier.size and every id, job in jobs {
+    job.has_stood_still(earlier[id]) and (job.end == earlier[id].end or job.end?.at_ms == now)
+  }
+}
+
+// What a cargo does to its stages keeps every rule between orders.
+pub proof fn standing_still_is_safe(
+  before: [Job],
+  after: [Job],
+  plant: Plant,
+  layout: Layout,
+  now: Int,
+) {
+  require have_stood_still(after, before, now)
+  require every job in before {
+    job.plan.fits(plant) and job.is_true_to_history(now) and job.begins_with_line(plant)
+  }
+
+  require never_overlap(before)
+    and draws_wait_for_settling(before, layout)
+    and tanks_remember_fillings(plant, before)
+  claim every job in after {
+    job.plan.fits(plant) and job.is_true_to_history(now) and job.begins_with_line(plant)
+  }
+
+  claim never_overlap(after)
+    and draws_wait_for_settling(after, layout)
+    and tanks_remember_fillings(plant, after)
+  claim every grade: Int {
+    after.sum(job => job.net_export(grade)) == before.sum(job => job.net_export(grade))
+  }
+}
 
 pub spec fn unended(jobs: [Job]) -> Int { jobs.count(job => job.end is none) }
 

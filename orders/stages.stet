@@ -1,0 +1,161 @@
+// The rules that tie a cargo to its stages. Only claims use these.
+
+import /oil/parcel { Liter, amount_in_row }
+import ./cargo_job { CargoEnd, CargoJob }
+import ./job { Job }
+import ./schedule { has_ended_by }
+
+// Each cargo is true to its stages, and each stage is among its cargo's.
+pub spec fn are_cargoes_of(cargoes: [CargoJob], jobs: [Job]) -> Bool {
+  (every number, cargo in cargoes {
+    has_stages(cargo, jobs, number) and accounts_for(cargo, jobs) and is_up_to_date(cargo, jobs)
+  })
+    and every id, job in jobs {
+      if job.plan.stage_of is some(number) {
+        number < cargoes.size and cargoes[number].first <= id < cargoes[number].stop
+      }
+    }
+}
+
+pub spec fn has_stages(cargo: CargoJob, jobs: [Job], number: Int) -> Bool {
+  cargo.stop <= jobs.size and every id in cargo.first..cargo.stop {
+    jobs[id].plan.stage_of is some(own) and own == number
+  }
+}
+
+// The liters that the orders in `first..stop` delivered, one order after another.
+pub spec fn delivered_by(jobs: [Job], first: Int, stop: Int) -> [Liter] {
+  decreases stop - first
+
+  if not 0 <= first < stop <= jobs.size { return [] }
+  delivered_by(jobs, first, stop - 1) + jobs[stop - 1].receipt.row()
+}
+
+// The cargo has just the oil that its stages delivered, and none came from one after the current.
+pub spec fn accounts_for(cargo: CargoJob, jobs: [Job]) -> Bool {
+  cargo.stop <= jobs.size
+    and cargo.receipt.row() == delivered_by(jobs, cargo.first, cargo.stop)
+    and every id in cargo.first..cargo.stop {
+      (if id < cargo.current { jobs[id].end is not none })
+        and (if id > cargo.current { jobs[id].receipt.row().is_empty() })
+        and has_good_reason(jobs[id], cargo)
+    }
+}
+
+// A stage is only complete at its cap or the total, and only not needed once the total is reached.
+spec fn has_good_reason(stage: Job, cargo: CargoJob) -> Bool {
+  end = stage.end else return true
+  (if end.reason is :complete {
+    stage.sent.total == stage.plan.liters or cargo.liters_left() == 0
+  })
+    and if end.reason is :not_needed {
+      cargo.end == CargoEnd { reason: :complete, at_ms: end.at_ms }
+    }
+}
+
+// Either the current stage is out to move all that it may, or the cargo ended with its last stage.
+pub spec fn is_up_to_date(cargo: CargoJob, jobs: [Job]) -> Bool {
+  cargo.stop <= jobs.size and match cargo.end {
+    none => {
+      stage = jobs[cargo.current]
+      cargo.liters_left() > 0
+        and stage.end is none
+        and stage.goal == min(stage.plan.liters, stage.sent.total + cargo.liters_left())
+    }
+    some(end) => (end.reason is :complete) == (cargo.liters_left() == 0)
+      and (every id in cargo.first..cargo.stop { has_ended_by(jobs[id], end.at_ms) })
+      and any id in cargo.first..cargo.stop { jobs[id].end?.at_ms == end.at_ms }
+  }
+}
+
+// Says what may become of a cargo, unless it's canceled.
+pub spec fn carries_on(cargo: CargoJob, earlier: CargoJob) -> Bool {
+  if earlier.end is not none { return cargo == earlier }
+  has_same_terms(cargo, earlier) and cargo.end?.reason != :canceled
+}
+
+pub spec fn has_same_terms(cargo: CargoJob, earlier: CargoJob) -> Bool {
+  cargo.total == earlier.total and cargo.first == earlier.first and cargo.stop == earlier.stop
+}
+
+pub spec fn all_carry_on(cargoes: [CargoJob], earlier: [CargoJob]) -> Bool {
+  cargoes.size == earlier.size
+    and every number, cargo in cargoes { carries_on(cargo, earlier[number]) }
+}
+
+pub proof fn same_deliveries(before: [Job], after: [Job], first: Int, stop: Int) {
+  require 0 <= first <= stop <= min(before.size, after.size)
+  require every id in first..stop { after[id].receipt == before[id].receipt }
+  decreases stop - first
+  claim delivered_by(after, first, stop) == delivered_by(before, first, stop)
+
+  if first < stop { same_deliveries(before, after, first, stop - 1) }
+}
+
+pub proof fn nothing_delivered(jobs: [Job], first: Int, stop: Int) {
+  require 0 <= first <= stop <= jobs.size
+  require every id in first..stop { jobs[id].receipt.row().is_empty() }
+  decreases stop - first
+  claim delivered_by(jobs, first, stop).is_empty()
+
+  if first < stop { nothing_delivered(jobs, first, stop - 1) }
+}
+
+// What the current stage delivers comes last, since the later ones have delivered nothing.
+pub proof fn one_delivers_more(
+  before: [Job],
+  after: [Job],
+  first: Int,
+  current: Int,
+  stop: Int,
+  more: [Liter],
+) {
+  require 0 <= first <= current < stop <= min(before.size, after.size)
+  require after[current].receipt.row() == before[current].receipt.row() + more
+  require every id in first..stop { id == current or after[id].receipt == before[id].receipt }
+  require every id in current + 1..stop { before[id].receipt.row().is_empty() }
+  decreases stop - first
+  claim delivered_by(after, first, stop) == delivered_by(before, first, stop) + more
+
+  if stop - 1 == current {
+    same_deliveries(before, after, first, current)
+  } else {
+    one_delivers_more(before, after, first, current, stop - 1, more)
+  }
+}
+
+pub proof fn deliveries_add_up(jobs: [Job], first: Int, stop: Int, grade: Int) {
+  require 0 <= first <= stop <= jobs.size
+  decreases stop - first
+  claim delivered_by(jobs, first, stop).size == jobs[first..stop].sum(job => job.sent.total)
+  claim amount_in_row(delivered_by(jobs, first, stop), grade)
+    == jobs[first..stop].sum(job => job.receipt.makeup.of(grade))
+
+  if first < stop {
+    deliveries_add_up(jobs, first, stop - 1, grade)
+    jobs[stop - 1].receipt.row_adds_up(grade)
+  }
+}
+
+// A cargo depends on no orders but its own stages.
+pub proof fn cargoes_ignore_other_orders(
+  cargoes: [CargoJob],
+  before: [Job],
+  after: [Job],
+  changed: Size?,
+) {
+  require are_cargoes_of(cargoes, before) and before.size <= after.size
+  require every id, job in before { job.plan.stage_of == changed or after[id] == job }
+  claim every number, cargo in cargoes {
+    if changed != number {
+      has_stages(cargo, after, number)
+        and accounts_for(cargo, after)
+        and is_up_to_date(cargo, after)
+    }
+  } by {
+    if changed != number {
+      prove every id in cargo.first..cargo.stop { after[id] == before[id] }
+      same_deliveries(before, after, cargo.first, cargo.stop)
+    }
+  }
+}
