@@ -260,7 +260,6 @@ export fn Terminal.cancel_order(edit self, order: Int) fails BadCommand {
   @queue.leave(order)
   if @jobs[order].plan.stage_of is some(cargo) {
     spec before = @jobs
-    proof same_deliveries(old @jobs, @jobs, @cargoes[cargo].first, @cargoes[cargo].stop)
     @cargoes[cargo].move_on(edit @jobs, edit @queue, @now)
     proof standing_still_is_safe(before, @jobs, @plant, @layout, @now)
   }

@@ -301,6 +301,8 @@ pub fn Job.run(edit self, edit plant: Plant, now: Ms, until: Ms) -> List<Parcel>
       line: if @has_started() { @history.line } else { row_along(plant.pipes, @plan.legs) },
     }
   )
+
+  // All that it has sent still fits between its start and its last liter.
   proof @pump.keeps_to_its_rate(
     @sent.total,
     old @history.pumped_ms,

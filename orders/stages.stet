@@ -117,9 +117,7 @@ pub proof fn one_delivers_more(
   decreases stop - first
   claim delivered_by(after, first, stop) == delivered_by(before, first, stop) + more
 
-  if stop - 1 == current {
-    same_deliveries(before, after, first, current)
-  } else {
+  if current < stop - 1 {
     one_delivers_more(before, after, first, current, stop - 1, more)
   }
 }
@@ -151,11 +149,6 @@ pub proof fn cargoes_ignore_other_orders(
       has_stages(cargo, after, number)
         and accounts_for(cargo, after)
         and is_up_to_date(cargo, after)
-    }
-  } by {
-    if changed != number {
-      prove every id in cargo.first..cargo.stop { after[id] == before[id] }
-      same_deliveries(before, after, cargo.first, cargo.stop)
     }
   }
 }
