@@ -205,7 +205,10 @@ export fn Terminal.place_cargo(edit self, cargo: CargoOrder) -> Int fails BadCar
   claim if succeeds {
     @jobs[..old @jobs.size] == old @jobs and every at, stage in cargo.stages {
       job = @jobs[old @jobs.size + at]
-      cargo.is_planned_as(stage, job.plan) and job.plan.is_connected(@plant) and job.end is none
+      job.plan.follows(cargo.order_for(stage))
+        and job.plan.is_connected(@plant)
+        and job.end is none
+        and if stage.cap is some(cap) { job.plan.liters <= cap }
     }
   }
 
@@ -406,22 +409,22 @@ fn Terminal.run_until(edit self, until: Ms) {
 
     // Those that have yet to run are as they were.
     invariant every each in turns[at..] { @queue.ready.has(each) }
-    invariant every each, job in old @jobs {
-      turns[..at].has(each) or @jobs[each].has_only_waited(job)
-    }
-
     invariant every each in turns[at..] { @jobs[each] == old @jobs[each] }
-
-    // Nothing happens to those that wait, unless an order ends.
-    invariant if not (old self).has_event_by(until) {
-      every each, job in old @jobs { turns[..at].has(each) or @jobs[each] == job }
-    }
 
     // So are their pipes and tanks.
     invariant every each in turns[at..] {
       every equipment: Equipment {
         if old @jobs[each].plan.uses(equipment) { is_unchanged(equipment, @plant, old @plant) }
       }
+    }
+
+    // Nothing happens to those that wait, unless a stage of their cargo ends.
+    invariant every each, job in old @jobs {
+      turns[..at].has(each) or @jobs[each].has_only_waited(job)
+    }
+
+    invariant if not (old self).has_event_by(until) {
+      every each, job in old @jobs { turns[..at].has(each) or @jobs[each] == job }
     }
 
     invariant every each in turns[..at] {

@@ -47,21 +47,6 @@ spec fn CargoOrder.can_run(self, stage: Stage, plant: Plant) -> Bool {
     and any legs: List<Leg> { @order_for(stage).is_possible(plant, legs) }
 }
 
-// The plan is for this stage's tank, route and rate, and for as much as its cap and the total
-// allow.
-pub spec fn CargoOrder.is_planned_as(self, stage: Stage, plan: Plan) -> Bool {
-  (match @operation {
-    :loading => plan.source == :tank(stage.tank) and plan.destination == :ship(@berth)
-    :discharge(grade) =>
-      plan.source == :ship(Cargo { berth: @berth, grade }) and plan.destination == :tank(stage.tank)
-  })
-    and plan.liters == (if stage.cap is some(cap) and cap < @liters { cap } else { @liters })
-    and plan.rate == stage.liters_per_hour
-    and plan.not_before == @not_before_ms
-    and plan.legs.size == stage.route.size
-    and every at, leg in plan.legs { leg.pipe == stage.route[at] }
-}
-
 pub type StageProblem = cap_out_of_range | order(BadOrder)
 
 // The first stage that's at fault, counting from 0.
@@ -70,6 +55,17 @@ pub type BadCargo = no_stages | total_out_of_range | stage(BadStage)
 
 // Returns the order that a stage becomes. It's for all that the stage could have to move.
 pub fn CargoOrder.order_for(self, stage: Stage) -> Order {
+  claim match @operation {
+    :loading => result.source == :tank(stage.tank) and result.destination == :ship(@berth)
+    :discharge(grade) => result.source == :ship(Cargo { berth: @berth, grade })
+      and result.destination == :tank(stage.tank)
+  }
+
+  claim result.liters == if stage.cap is some(cap) and cap < @liters { cap } else { @liters }
+  claim result.route == stage.route
+    and result.liters_per_hour == stage.liters_per_hour
+    and result.not_before_ms == @not_before_ms
+
   (source, destination) = match @operation {
     :loading => (Source.tank(stage.tank), Destination.ship(@berth))
     :discharge(grade) => (Source.ship(Cargo { berth: @berth, grade }), Destination.tank(stage.tank))
@@ -91,7 +87,7 @@ pub fn plan_stages(cargo: CargoOrder, number: Size, plant: Plant) -> List<Plan> 
   claim if fails :stage(bad) { cargo.first_goes_wrong_at(bad.stage, plant) }
   claim if succeeds {
     result.size == cargo.stages.size and every at, plan in result {
-      cargo.is_planned_as(cargo.stages[at], plan)
+      plan.follows(cargo.order_for(cargo.stages[at]))
         and plan.stage_of == number
         and plan.fits(plant)
         and plan.is_connected(plant)
@@ -105,7 +101,7 @@ pub fn plan_stages(cargo: CargoOrder, number: Size, plant: Plant) -> List<Plan> 
   for at, stage in cargo.stages {
     invariant plans.size == at and every done, plan in plans {
       cargo.can_run(cargo.stages[done], plant)
-        and cargo.is_planned_as(cargo.stages[done], plan)
+        and plan.follows(cargo.order_for(cargo.stages[done]))
         and plan.stage_of == number
         and plan.fits(plant)
         and plan.is_connected(plant)
