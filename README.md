@@ -18,6 +18,12 @@ times at which the grade changes, and the makeup of every delivery, including wh
       from 00:00:00  900000 sour
       from 00:09:00  11100000 heavy
 
+    Cargo 0, orders 4 5 6: complete at 11:00:00, with 16000000 moved and 0 left
+      sent           16000000 light
+      received       15683333 light + 250167 heavy + 66500 sour
+      from 08:00:00  633333 light + 250167 heavy + 66500 sour
+      from 08:28:30  15050000 light
+
 ## Calling it
 
 dist/c/parcels.h describes each type. Each of these names begins with `parcels_Terminal_`.
@@ -26,10 +32,13 @@ dist/c/parcels.h describes each type. Each of these names begins with `parcels_T
 |-|-|
 | `new` | Builds a terminal from its tanks and pipes, and what each holds |
 | `place_order` | Queues an order from a tank or a ship, along a route of pipes, to a tank or a ship |
-| `cancel_order`, `set_valve` | End an order, and close or open a pipe |
+| `place_cargo` | Queues a ship's loading or discharge across several tanks, as one order for each stage |
+| `cancel_order`, `cancel_cargo` | End an order, or a cargo with all of its stages |
+| `set_valve` | Closes or opens a pipe |
 | `advance` | Lets a tick of any length pass |
 | `tank`, `pipe` | Return a tank's level, makeup and settling time, and where each grade lies in a pipe |
 | `delivery` | Returns an order's status, what it sent, what arrived, and when each grade began to arrive |
+| `cargo` | Returns the same for a whole cargo, with its stages' order numbers and the liters left |
 | `now_ms`, `next_event_ms` | Return the time, and when an order will next start or end |
 | `snapshot` | Copies the terminal, so that you can run ahead for a forecast |
 
@@ -44,6 +53,10 @@ dist/c/parcels.h describes each type. Each of these names begins with `parcels_T
   million liters with 5,000 of a trace, and draw and replace 5,000 liters a thousand times. 4,524
   should be left, but 4,000 are if it's the first grade, and all 5,000 if it's the last.
 - Orders that share a pipe or a tank run in the order they were placed. Others run side by side.
+- A cargo is a `parcels_CargoOrder`, with a total and a list of *stages*, each with a tank, a route, a
+  rate and an optional cap. Each stage becomes an order, which you can read or cancel. They pump one
+  at a time, each until its cap, the total or its tank's limit. At the total the cargo is complete,
+  and the remaining stages end as `not_needed`. If the stages run out first, it ends `short`.
 - A settling tank supplies nothing, to a ship or to another tank. Only tanks have a wait, so oil that
   the layout or a discharging ship put in a line goes to the next delivery, settled or not.
 - A bad number or route is returned as a failure, and changes nothing. A bad `kind` or a lack of
@@ -80,12 +93,23 @@ lists the claims of the terminal and of each call, all as proved, and slow/heade
   after the tank's first wait, and a full settling time after the last liter of every earlier
   filling. No filling starts until it has ended. That holds wherever the ticks fall.
 - **A pipe or a tank serves one order at a time,** in the order placed. An order is `queued` just
-  while an earlier one that shares either hasn't ended. Oil only moves for an order that uses it.
-- **`cancel_order` ends the order at once,** and changes no other order's record and no oil.
-  Nothing more is pumped for an order that has ended.
+  while an earlier one that shares either, or is a stage of the same cargo, hasn't ended. Oil only
+  moves for an order that uses it.
+- **`cancel_order` ends the order at once,** and changes no oil and no other order's record, except
+  that a stage leaves its liters to the later ones. `cancel_cargo` does the same for a cargo and each
+  of its stages that hasn't ended. Nothing more is pumped for an order that has ended.
 - **An order is accepted just when it can be carried out:** its numbers are in range, its tanks and
   grade exist, its ends differ, and its route leads from the source to the destination, through
   junctions alone, with no pipe twice.
+- **A cargo is accepted just when** it has stages, its total and caps are in range, and each stage
+  would be accepted as an order. A refusal changes nothing, and any stage that it names is the first
+  at fault. Each stage is an order, so all that's proved of orders holds for it.
+- **A cargo's figures are exactly the sum of its stages',** grade by grade. It never moves more than
+  its total, or a stage more than its cap. Its arrivals are all that its stages delivered, in order,
+  split by the rule on changes of grade.
+- **A cargo's stages pump one at a time, in the order listed,** wherever the ticks fall. A stage is
+  complete only at its cap or the total, and not needed only at the time that its cargo is complete.
+  A cargo ends when the last of its stages does, and is complete just if it has moved its total.
 - **`next_event_ms` is the very next start or end,** and `advance` stops at each one inside its
   tick and leaves none overdue. No fraction of a liter is lost between ticks.
 - **`advance` always finishes,** and no index or sum goes out of range. The proofs are about the Stet
@@ -103,10 +127,11 @@ Besides examples, tests/ generates rehearsals and compares them with two models.
 dozen liters or cells a millisecond at a time. The other has a real terminal's numbers: tens of
 millions of liters in uneven amounts, uneven rates, and ticks from a second to hours. There, levels
 and times have to match exactly, and makeups to within 10 liters. That's for three grades and about
-20 orders, and rounding can add up to more in a longer run. Rehearsals of both sizes are also run
+30 orders and stages, and rounding can add up to more in a longer run. Rehearsals of both sizes are also run
 with different ticks, and have to give exactly the same readings.
 
 The C interface is tested by hosts/c/tests.c. hosts/c/large.c runs 100,000 orders through 200 tanks
 with 50 grades, which takes about 9 s and 330 MB. At that size, a tick costs about 4 µs for each
-order that's pumping. It also compares days of one-second ticks with a single tick. test/hosts.sh
-builds and runs all three C programs.
+order that's pumping. It also compares days of one-second ticks with a single tick, and runs three
+cargoes of 100,000 stages in about 2 s and 630 MB. test/hosts.sh builds and runs all three C
+programs.

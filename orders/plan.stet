@@ -5,7 +5,8 @@ import /plant/pipe { Place }
 import /plant/plant { Leg, Plant, goes_through, has_no_pipe_twice }
 import ./queue { Equipment }
 
-// A ship that discharges one grade at a berth.
+// A ship that discharges one grade at a berth, as the source of a single order. A cargo that goes
+// across several tanks is a CargoOrder.
 pub data Cargo { berth: Int, grade: Int }
 
 pub type Source = tank(Int) | ship(Cargo)
