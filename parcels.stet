@@ -520,7 +520,7 @@ fn Terminal.run_order(edit self, id: Size, since: Ms) {
       job.stream(@plant) == job.stream(old @plant)
     }
   } by {
-    turns_are_apart(old @jobs, id, other)
+    turns_are_apart(old @jobs, id, other)  // So the two share no pipe.
     prove every leg in job.plan.legs {
       job.plan.uses(:pipe(leg.pipe)) and is_unchanged(:pipe(leg.pipe), @plant, old @plant)
     }
@@ -528,6 +528,7 @@ fn Terminal.run_order(edit self, id: Size, since: Ms) {
     only_its_pipes_matter(old @plant.pipes, @plant.pipes, job.plan.legs)
   }
 
+  // The rule on settling rests on this one.
   prove never_overlap(@jobs)
   proof settling_is_kept(old @jobs, @jobs, id, old @plant, @layout, since)
   has_ended = @jobs[id].end is not none
