@@ -1,7 +1,11 @@
 # Notes
 
 ## Open questions
-None.
+- What should a new total do if it's less than the cargo has already moved? The ticket on changing a
+  total completes a cargo whose new total "leaves nothing to move", but this one would then have
+  moved more than its total, against rule 10. So it's refused as `below_liters_moved`, and the cargo
+  carries on toward its old total. To stop it as complete, give it just the liters that it has moved.
+  If it should be accepted instead, rule 10 needs an exception, and its liters left need a meaning.
 
 ## Rules that must always hold
 1. No liter of any grade is ever made or lost.
@@ -19,6 +23,10 @@ None.
 10. A cargo's figures are exactly the sum of its stages'. It never moves more than its total, or a
     stage more than its cap.
 11. A cargo's stages pump one at a time, in the order listed, whatever the length of the ticks.
+12. Changing a cargo's total moves no oil, and changes no figure of any other cargo, or of any order
+    outside this one.
+13. A cargo whose total is changed as soon as it's placed runs exactly as if it had been placed with
+    that total.
 
 Each stage of a cargo is an order, so every rule for orders holds for it. All that a cargo's stages
 delivered is also read as one delivery, by rules 8 and 9.
@@ -70,7 +78,14 @@ delivered is also read as one delivery, by rules 8 and 9.
 - Canceling a stage leaves its liters to the later ones, within their caps. A cargo whose stages have
   all ended before its total ends short, when the last of them to end does, even if that one was
   canceled. Only `cancel_cargo` ends a cargo as canceled.
-- A cargo's liters left are its total less what it has moved, even after it has ended.
+- A cargo's liters left are its latest total less what it has moved, even after it has ended.
+- A new total is refused for a cargo that's unknown or has ended, then if it isn't from 1 to 10^12,
+  and then if it's less than the cargo has moved.
+- A new total takes effect at once. The stages keep their numbers, places and caps, even a cap above
+  the old total. One that has ended stays ended, and one that's pumping loses no fraction of a liter.
+- A new total of just what a cargo has moved completes it at that millisecond, with no tick. A stage
+  that hasn't ended is then complete if it has moved a whole liter, even if it's now held, and
+  otherwise is not needed. A tank that it was filling still settles from the last liter.
 - A cargo doesn't reserve its berth. A later order waits only for the stages with which it shares a
   pipe or a tank.
 - A switch of tanks is not in itself a change of grade. So a slow drift can be split at one place in
