@@ -227,6 +227,7 @@ export fn Terminal.place_cargo(edit self, cargo: CargoOrder) -> Int fails BadCar
     @jobs.push(Job.new(plan))
   }
 
+  @jobs[first].limit_to(cargo.liters)
   proof cargoes_ignore_other_orders(@cargoes, old @jobs, @jobs, none)
   proof nothing_delivered(@jobs, first, @jobs.size)
   @cargoes.push(CargoJob.new(cargo.liters, first, @jobs.size))

@@ -53,7 +53,8 @@ pub type StageProblem = cap_out_of_range | order(BadOrder)
 pub data BadStage { stage: Int, problem: StageProblem }
 pub type BadCargo = no_stages | total_out_of_range | stage(BadStage)
 
-// Returns the order that a stage becomes. It's for all that the stage could have to move.
+// Returns the order that a stage becomes. It's for all that the stage could have to move, whatever
+// the total is or becomes.
 pub fn CargoOrder.order_for(self, stage: Stage) -> Order {
   claim match @operation {
     :loading => result.source == :tank(stage.tank) and result.destination == :ship(@berth)
@@ -61,7 +62,7 @@ pub fn CargoOrder.order_for(self, stage: Stage) -> Order {
       and result.destination == :tank(stage.tank)
   }
 
-  claim result.liters == if stage.cap is some(cap) and cap < @liters { cap } else { @liters }
+  claim result.liters == if stage.cap is some(cap) { cap } else { max_liters }
   claim result.route == stage.route
     and result.liters_per_hour == stage.liters_per_hour
     and result.not_before_ms == @not_before_ms
@@ -75,7 +76,7 @@ pub fn CargoOrder.order_for(self, stage: Stage) -> Order {
     source,
     destination,
     route: stage.route,
-    liters: min(stage.cap else @liters, @liters),
+    liters: stage.cap else max_liters,
     liters_per_hour: stage.liters_per_hour,
     not_before_ms: @not_before_ms,
   }

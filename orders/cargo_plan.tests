@@ -34,9 +34,10 @@ test "a discharge's routes are given from the berth" {
   })
 }
 
-test "a stage is planned for its cap or the total, whichever is less" {
-  expect plans(loading).map(plan => plan.liters) == [1000, 400]
-  expect plans(with_second(Stage { ..from_1, cap: max_liters }))[1].liters == 1000
+test "a stage is planned for its cap, or else for any total, and not just for the present one" {
+  expect plans(loading).map(plan => plan.liters) == [max_liters, 400]
+  expect plans(with_second(Stage { ..from_1, cap: 1001 }))[1].liters == 1001
+  expect plans(with_second(Stage { ..from_1, cap: max_liters }))[1].liters == max_liters
 }
 
 test "a total and a cap have to be from 1 to 10^12" {

@@ -36,7 +36,7 @@ pub spec data History {
 
 pub type Job {
   pub readonly plan: Plan,
-  // The liters at which it's complete. A stage's are cut to what the earlier ones have left for it.
+  // The liters at which it's complete. Those of a cargo's current stage are cut to fit its total.
   pub readonly goal: Liters,
   pub readonly pump: Pump,
   // What a discharging ship has yet to send. It's empty if the source is a tank.
