@@ -9,7 +9,7 @@ import ./oil/batch { row_of }
 import ./oil/makeup { Makeup }
 import ./oil/parcel { amount_in_row }
 import ./oil/stretch { stretches_of }
-import ./oil/units { Ms, max_ms }
+import ./oil/units { Ms, max_liters, max_ms }
 import ./orders/cargo_job { CargoEnd, CargoJob }
 import ./orders/cargo_plan { BadCargo, CargoOrder, plan_stages }
 import ./orders/job { End, Hold, Job }
@@ -129,6 +129,13 @@ pub data CargoState {
 
 pub type BadTick = negative | past_max_ms
 pub type BadCommand = unknown_pipe | unknown_order | already_ended | unknown_cargo
+
+pub type BadTotal =
+  | unknown_cargo
+  | already_ended
+  | out_of_range
+  // The cargo has already moved more than this, and may never move more than its total.
+  | below_liters_moved
 
 // Begins a rehearsal, at time 0, with every valve open.
 export fn Terminal.new(layout: Layout) -> Terminal fails BadLayout {
@@ -301,6 +308,16 @@ export fn Terminal.cancel_cargo(edit self, id: Int) fails BadCommand {
   cargo.finish(edit @jobs, edit @queue, :canceled, @now)
   proof standing_still_is_safe(old @jobs, @jobs, @plant, @layout, @now)
   proof cargoes_ignore_other_orders(old @cargoes, old @jobs, @jobs, id)
+}
+
+// Gives a cargo a new total, which includes what it has moved. If that leaves nothing to move, the
+// cargo is complete now.
+export fn Terminal.change_cargo_total(edit self, id: Int, liters: Int) fails BadTotal {
+  edit cargo = @cargoes.get(id) else fail :unknown_cargo
+  if cargo.end is not none { fail :already_ended }
+  if not 1 <= liters <= max_liters { fail :out_of_range }
+  if liters < cargo.receipt.makeup.total { fail :below_liters_moved }
+  cargo.change_total(edit @jobs, edit @queue, liters, @now)
 }
 
 // Opens or closes a pipe. While it's closed, an order that goes through it pauses, and keeps its

@@ -83,6 +83,31 @@ pub fn CargoJob.move_on(edit self, edit jobs: List<Job>, edit queue: Queue, now:
   }
 }
 
+// Lets the current stage carry on toward a new total, or ends the cargo if that leaves nothing to
+// move.
+pub fn CargoJob.change_total(
+  edit self,
+  edit jobs: List<Job>,
+  edit queue: Queue,
+  total: Liters,
+  now: Ms,
+) {
+  proved require @is_under_way(jobs, queue, now) and is_up_to_date(self, jobs)
+  proved require @receipt.makeup.total <= total
+
+  @total = total
+  jobs[@current].limit_to(@liters_left())
+  if @liters_left() > 0 { return }
+
+  // Of the stages that haven't ended, only this one can have moved any oil.
+  if jobs[@current].sent.total > 0 {
+    jobs[@current].call_off(:complete, now)
+    queue.leave(@current)
+  }
+
+  @finish(edit jobs, edit queue, :complete, now)
+}
+
 // Ends it now, with each of its stages that hasn't ended.
 pub fn CargoJob.finish(
   edit self,
