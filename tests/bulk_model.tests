@@ -98,6 +98,7 @@ fn Model.take_step(edit self, step: Step) {
       @cargoes[id].canceled_at = @now
       @end_stages(id, End { reason: :canceled, at_ms: @now })
     }
+    :change_total(id, left) => @leave_to_move(id, left)
     :set_valve(pipe, is_open) => @pipes[pipe].is_open = is_open
     :advance(ms) => {
       for id in 0..@orders.size {
@@ -111,6 +112,18 @@ fn Model.take_step(edit self, step: Step) {
 
 fn Model.left_of(self, cargo: Int) -> Int {
   @cargoes[cargo].total - @cargoes[cargo].stages.sum(id => liters_of(@orders[id].sent))
+}
+
+fn Model.leave_to_move(edit self, cargo: Int, left: Int) {
+  total = @cargoes[cargo].total - @left_of(cargo) + left
+  if @end_of_cargo(cargo) is not none or total < 1 or left < 0 { return }
+  @cargoes[cargo].total = total
+  if left > 0 { return }
+
+  for id in @cargoes[cargo].stages {
+    reason: Ending = if @orders[id].sent.is_empty() { :not_needed } else { :complete }
+    @orders[id].end = @orders[id].end else End { reason, at_ms: @now }
+  }
 }
 
 fn Model.end_stages(edit self, cargo: Int, end: End) {

@@ -68,6 +68,7 @@ fn Model.take_step(edit self, step: Step) {
       @cargoes[id].end = CargoEnd { reason: :canceled, at_ms: @now }
       for stage in copy @cargoes[id].stages { @end_order(stage, :canceled) }
     }
+    :change_total(id, left) => @change_total(id, @moved(id) + left)
     :set_valve(pipe, is_open) => @pipes[pipe].is_open = is_open
     :advance(ms) => {
       @end_orders()
@@ -78,6 +79,17 @@ fn Model.take_step(edit self, step: Step) {
         @end_orders()
       }
     }
+  }
+}
+
+fn Model.change_total(edit self, cargo: Int, total: Int) {
+  if @cargoes[cargo].end is not none or total < 1 or total < @moved(cargo) { return }
+  @cargoes[cargo].total = total
+  if total > @moved(cargo) { return }
+
+  @cargoes[cargo].end = CargoEnd { reason: :complete, at_ms: @now }
+  for stage in copy @cargoes[cargo].stages {
+    @end_order(stage, if @delivered(stage) > 0 { :complete } else { :not_needed })
   }
 }
 
@@ -242,6 +254,7 @@ fn Model.expect_same(self, terminal: Terminal) {
   for id, model in @cargoes {
     cargo = terminal.cargo(id) else panic("it was placed")
     expect cargo.orders == model.stages and cargo.liters == @moved(id)
+    expect cargo.liters_left == model.total - @moved(id)
     if model.stages.find_where(stage => @orders[stage].end is none) is some(stage) {
       expect cargo.status == :at_stage(CurrentStage { stage, status: @status(model.stages[stage]) })
     } else {

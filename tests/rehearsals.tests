@@ -18,6 +18,8 @@ pub type Step =
   | cancel(Int)
   | place_cargo(CargoOrder)
   | cancel_cargo(Int)
+  // A cargo, and the liters that its new total leaves it to move, which may be 0 or less.
+  | change_total(Int, Int)
   | set_valve(Int, Bool)
   | advance(Int)
 
@@ -56,6 +58,11 @@ pub fn rehearsal(seed: u32, unit: Int) -> Rehearsal {
       }
       else => :advance(rng.below(25))
     })
+
+    if cargoes > 0 and rng.below(3) == 0 {
+      left = [-1, 0, 1 + rng.below(5), 1 + rng.below(40)][rng.below(4)]
+      steps.push(:change_total(rng.below(cargoes), left * unit))
+    }
   }
 
   for pipe in 0..pipe_count { steps.push(:set_valve(pipe, true)) }
@@ -96,6 +103,8 @@ pub fn real_rehearsal(seed: u32) -> Rehearsal {
         stage.liters_per_hour = million / 2 + rng.below(15 * million)
         if stage.cap is not none { stage.cap = 1 + rng.below([2, 30][rng.below(2)] * million) }
       }
+    } else if step is :change_total(cargo, left) and left > 0 {
+      step = :change_total(cargo, 1 + rng.below(left * 2 * million))
     } else if step is :advance(_) {
       step = :advance(some_tick(edit rng))
     }
@@ -121,6 +130,12 @@ pub fn take_step(edit terminal: Terminal, step: Step) {
     :cancel(order) => terminal.cancel_order(order) catch :already_ended {}
     :place_cargo(cargo) => _ = terminal.place_cargo(cargo)
     :cancel_cargo(cargo) => terminal.cancel_cargo(cargo) catch :already_ended {}
+    :change_total(id, left) => {
+      cargo = terminal.cargo(id) else panic("it was placed")
+      terminal.change_cargo_total(id, cargo.liters + left) catch _ {
+        expect cargo.status is :ended(_) or left < 0 or cargo.liters + left == 0
+      }
+    }
     :set_valve(pipe, is_open) => terminal.set_valve(pipe, is_open)
     :advance(ms) => terminal.advance(ms)
   }

@@ -1,6 +1,7 @@
 // Checks the rules in NOTES.md over whole rehearsals, by what a caller can see.
 
 import random
+import /oil/units { max_liters }
 import /orders/cargo_plan { CargoOrder }
 import /orders/plan { Order }
 import /parcels { CargoState, Delivery, PipeState, TankState, Terminal }
@@ -75,6 +76,11 @@ test "a cargo is the sum of its stages, which keep to their caps and take turns"
   script = if each(false, true) { real_rehearsal(seed) } else { rehearsal(seed, 1) }
   var terminal = Terminal.new(script.layout), cargoes = List<CargoOrder>()
   for step in script.steps {
+    if step is :change_total(id, left) and terminal.cargo(id) is some(cargo) {
+      total = cargo.liters + left
+      if cargo.status is :at_stage(_) and left >= 0 and total > 0 { cargoes[id].liters = total }
+    }
+
     take_step(edit terminal, step)
     if step is :place_cargo(cargo) { cargoes.push(cargo) }
     for id, cargo in cargoes { expect_sound_cargo(terminal, id, cargo) }
@@ -96,6 +102,56 @@ fn expect_sound_cargo(terminal: Terminal, id: Int, placed: CargoOrder) {
     if placed.stages[at].cap is some(cap) { expect stage.liters <= cap }
     first = stage.arrivals.first() else continue
     expect stages[..at].all(earlier => earlier.status is :ended(end) and end.at_ms < first.at_ms)
+  }
+}
+
+test "a new total moves no oil, and changes no figure but its own liters left" (seed: u32) {
+  script = if each(false, true) { real_rehearsal(seed) } else { rehearsal(seed, 1) }
+  var terminal = Terminal.new(script.layout)
+  for step in script.steps {
+    before = terminal.snapshot()
+    take_step(edit terminal, step)
+    if step is :change_total(id, _) { expect_only_new_total(before, terminal, id) }
+  }
+}
+
+fn expect_only_new_total(before: Terminal, after: Terminal, id: Int) {
+  changed = after.cargo(id) else panic("it was placed")
+  (tanks, pipes, deliveries, cargoes) = readings(before)
+  for tank, state in tanks { expect after.tank(tank) == state }
+  for pipe, state in pipes { expect after.pipe(pipe) == state }
+
+  // An order that was queued behind the cargo may now have its turn.
+  for order, delivery in deliveries {
+    later = after.delivery(order) else panic("it was placed")
+    expect later == Delivery { ..delivery, status: later.status }
+    if later.status != delivery.status and not changed.orders.has(order) {
+      expect delivery.status is :queued and later.status is not :ended(_)
+    }
+  }
+
+  for number, cargo in cargoes {
+    later = after.cargo(number) else panic("it was placed")
+    liters_left = if number == id { changed.liters_left } else { cargo.liters_left }
+    expect later == CargoState { ..cargo, status: later.status, liters_left }
+  }
+}
+
+test "a total that's changed as soon as it's placed is as good as placed so" (seed: u32) {
+  script = if each(false, true) { real_rehearsal(seed) } else { rehearsal(seed, 1) }
+  var rng = random.new(seed), placed = Terminal.new(script.layout), changed = placed.snapshot()
+  for step in script.steps {
+    take_step(edit placed, step)
+    if step is :place_cargo(cargo) {
+      liters = [1, 1 + rng.below(2 * cargo.liters), max_liters][rng.below(3)]
+      id = changed.place_cargo(CargoOrder { ..cargo, liters })
+      changed.change_cargo_total(id, cargo.liters)
+    } else {
+      take_step(edit changed, step)
+    }
+
+    expect readings(changed) == readings(placed)
+    expect changed.next_event_ms() == placed.next_event_ms()
   }
 }
 
