@@ -230,6 +230,27 @@ static void many_cargoes(void) {
   parcels_drop_Terminal(&terminal);
 }
 
+static void change_total(parcels_Terminal *terminal, int64_t cargo, int64_t liters) {
+  expect(parcels_Terminal_change_cargo_total(terminal, cargo, liters).kind == parcels_NothingOrBadTotal_ok,
+         "a new total is accepted");
+}
+
+// Changes a long cargo's total at each of the first half of its stages, and then ends it there.
+static void many_totals(void) {
+  enum { CAP = 9999999, HALF = ORDERS / 2, CHANGES = 20 };
+  parcels_Terminal terminal = build_terminal(parcels_max_liters, 1000);
+  int64_t cargo = place_cargo(&terminal, ORDERS, 1, CAP);
+  for (int stage = 0; stage < HALF; stage++) {
+    for (int change = 0; change < CHANGES; change++) change_total(&terminal, cargo, parcels_max_liters - change);
+    expect(parcels_Terminal_advance(&terminal, 3600000).kind == parcels_NothingOrBadTick_ok, "a tick is accepted");
+  }
+
+  change_total(&terminal, cargo, (int64_t)CAP * HALF);
+  expect_cargo(&terminal, cargo, parcels_CargoEnding_complete, (int64_t)CAP * HALF);
+  expect(!parcels_Terminal_next_event_ms(&terminal).is_some, "no stage is left");
+  parcels_drop_Terminal(&terminal);
+}
+
 static void timed(const char *name, void (*run)(void)) {
   clock_t start = clock();
   run();
@@ -245,4 +266,5 @@ int main(void) {
   timed("60 uneven orders in ticks of a second, a minute and hours", any_tick_length);
   timed("3 cargoes of 100,000 stages", long_cargoes);
   timed("25,000 cargoes of 4 stages", many_cargoes);
+  timed("a million new totals for a cargo of 100,000 stages", many_totals);
 }

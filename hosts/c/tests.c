@@ -190,6 +190,33 @@ static void test_forecast_and_canceling_of_a_cargo(void) {
   parcels_drop_CargoStateOrNone(&found);
 }
 
+static bool refuses_total(parcels_Terminal *terminal, int64_t cargo, int64_t liters, parcels_BadTotal reason) {
+  parcels_NothingOrBadTotal changed = parcels_Terminal_change_cargo_total(terminal, cargo, liters);
+  return changed.kind == parcels_NothingOrBadTotal_failed && changed.failed == reason;
+}
+
+static void test_changing_a_total(void) {
+  parcels_Terminal terminal = new_terminal();
+  EXPECT(discharge(&terminal, 300, 500, 1).kind == parcels_IntOrBadCargo_ok);
+  advance(&terminal, 2 * MINUTE);
+  EXPECT(parcels_Terminal_change_cargo_total(&terminal, 0, parcels_max_liters).kind == parcels_NothingOrBadTotal_ok);
+  EXPECT(parcels_Terminal_next_event_ms(&terminal).value == 5 * MINUTE);
+  advance(&terminal, 4 * MINUTE);
+
+  int64_t numbers[] = {INT64_MIN, -1, INT64_MAX};
+  for (int at = 0; at < 3; at++) {
+    EXPECT(refuses_total(&terminal, numbers[at], 600, parcels_BadTotal_unknown_cargo));
+    EXPECT(refuses_total(&terminal, 0, numbers[at], parcels_BadTotal_out_of_range));
+  }
+
+  EXPECT(refuses_total(&terminal, 0, 599, parcels_BadTotal_below_liters_moved));
+  EXPECT(parcels_Terminal_change_cargo_total(&terminal, 0, 600).kind == parcels_NothingOrBadTotal_ok);
+  EXPECT(has_ended(status_of(&terminal, 1), parcels_Ending_complete, 6 * MINUTE));
+  EXPECT(has_ended(status_of(&terminal, 2), parcels_Ending_not_needed, 6 * MINUTE));
+  EXPECT(refuses_total(&terminal, 0, 700, parcels_BadTotal_already_ended));
+  parcels_drop_Terminal(&terminal);
+}
+
 static void test_bad_cargoes_fail_and_do_not_abort(void) {
   parcels_Terminal terminal = new_terminal();
   int64_t numbers[] = {INT64_MIN, -1, INT64_MAX};
@@ -251,6 +278,7 @@ int main(void) {
   test_high_limit_and_settling();
   test_valves_and_canceling();
   test_forecast_and_canceling_of_a_cargo();
+  test_changing_a_total();
   test_bad_cargoes_fail_and_do_not_abort();
   test_routes_pass_only_through_junctions();
   test_bad_numbers_fail_and_do_not_abort();
