@@ -23,7 +23,8 @@ import ./orders/schedule {
 }
 import ./orders/stages {
   accounts_for, all_carry_on, are_cargoes_of, cargoes_ignore_other_orders, delivered_by,
-  deliveries_add_up, has_same_terms, nothing_delivered, one_delivers_more, same_deliveries,
+  deliveries_add_up, follows_new_total, has_same_terms, nothing_delivered, one_delivers_more,
+  same_deliveries,
 }
 import ./plant/pipe { listed }
 import ./plant/plant { BadLayout, Layout, Leg, Plant, only_its_pipes_matter }
@@ -313,11 +314,38 @@ export fn Terminal.cancel_cargo(edit self, id: Int) fails BadCommand {
 // Gives a cargo a new total, which includes what it has moved. If that leaves nothing to move, the
 // cargo is complete now.
 export fn Terminal.change_cargo_total(edit self, id: Int, liters: Int) fails BadTotal {
+  claim @layout == old @layout and @plant == old @plant and @now == old @now
+  claim if not 0 <= id < old @cargoes.size {
+    fails :unknown_cargo
+  } else if old @cargoes[id].end is not none {
+    fails :already_ended
+  } else if not 1 <= liters <= 1_000_000_000_000 {
+    fails :out_of_range
+  } else if liters < old @cargoes[id].receipt.makeup.total {
+    fails :below_liters_moved
+  } else {
+    succeeds
+  }
+
+  claim if fails { identical(self, old self) }
+
+  // **New totals.** No oil moves, and no other cargo or order changes.
+  claim @cargoes.size == old @cargoes.size
+    and every number, cargo in old @cargoes { number == id or @cargoes[number] == cargo }
+  claim @jobs.size == old @jobs.size
+    and every order, job in old @jobs { job.plan.uses(:cargo(id)) or @jobs[order] == job }
+  claim if succeeds {
+    @cargoes[id].total == liters
+      and follows_new_total(@cargoes[id], @jobs, old @cargoes[id], old @jobs, @now)
+  }
+
   edit cargo = @cargoes.get(id) else fail :unknown_cargo
   if cargo.end is not none { fail :already_ended }
   if not 1 <= liters <= max_liters { fail :out_of_range }
   if liters < cargo.receipt.makeup.total { fail :below_liters_moved }
   cargo.change_total(edit @jobs, edit @queue, liters, @now)
+  proof standing_still_is_safe(old @jobs, @jobs, @plant, @layout, @now)
+  proof cargoes_ignore_other_orders(old @cargoes, old @jobs, @jobs, id)
 }
 
 // Opens or closes a pipe. While it's closed, an order that goes through it pauses, and keeps its

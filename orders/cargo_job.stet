@@ -9,7 +9,9 @@ import ./pump { Pump }
 import ./queue { Queue }
 import ./receipt { Receipt }
 import ./schedule { has_ended_by, have_stood_still, is_queue_for }
-import ./stages { accounts_for, carries_on, has_same_terms, is_up_to_date, same_deliveries }
+import ./stages {
+  accounts_for, carries_on, follows_new_total, has_same_terms, is_up_to_date, same_deliveries,
+}
 
 // A cargo is `short` if all of its stages ended before it reached its total.
 pub type CargoEnding = complete | short | canceled
@@ -94,15 +96,19 @@ pub fn CargoJob.change_total(
 ) {
   proved require @is_under_way(jobs, queue, now) and is_up_to_date(self, jobs)
   proved require @receipt.makeup.total <= total
+  claim @total == total and follows_new_total(self, jobs, old self, old jobs, now)
+  claim @has_kept_to_its_stages(jobs, queue, old jobs, old queue, now)
 
   @total = total
   jobs[@current].limit_to(@liters_left())
+  proof same_deliveries(old jobs, jobs, @first, @stop)
   if @liters_left() > 0 { return }
 
   // Of the stages that haven't ended, only this one can have moved any oil.
   if jobs[@current].sent.total > 0 {
     jobs[@current].call_off(:complete, now)
     queue.leave(@current)
+    proof same_deliveries(old jobs, jobs, @first, @stop)
   }
 
   @finish(edit jobs, edit queue, :complete, now)

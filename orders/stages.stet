@@ -1,8 +1,9 @@
 // The rules that tie a cargo to its stages. Only claims use these.
 
 import /oil/parcel { Liter, amount_in_row }
+import /oil/units { Ms }
 import ./cargo_job { CargoEnd, CargoJob }
-import ./job { Job }
+import ./job { End, Job }
 import ./schedule { has_ended_by }
 
 // Each cargo is true to its stages, and each stage is among its cargo's.
@@ -68,7 +69,7 @@ pub spec fn is_up_to_date(cargo: CargoJob, jobs: [Job]) -> Bool {
   }
 }
 
-// Says what may become of a cargo, unless it's canceled.
+// Says what may become of a cargo, unless it's canceled or given a new total.
 pub spec fn carries_on(cargo: CargoJob, earlier: CargoJob) -> Bool {
   if earlier.end is not none { return cargo == earlier }
   has_same_terms(cargo, earlier) and cargo.end?.reason != :canceled
@@ -81,6 +82,38 @@ pub spec fn has_same_terms(cargo: CargoJob, earlier: CargoJob) -> Bool {
 pub spec fn all_carry_on(cargoes: [CargoJob], earlier: [CargoJob]) -> Bool {
   cargoes.size == earlier.size
     and every number, cargo in cargoes { carries_on(cargo, earlier[number]) }
+}
+
+// Says what a new total does to a cargo and its stages. They all stand still, and none ends unless
+// there's nothing left to move.
+pub spec fn follows_new_total(
+  cargo: CargoJob,
+  jobs: [Job],
+  earlier: CargoJob,
+  earlier_jobs: [Job],
+  now: Ms,
+) -> Bool {
+  is_done = cargo.total == earlier.receipt.makeup.total
+  cargo.first == earlier.first
+    and cargo.stop == earlier.stop <= jobs.size == earlier_jobs.size
+    and cargo.receipt == earlier.receipt
+    and (if is_done {
+      cargo.end == CargoEnd { reason: :complete, at_ms: now }
+    } else {
+      cargo.end is none
+    })
+    and every id in cargo.first..cargo.stop {
+      stage = earlier_jobs[id]
+      jobs[id].has_stood_still(stage)
+        and if is_done and stage.end is none {
+          jobs[id].end == End {
+            reason: if stage.sent.total > 0 { :complete } else { :not_needed },
+            at_ms: now,
+          }
+        } else {
+          jobs[id].end == stage.end
+        }
+    }
 }
 
 pub proof fn same_deliveries(before: [Job], after: [Job], first: Int, stop: Int) {
