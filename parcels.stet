@@ -220,6 +220,20 @@ export fn Terminal.place_cargo(edit self, cargo: CargoOrder) -> Int fails BadCar
     }
   }
 
+  // **New totals.** The total is kept only by the cargo, and in its first stage's goal.
+  claim if succeeds {
+    @cargoes[result] == CargoJob.new(cargo.liters, old @jobs.size, @jobs.size)
+      and every at, stage in cargo.stages {
+        job = @jobs[old @jobs.size + at]
+        job.plan == Plan.new(cargo.order_for(stage), @plant, result)
+          and if at == 0 {
+            job.has_stood_still(Job.new(job.plan))
+          } else {
+            job == Job.new(job.plan)
+          }
+      }
+  }
+
   plans = plan_stages(cargo, @cargoes.size, @plant)
   first = @jobs.size
   for at, plan in plans {
@@ -227,6 +241,7 @@ export fn Terminal.place_cargo(edit self, cargo: CargoOrder) -> Int fails BadCar
       and @jobs[..first] == old @jobs
       and is_queue_for(@queue, @jobs)
     invariant every id in first..@jobs.size { @jobs[id].is_new(plans[id - first]) }
+    invariant every id in first..@jobs.size { @jobs[id] == Job.new(plans[id - first]) }
     invariant every grade: Int {
       @jobs.sum(job => job.net_export(grade)) == (old @jobs).sum(job => job.net_export(grade))
     }
@@ -346,6 +361,37 @@ export fn Terminal.change_cargo_total(edit self, id: Int, liters: Int) fails Bad
   cargo.change_total(edit @jobs, edit @queue, liters, @now)
   proof standing_still_is_safe(old @jobs, @jobs, @plant, @layout, @now)
   proof cargoes_ignore_other_orders(old @cargoes, old @jobs, @jobs, id)
+}
+
+// **New totals.** Changing a total as soon as it's placed leaves the same orders and cargoes as
+// placing it so, and the orders decide whose turn it is. This is only here to be proved.
+pub fn first_total_leaves_no_trace(
+  terminal: Terminal,
+  cargo: CargoOrder,
+  liters: Int,
+) -> ProofOnly<Bool> {
+  claim succeeds == (cargo.is_possible(terminal.plant) and 1 <= liters <= max_liters)
+  claim if succeeds { result }
+
+  var placed = terminal, changed = terminal
+  _ = placed.place_cargo(CargoOrder { ..cargo, liters })
+  id = changed.place_cargo(cargo)
+  changed.change_cargo_total(id, liters)
+  prove changed.cargoes == placed.cargoes
+  prove every at in 0..cargo.stages.size {
+    changed.jobs[terminal.jobs.size + at].plan == placed.jobs[terminal.jobs.size + at].plan
+  }
+
+  prove every at in 0..cargo.stages.size {
+    changed.jobs[terminal.jobs.size + at] == placed.jobs[terminal.jobs.size + at]
+  }
+
+  proof_only(
+    changed.jobs == placed.jobs
+      and changed.cargoes == placed.cargoes
+      and changed.plant == placed.plant
+      and changed.now == placed.now
+  )
 }
 
 // Opens or closes a pipe. While it's closed, an order that goes through it pauses, and keeps its

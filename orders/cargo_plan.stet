@@ -89,6 +89,7 @@ pub fn plan_stages(cargo: CargoOrder, number: Size, plant: Plant) -> List<Plan> 
   claim if succeeds {
     result.size == cargo.stages.size and every at, plan in result {
       plan.follows(cargo.order_for(cargo.stages[at]))
+        and plan == Plan.new(cargo.order_for(cargo.stages[at]), plant, number)
         and plan.stage_of == number
         and plan.fits(plant)
         and plan.is_connected(plant)
@@ -103,6 +104,7 @@ pub fn plan_stages(cargo: CargoOrder, number: Size, plant: Plant) -> List<Plan> 
     invariant plans.size == at and every done, plan in plans {
       cargo.can_run(cargo.stages[done], plant)
         and plan.follows(cargo.order_for(cargo.stages[done]))
+        and plan == Plan.new(cargo.order_for(cargo.stages[done]), plant, number)
         and plan.stage_of == number
         and plan.fits(plant)
         and plan.is_connected(plant)

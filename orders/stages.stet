@@ -84,8 +84,8 @@ pub spec fn all_carry_on(cargoes: [CargoJob], earlier: [CargoJob]) -> Bool {
     and every number, cargo in cargoes { carries_on(cargo, earlier[number]) }
 }
 
-// Says what a new total does to a cargo and its stages. They all stand still, and none ends unless
-// there's nothing left to move.
+// Says what a new total does to a cargo and its stages. They all stand still. If there's nothing
+// left to move they end, and otherwise only the current one's goal can change.
 pub spec fn follows_new_total(
   cargo: CargoJob,
   jobs: [Job],
@@ -111,7 +111,7 @@ pub spec fn follows_new_total(
             at_ms: now,
           }
         } else {
-          jobs[id].end == stage.end
+          jobs[id].end == stage.end and (id == earlier.current or jobs[id] == stage)
         }
     }
 }
