@@ -382,10 +382,6 @@ pub fn first_total_leaves_no_trace(
     changed.jobs[terminal.jobs.size + at].plan == placed.jobs[terminal.jobs.size + at].plan
   }
 
-  prove every at in 0..cargo.stages.size {
-    changed.jobs[terminal.jobs.size + at] == placed.jobs[terminal.jobs.size + at]
-  }
-
   proof_only(
     changed.jobs == placed.jobs
       and changed.cargoes == placed.cargoes
