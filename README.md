@@ -33,6 +33,7 @@ dist/c/parcels.h describes each type. Each of these names begins with `parcels_T
 | `new` | Builds a terminal from its tanks and pipes, and what each holds |
 | `place_order` | Queues an order from a tank or a ship, along a route of pipes, to a tank or a ship |
 | `place_cargo` | Queues a ship's loading or discharge across several tanks, as one order for each stage |
+| `change_cargo_total` | Gives a cargo a new total, higher or lower, at any time until it ends |
 | `cancel_order`, `cancel_cargo` | End an order, or a cargo with all of its stages |
 | `set_valve` | Closes or opens a pipe |
 | `advance` | Lets a tick of any length pass |
@@ -57,6 +58,9 @@ dist/c/parcels.h describes each type. Each of these names begins with `parcels_T
   rate and an optional cap. Each stage becomes an order, which you can read or cancel. They pump one
   at a time, each until its cap, the total or its tank's limit. At the total the cargo is complete,
   and the remaining stages end as `not_needed`. If the stages run out first, it ends `short`.
+- A new total is the figure for the whole cargo, including what it has moved. It takes effect at
+  once, and the stages keep their places and caps. A total of just what has moved completes the cargo
+  there. A lower one fails as `parcels_BadTotal_below_liters_moved`, and the cargo carries on.
 - A settling tank supplies nothing, to a ship or to another tank. Only tanks have a wait, so oil that
   the layout or a discharging ship put in a line goes to the next delivery, settled or not.
 - A bad number or route is returned as a failure, and changes nothing. A bad `kind` or a lack of
@@ -110,6 +114,14 @@ lists the claims of the terminal and of each call, all as proved, and slow/heade
 - **A cargo's stages pump one at a time, in the order listed,** wherever the ticks fall. A stage is
   complete only at its cap or the total, and not needed only at the time that its cargo is complete.
   A cargo ends when the last of its stages does, and is complete just if it has moved its total.
+- **A new total is accepted just when** the cargo exists and hasn't ended, and the total is in range
+  and no less than it has moved. A refusal gives the first of those reasons, and changes nothing.
+- **A new total moves no oil, and changes no other cargo's record,** nor that of any order outside
+  this one. Each stage keeps its number, its cap and any fraction of a liter, and one that has ended
+  stays as it was. If nothing is left to move, the cargo is complete at once, and each remaining stage
+  is complete if it has moved oil, and not needed if it hasn't. Otherwise nothing ends.
+- **Changing a total as soon as it's placed** leaves exactly the orders, cargoes and oil that placing
+  it with that total would. That the two then run alike is only tested.
 - **`next_event_ms` is the very next start or end,** and `advance` stops at each one inside its
   tick and leaves none overdue. No fraction of a liter is lost between ticks.
 - **`advance` always finishes,** and no index or sum goes out of range. The proofs are about the Stet
@@ -121,7 +133,8 @@ lists the claims of the terminal and of each call, all as proved, and slow/heade
 - That an order waits no longer than the settling time.
 - The time of each arrival.
 - That the length of a tick changes no level, time, makeup or blend.
-- Which reason is given for a refusal or a hold, or when two reasons to end coincide.
+- Which reason is given for a hold, for any refusal but that of a new total, or when two reasons to
+  end coincide.
 
 Besides examples, tests/ generates rehearsals and compares them with two models. One moves a few
 dozen liters or cells a millisecond at a time. The other has a real terminal's numbers: tens of
@@ -133,5 +146,5 @@ with different ticks, and have to give exactly the same readings.
 The C interface is tested by hosts/c/tests.c. hosts/c/large.c runs 100,000 orders through 200 tanks
 with 50 grades, which takes about 9 s and 330 MB. At that size, a tick costs about 4 µs for each
 order that's pumping. It also compares days of one-second ticks with a single tick, and runs three
-cargoes of 100,000 stages in about 2 s and 630 MB. test/hosts.sh builds and runs all three C
-programs.
+cargoes of 100,000 stages in about 2 s and 630 MB. It gives another such cargo a million new totals,
+in about half a second. test/hosts.sh builds and runs all three C programs.
