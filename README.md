@@ -91,20 +91,23 @@ lists the claims of the terminal and of each call, all as proved, and slow/heade
   liter, so it doesn't matter where ticks cut the oil. Each stretch is the exact sum of its oil, and
   they add up to what the delivery received or the pipe holds. That a liter's blend is the one that
   the layout or its tank's last filling gave it is only tested.
-- **No tank goes above its high limit, or is drawn below its low one.** An order pumps at its full
-  rate until it's complete or a tank is at its limit, and it reports which.
+- **No tank goes above its high limit, or is drawn below its low one.** Unless it's held or
+  canceled, an order pumps at its full rate until it's complete or a tank is at its limit, and it
+  reports which.
 - **No liter leaves a tank that's settling,** wherever it's going. An order from a tank starts only
   after the tank's first wait, and a full settling time after the last liter of every earlier
-  filling. No filling starts until it has ended. That holds wherever the ticks fall.
+  filling. The tank isn't filled again until that order has ended. That holds wherever the ticks fall.
 - **A pipe or a tank serves one order at a time,** in the order placed. An order is `queued` just
   while an earlier one that shares either, or is a stage of the same cargo, hasn't ended. Oil only
   moves for an order that uses it.
-- **`cancel_order` ends the order at once,** and changes no oil and no other order's record, except
-  that a stage leaves its liters to the later ones. `cancel_cargo` does the same for a cargo and each
-  of its stages that hasn't ended. Nothing more is pumped for an order that has ended.
+- **`cancel_order` ends the order at once,** and moves no oil. It changes no other order, except that
+  one may get its turn, and a canceled stage leaves its liters to the later ones. `cancel_cargo` does
+  the same for a cargo and each of its stages that hasn't ended. Nothing more is pumped for an order
+  that has ended.
 - **An order is accepted just when it can be carried out:** its numbers are in range, its tanks and
   grade exist, its ends differ, and its route leads from the source to the destination, through
-  junctions alone, with no pipe twice.
+  junctions alone, with no pipe twice. That no good order or cargo is refused also depends on finding
+  the tank or berth at each end, which is only tested.
 - **A cargo is accepted just when** it has stages, its total and caps are in range, and each stage
   would be accepted as an order. A refusal changes nothing, and any stage that it names is the first
   at fault. Each stage is an order, so all that's proved of orders holds for it.
@@ -116,14 +119,15 @@ lists the claims of the terminal and of each call, all as proved, and slow/heade
   A cargo ends when the last of its stages does, and is complete just if it has moved its total.
 - **A new total is accepted just when** the cargo exists and hasn't ended, and the total is in range
   and no less than it has moved. A refusal gives the first of those reasons, and changes nothing.
-- **A new total moves no oil, and changes no other cargo's record,** nor that of any order outside
-  this one. Each stage keeps its number, its cap and any fraction of a liter, and one that has ended
-  stays as it was. If nothing is left to move, the cargo is complete at once, and each remaining stage
-  is complete if it has moved oil, and not needed if it hasn't. Otherwise nothing ends.
+- **A new total moves no oil,** and changes no other cargo and no order outside this one, except that
+  they may get their turns sooner or later. Each stage keeps its number, its cap and any fraction of a
+  liter, and one that has ended stays as it was. If nothing is left to move, the cargo is complete at
+  once, and each remaining stage is complete if it has moved oil, and not needed if it hasn't.
+  Otherwise nothing ends.
 - **Changing a total as soon as it's placed** leaves exactly the orders, cargoes and oil that placing
   it with that total would. That the two then run alike is only tested.
-- **`next_event_ms` is the very next start or end,** and `advance` stops at each one inside its
-  tick and leaves none overdue. No fraction of a liter is lost between ticks.
+- **`next_event_ms` is the very next start or end of an order.** `advance` runs its whole tick, and
+  each start or end within it happens at its own time. No fraction of a liter is lost between ticks.
 - **`advance` always finishes,** and no index or sum goes out of range. The proofs are about the Stet
   source, and don't say how much time or memory a call takes.
 
