@@ -1,11 +1,7 @@
 # Notes
 
 ## Open questions
-- What should a new total do if it's less than the cargo has already moved? The ticket on changing a
-  total completes a cargo whose new total "leaves nothing to move", but this one would then have
-  moved more than its total, against rule 10. So it's refused as `below_liters_moved`, and the cargo
-  carries on toward its old total. To stop it as complete, give it just the liters that it has moved.
-  If it should be accepted instead, rule 10 needs an exception, and its liters left need a meaning.
+None.
 
 ## Rules that must always hold
 1. No liter of any grade is ever made or lost.
@@ -81,6 +77,8 @@ delivered is also read as one delivery, by rules 8 and 9.
 - A cargo's liters left are its latest total less what it has moved, even after it has ended.
 - A new total is refused for a cargo that's unknown or has ended, then if it isn't from 1 to 10^12,
   and then if it's less than the cargo has moved.
+- A new total below what a cargo has moved is refused as `below_liters_moved`, and the cargo carries
+  on toward its old total. To stop it as complete, give it just the liters that it has moved.
 - A new total takes effect at once. The stages keep their numbers, places and caps, even a cap above
   the old total. One that has ended stays ended, and one that's pumping loses no fraction of a liter.
 - A new total of just what a cargo has moved completes it at that millisecond, with no tick. A stage
