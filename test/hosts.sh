@@ -21,6 +21,9 @@ compile hosts/c/rehearse.c $sanitizers
 tmp/hosts/rehearse > tmp/hosts/rehearse.txt
 diff hosts/c/rehearse.expected tmp/hosts/rehearse.txt
 
+compile hosts/c/guards.c $sanitizers
+tmp/hosts/guards
+
 sed -n '/^```c$/,/^```$/{/^```/!p;}' README.md > tmp/hosts/readme.c
 [ -s tmp/hosts/readme.c ] || { echo "FAILED: README.md has no example of guarded calls"; exit 1; }
 compile tmp/hosts/readme.c $sanitizers
