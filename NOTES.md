@@ -23,6 +23,7 @@ None.
     outside this one.
 13. A cargo whose total is changed as soon as it's placed runs exactly as if it had been placed with
     that total.
+14. A caller that guards its calls as README.md says never frees memory wrongly.
 
 Each stage of a cargo is an order, so every rule for orders holds for it. All that a cargo's stages
 delivered is also read as one delivery, by rules 8 and 9.

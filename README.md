@@ -64,12 +64,96 @@ dist/c/parcels.h describes each type. Each of these names begins with `parcels_T
 - A settling tank supplies nothing, to a ship or to another tank. Only tanks have a wait, so oil that
   the layout or a discharging ship put in a line goes to the next delivery, settled or not.
 - A bad number or route is returned as a failure, and changes nothing. A bad `kind` or a lack of
-  memory aborts the process, unless you make the call inside `parcels_TRY`. Even then the terminal
-  is lost, as is all else that was made with the same heap.
+  memory aborts the process, unless you guard the call. Read [Guarding calls](#guarding-calls) first,
+  since a guard with a heap binds later calls too.
 - Give your own lists a `capacity` of 0. Free a terminal, and each result that holds a list, with
   its `parcels_drop_` function. Don't use a terminal from another thread while a call changes it.
 
 [NOTES.md](NOTES.md) has the finer rules, and the choices that were made where SPEC.md is silent.
+
+## Guarding calls
+
+`parcels_TRY(heap, call)` gives `parcels_RETURNED` if the call returned, even with a failure. If the
+call *stops*, as for a lack of memory, it gives another status, and your program carries on.
+
+**A terminal, a copy or a result belongs to the heap of the call that made it. Every call that
+changes or frees it has to be guarded with that same heap.** If it was made with no heap, those calls
+have to have none. Nothing checks this, and a mistake corrupts memory or aborts with "free(): invalid
+pointer".
+
+| Call | The heap that it needs |
+|-|-|
+| `new` | Any, or none. The terminal belongs to it |
+| `place_order`, `place_cargo`, `change_cargo_total`, `cancel_order`, `cancel_cargo`, `set_valve`, `advance`, `parcels_drop_Terminal` | The terminal's |
+| `tank`, `pipe`, `delivery`, `cargo` | Any, or none. The result belongs to it, whatever the terminal's is |
+| `parcels_drop_` of a result | The result's |
+| `snapshot` | Any, or none. The copy belongs to it, and shares no memory with the original |
+| `now_ms`, `next_event_ms` | Any, or none |
+
+- **With a heap,** a call that stops frees all of that heap's memory, even if it was only reading.
+  Every terminal, copy and result that belongs to the heap is lost, so don't read or free any of them.
+  Later calls with it give `parcels_HEAP_LOST`, until you zero it to start again. To keep a terminal
+  if a forecast runs out of memory, give the copy a heap of its own.
+- Start a heap zeroed, don't move or copy it, and use it for one call at a time.
+- **With no heap,** as in `parcels_TRY(NULL, call)`, memory comes from `malloc`, as it does for a plain
+  call. So you can mix those two freely, and guard only some calls, but neither may change or free
+  what belongs to a heap. A call that stops loses only the terminal that it was changing, if any.
+  Don't use or free that again. Its memory leaks, as does any that the call had taken.
+
+Save this as example.c, and build it as you would rehearse.c. It prints `complete at 00:06 with
+1000000 heavy and 0 sour`.
+
+```c
+#include <stdio.h>
+#include "parcels.h"
+
+// After a stop, the heap has freed everything, so there's nothing to drop.
+static int stopped(void) {
+  printf("The rehearsal was lost: %s\n", parcels_stopped());
+  return 1;
+}
+
+int main(void) {
+  // Tank 0 holds heavy and no sour, and has one pipe to berth 0.
+  int64_t stock[] = {50000000, 0}, route[] = {0};
+  parcels_TankSetup tank = {.high_limit = 80000000, .makeup = {stock, 2, 0}};
+  parcels_PipeSetup pipe = {
+    .first_end = {.kind = parcels_Place_tank, .tank = 0},
+    .second_end = {.kind = parcels_Place_berth, .berth = 0},
+  };
+  parcels_Layout layout = {.grade_count = 2, .tanks = {&tank, 1, 0}, .pipes = {&pipe, 1, 0}};
+  parcels_Order order = {
+    .source = {.kind = parcels_Source_tank, .tank = 0},
+    .destination = {.kind = parcels_Destination_ship, .ship = 0},
+    .route = {route, 1, 0},
+    .liters = 1000000,
+    .liters_per_hour = 10000000,
+  };
+
+  parcels_Heap heap = {0};
+  parcels_TerminalOrBadLayout made;
+  if (parcels_TRY(&heap, made = parcels_Terminal_new(&layout)) != parcels_RETURNED) return stopped();
+  if (made.kind != parcels_TerminalOrBadLayout_ok) return 1;
+
+  // This is order 0. A real caller would also see whether it or the tick was refused.
+  if (parcels_TRY(&heap, parcels_Terminal_place_order(&made.ok, &order)) != parcels_RETURNED) return stopped();
+  if (parcels_TRY(&heap, parcels_Terminal_advance(&made.ok, 3600000)) != parcels_RETURNED) return stopped();
+
+  parcels_DeliveryOrNone found;
+  if (parcels_TRY(&heap, found = parcels_Terminal_delivery(&made.ok, 0)) != parcels_RETURNED) return stopped();
+  if (found.is_some && found.value.status.kind == parcels_Status_ended &&
+      found.value.status.ended.reason == parcels_Ending_complete) {
+    long long minutes = found.value.status.ended.at_ms / 60000;
+    long long heavy = found.value.received.data[0], sour = found.value.received.data[1];
+    printf("complete at %02lld:%02lld with %lld heavy and %lld sour\n", minutes / 60, minutes % 60, heavy, sour);
+  }
+
+  // Freeing needs the heap too.
+  if (parcels_TRY(&heap, parcels_drop_DeliveryOrNone(&found)) != parcels_RETURNED) return stopped();
+  if (parcels_TRY(&heap, parcels_drop_Terminal(&made.ok)) != parcels_RETURNED) return stopped();
+  return 0;
+}
+```
 
 ## What's proved
 
@@ -151,4 +235,7 @@ The C interface is tested by hosts/c/tests.c. hosts/c/large.c runs 100,000 order
 with 50 grades, which takes about 9 s and 330 MB. At that size, a tick costs about 4 µs for each
 order that's pumping. It also compares days of one-second ticks with a single tick, and runs three
 cargoes of 100,000 stages in about 2 s and 630 MB. It gives another such cargo a million new totals,
-in about half a second. test/hosts.sh builds and runs all three C programs.
+in about half a second.
+
+hosts/c/guards.c makes random calls by the rules on guards, and stops some of them, under the address
+sanitizer. test/hosts.sh builds and runs all the C programs, including the example above.
