@@ -30,5 +30,8 @@ compile tmp/hosts/readme.c $sanitizers
 tmp/hosts/readme > tmp/hosts/readme.txt
 echo "complete at 00:06 with 1000000 heavy and 0 sour" | diff - tmp/hosts/readme.txt
 
+compile hosts/c/routes.c -O2
+tmp/hosts/routes
+
 compile hosts/c/large.c -O2
 tmp/hosts/large

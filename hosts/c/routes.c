@@ -1,0 +1,113 @@
+// Checks what long routes cost. Calls are guarded with a heap, whose limit holds them to their memory.
+#include <stdio.h>
+#include <stdlib.h>
+#include "parcels.h"
+
+enum { HEAVY, SOUR, GRADES };
+enum { MILLION = 1000000, MINUTE = 60000, MAX_PIPES = 100000 };
+
+static void expect(bool is_true, const char *what) {
+  if (is_true) return;
+  printf("FAILED: %s\n", what);
+  exit(1);
+}
+
+static parcels_Heap heap;
+static parcels_Terminal terminal;
+
+#define GUARDED(call) expect(parcels_TRY(&heap, call) == parcels_RETURNED, "a route keeps within its memory")
+
+// The pipes lead from tank 0 to berth 0, by way of junctions.
+static parcels_PipeSetup pipes[MAX_PIPES];
+static int64_t forward[MAX_PIPES];
+static int pipe_count;
+
+// Fills a pipe with parcels of sour, which are all the same size.
+static void fill(int pipe, int parcel_count, int liters) {
+  enum { MAX_PARCELS = 1000 };
+  static int64_t makeups[MAX_PARCELS + 1][GRADES];
+  static parcels_IntList parcels[MAX_PARCELS + 1][MAX_PARCELS];
+  makeups[liters][SOUR] = liters;
+  for (int at = 0; at < parcel_count; at++) parcels[liters][at] = (parcels_IntList){makeups[liters], GRADES, 0};
+  pipes[pipe].volume = parcel_count * liters;
+  pipes[pipe].contents = (parcels_IntListList){parcels[liters], parcel_count, 0};
+}
+
+static void lay_row(int count, int liters_each) {
+  pipe_count = count;
+  for (int id = 0; id < count; id++) {
+    pipes[id].first_end = (parcels_Place){.kind = parcels_Place_junction, .junction = id};
+    pipes[id].second_end = (parcels_Place){.kind = parcels_Place_junction, .junction = id + 1};
+    fill(id, 1, liters_each);
+    forward[id] = id;
+  }
+
+  pipes[0].first_end = (parcels_Place){.kind = parcels_Place_tank};
+  pipes[count - 1].second_end = (parcels_Place){.kind = parcels_Place_berth};
+}
+
+static void begin(size_t most_bytes) {
+  int64_t stock[GRADES] = {[HEAVY] = 50 * MILLION};
+  parcels_TankSetup tank = {.high_limit = 100 * MILLION, .makeup = {stock, GRADES, 0}};
+  parcels_Layout layout = {GRADES, {&tank, 1, 0}, {pipes, pipe_count, 0}};
+  parcels_TerminalOrBadLayout made;
+  heap = (parcels_Heap){.limit = most_bytes};
+  GUARDED(made = parcels_Terminal_new(&layout));
+  expect(made.kind == parcels_TerminalOrBadLayout_ok, "the layout is accepted");
+  terminal = made.ok;
+}
+
+static void end(void) { GUARDED(parcels_drop_Terminal(&terminal)); }
+
+static void place(parcels_Order order) {
+  parcels_IntOrBadOrder placed;
+  order.liters_per_hour = 10 * MILLION;
+  GUARDED(placed = parcels_Terminal_place_order(&terminal, &order));
+  expect(placed.kind == parcels_IntOrBadOrder_ok, "an order is accepted");
+}
+
+static void load(int64_t liters) {
+  place((parcels_Order){
+    .source = {.kind = parcels_Source_tank},
+    .destination = {.kind = parcels_Destination_ship},
+    .route = {forward, pipe_count, 0},
+    .liters = liters,
+  });
+}
+
+static void advance(int64_t ms) { GUARDED(parcels_Terminal_advance(&terminal, ms)); }
+
+static bool is_makeup(parcels_IntList makeup, int64_t heavy, int64_t sour) {
+  return makeup.data[HEAVY] == heavy && makeup.data[SOUR] == sour;
+}
+
+static void expect_complete(int64_t order, int64_t at_ms, int64_t heavy, int64_t sour) {
+  parcels_DeliveryOrNone found = parcels_Terminal_delivery(&terminal, order);
+  parcels_Status status = found.value.status;
+  expect(status.kind == parcels_Status_ended && status.ended.reason == parcels_Ending_complete, "an order is complete");
+  expect(status.ended.at_ms == at_ms && is_makeup(found.value.received, heavy, sour), "an order delivers its oil on time");
+  parcels_drop_DeliveryOrNone(&found);
+}
+
+static void test_row_of_small_pipes(int count, int64_t heavy_at_ms) {
+  int64_t sour = 10 * count;
+  lay_row(count, 10);
+  begin(100 * MILLION);
+  load(MILLION);
+  advance(60 * MINUTE);
+  expect_complete(0, 6 * MINUTE, MILLION - sour, sour);
+
+  parcels_DeliveryOrNone found = parcels_Terminal_delivery(&terminal, 0);
+  const parcels_Arrival *arrivals = found.value.arrivals.data;
+  expect(found.value.arrivals.size == 2, "the grade changes once");
+  expect(arrivals[0].at_ms == 1 && is_makeup(arrivals[0].makeup, 0, sour), "the line's oil arrives first");
+  expect(arrivals[1].at_ms == heavy_at_ms && is_makeup(arrivals[1].makeup, MILLION - sour, 0), "the tank's oil follows");
+  parcels_drop_DeliveryOrNone(&found);
+  end();
+}
+
+int main(void) {
+  test_row_of_small_pipes(5000, 18001);
+  test_row_of_small_pipes(10000, 36001);
+  puts("The tests of long routes passed.");
+}
