@@ -12,6 +12,12 @@ static void expect(bool is_true, const char *what) {
   exit(1);
 }
 
+static int below(int limit) {
+  static uint64_t state = 1;
+  state = state * 6364136223846793005u + 1442695040888963407u;
+  return (int)((state >> 33) % limit);
+}
+
 static parcels_Heap heap;
 static parcels_Terminal terminal;
 
@@ -19,7 +25,7 @@ static parcels_Terminal terminal;
 
 // The pipes lead from tank 0 to berth 0, by way of junctions.
 static parcels_PipeSetup pipes[MAX_PIPES];
-static int64_t forward[MAX_PIPES];
+static int64_t forward[MAX_PIPES], backward[MAX_PIPES];
 static int pipe_count;
 
 // Fills a pipe with parcels of sour, which are all the same size.
@@ -39,7 +45,7 @@ static void lay_row(int count, int liters_each) {
     pipes[id].first_end = (parcels_Place){.kind = parcels_Place_junction, .junction = id};
     pipes[id].second_end = (parcels_Place){.kind = parcels_Place_junction, .junction = id + 1};
     fill(id, 1, liters_each);
-    forward[id] = id;
+    forward[id] = backward[count - 1 - id] = id;
   }
 
   pipes[0].first_end = (parcels_Place){.kind = parcels_Place_tank};
@@ -75,6 +81,15 @@ static void load(int64_t liters) {
   });
 }
 
+static void discharge(int64_t liters) {
+  place((parcels_Order){
+    .source = {.kind = parcels_Source_ship, .ship = {.grade = HEAVY}},
+    .destination = {.kind = parcels_Destination_tank},
+    .route = {backward, pipe_count, 0},
+    .liters = liters,
+  });
+}
+
 static void advance(int64_t ms) { GUARDED(parcels_Terminal_advance(&terminal, ms)); }
 
 static bool is_makeup(parcels_IntList makeup, int64_t heavy, int64_t sour) {
@@ -106,7 +121,33 @@ static void test_row_of_small_pipes(int count, int64_t heavy_at_ms) {
   end();
 }
 
+// Pumps to and fro through a random row, in long ticks or short ones. No pipe may keep room for the
+// parcels that it passed on, or for a crowd of them that it once held.
+static void test_memory_follows_pipes_and_parcels(void) {
+  enum { BYTES_EACH = 1000 };
+  const int sizes[] = {0, 1, 10, 1000};
+  int count = 100 + below(200), parcels = count, liters = 0, largest = below(4);
+  lay_row(count, 0);
+  for (int id = 0; id < count; id++) fill(id, 1, sizes[below(largest + 1)]);
+  for (int crowds = below(3); crowds > 0; crowds--) {
+    int crowd = 1 + below(1000);
+    fill(below(count), crowd, 1);
+    parcels += crowd;
+  }
+
+  for (int id = 0; id < count; id++) liters += pipes[id].volume;
+  begin(BYTES_EACH * (count + parcels));
+  for (int orders = 0; orders < 3; orders++) {
+    (below(2) == 0 ? load : discharge)(below(2 * liters + 2));
+    int tick_ms = below(2) == 0 ? 60 * MINUTE : 1 + liters / (10 + below(3000));
+    while (parcels_Terminal_next_event_ms(&terminal).is_some) advance(tick_ms);
+  }
+
+  end();
+}
+
 int main(void) {
+  for (int round = 0; round < 60; round++) test_memory_follows_pipes_and_parcels();
   test_row_of_small_pipes(5000, 18001);
   test_row_of_small_pipes(10000, 36001);
   puts("The tests of long routes passed.");
