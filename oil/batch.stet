@@ -21,7 +21,7 @@ pub spec fn row_of(batch: [Parcel]) -> [Liter] {
 
 // Puts more oil behind a batch. A parcel that a tick cut in two becomes one again, so the number of
 // parcels doesn't grow with the number of ticks.
-pub fn append(edit batch: List<Parcel>, more: [Parcel]) {
+pub fn append(edit batch: List<Parcel>, take more: List<Parcel>) {
   claim liters_in(batch) == liters_in(old batch) + liters_in(more)
   claim every grade: Int {
     amount_in(batch, grade) == amount_in(old batch, grade) + amount_in(more, grade)
@@ -29,10 +29,10 @@ pub fn append(edit batch: List<Parcel>, more: [Parcel]) {
 
   claim row_of(batch) == row_of(old batch) + row_of(more)
 
-  for parcel in more { append_one(edit batch, parcel) }
+  for parcel in take more { append_one(edit batch, parcel) }
 }
 
-fn append_one(edit batch: List<Parcel>, parcel: Parcel) {
+fn append_one(edit batch: List<Parcel>, take parcel: Parcel) {
   claim liters_in(batch) == liters_in(old batch) + parcel.liters()
   claim every grade: Int {
     amount_in(batch, grade) == amount_in(old batch, grade) + parcel.amount(grade)
@@ -62,8 +62,7 @@ pub fn cut(edit batch: List<Parcel>, liters: Liters) -> List<Parcel> {
     whole_parcels += 1
   }
 
-  var front = copy batch[..whole_parcels]
-  batch.remove_range(0, whole_parcels)
+  var front = remove_leading(edit batch, whole_parcels)
   prove front + batch == old batch
   proof rows_join(front, batch)
   if left > 0 {
@@ -76,6 +75,23 @@ pub fn cut(edit batch: List<Parcel>, liters: Liters) -> List<Parcel> {
     prove row_of(front) == row_of(whole) + front[front.size - 1].row()
   }
 
+  front
+}
+
+// A list keeps its room when it's shortened, so a pipe would keep room for the most parcels that
+// ever passed through it at once. What stays gets a new list if its size falls below a power of
+// two. A new one at every cut would slow a crowded pipe's ticks.
+fn remove_leading(edit batch: List<Parcel>, count: Size) -> List<Parcel> {
+  proved require count <= batch.size
+  claim result == (old batch)[..count] and batch == (old batch)[count..]
+
+  if (batch.size - count).bit_width() < batch.size.bit_width() {
+    rest = batch.split_off(count)
+    return replace(edit batch, rest)
+  }
+
+  front = copy batch[..count]
+  batch.remove_range(0, count)
   front
 }
 

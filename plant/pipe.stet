@@ -133,7 +133,12 @@ pub fn Pipe.set_valve(edit self, is_open: Bool) {
 }
 
 // Pushes `liters` of oil in, and returns the oil that it pushes out.
-pub fn Pipe.push(edit self, heading: Heading, incoming: [Parcel], liters: Liters) -> List<Parcel> {
+pub fn Pipe.push(
+  edit self,
+  heading: Heading,
+  take incoming: List<Parcel>,
+  liters: Liters,
+) -> List<Parcel> {
   proved require @is_open and liters_in(incoming) == liters
   claim @can_follow(old self) and liters_in(result) == liters
   claim every grade: Int {
