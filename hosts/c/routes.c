@@ -1,6 +1,7 @@
 // Checks what long routes cost. Calls are guarded with a heap, whose limit holds them to their memory.
 #include <stdio.h>
 #include <stdlib.h>
+#include <time.h>
 #include "parcels.h"
 
 enum { HEAVY, SOUR, GRADES };
@@ -52,6 +53,7 @@ static void lay_row(int count, int liters_each) {
   pipes[count - 1].second_end = (parcels_Place){.kind = parcels_Place_berth};
 }
 
+// A limit of 0 is no limit.
 static void begin(size_t most_bytes) {
   int64_t stock[GRADES] = {[HEAVY] = 50 * MILLION};
   parcels_TankSetup tank = {.high_limit = 100 * MILLION, .makeup = {stock, GRADES, 0}};
@@ -92,6 +94,16 @@ static void discharge(int64_t liters) {
 
 static void advance(int64_t ms) { GUARDED(parcels_Terminal_advance(&terminal, ms)); }
 
+static void cancel(int64_t order) {
+  parcels_NothingOrBadCommand canceled;
+  GUARDED(canceled = parcels_Terminal_cancel_order(&terminal, order));
+  expect(canceled.kind == parcels_NothingOrBadCommand_ok, "an order is canceled");
+}
+
+static void expect_quick(clock_t start) {
+  expect(clock() - start < 2 * CLOCKS_PER_SEC, "orders on a long route take under 2 s");
+}
+
 static bool is_makeup(parcels_IntList makeup, int64_t heavy, int64_t sour) {
   return makeup.data[HEAVY] == heavy && makeup.data[SOUR] == sour;
 }
@@ -119,6 +131,20 @@ static void test_row_of_small_pipes(int count, int64_t heavy_at_ms) {
   expect(arrivals[1].at_ms == heavy_at_ms && is_makeup(arrivals[1].makeup, MILLION - sour, 0), "the tank's oil follows");
   parcels_drop_DeliveryOrNone(&found);
   end();
+}
+
+static void test_two_orders(bool cancels_first) {
+  clock_t start = clock();
+  lay_row(MAX_PIPES, 0);
+  begin(0);
+  load(MILLION);
+  load(MILLION);
+  if (cancels_first) cancel(0);
+  advance(12 * MINUTE);
+  if (!cancels_first) expect_complete(0, 6 * MINUTE, MILLION, 0);
+  expect_complete(1, (cancels_first ? 6 : 12) * MINUTE, MILLION, 0);
+  end();
+  expect_quick(start);
 }
 
 // Pumps to and fro through a random row, in long ticks or short ones. No pipe may keep room for the
@@ -150,5 +176,7 @@ int main(void) {
   for (int round = 0; round < 60; round++) test_memory_follows_pipes_and_parcels();
   test_row_of_small_pipes(5000, 18001);
   test_row_of_small_pipes(10000, 36001);
+  test_two_orders(false);
+  test_two_orders(true);
   puts("The tests of long routes passed.");
 }
