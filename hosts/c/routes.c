@@ -24,10 +24,10 @@ static parcels_Terminal terminal;
 
 #define GUARDED(call) expect(parcels_TRY(&heap, call) == parcels_RETURNED, "a route keeps within its memory")
 
-// The pipes lead from tank 0 to berth 0, by way of junctions.
-static parcels_PipeSetup pipes[MAX_PIPES];
+// A row of pipes leads from tank 0 to berth 0, by way of junctions. Any spurs come after it.
+static parcels_PipeSetup pipes[2 * MAX_PIPES];
 static int64_t forward[MAX_PIPES], backward[MAX_PIPES];
-static int pipe_count;
+static int row_size, pipe_count;
 
 // Fills a pipe with parcels of sour, which are all the same size.
 static void fill(int pipe, int parcel_count, int liters) {
@@ -41,7 +41,7 @@ static void fill(int pipe, int parcel_count, int liters) {
 }
 
 static void lay_row(int count, int liters_each) {
-  pipe_count = count;
+  row_size = pipe_count = count;
   for (int id = 0; id < count; id++) {
     pipes[id].first_end = (parcels_Place){.kind = parcels_Place_junction, .junction = id};
     pipes[id].second_end = (parcels_Place){.kind = parcels_Place_junction, .junction = id + 1};
@@ -51,6 +51,16 @@ static void lay_row(int count, int liters_each) {
 
   pipes[0].first_end = (parcels_Place){.kind = parcels_Place_tank};
   pipes[count - 1].second_end = (parcels_Place){.kind = parcels_Place_berth};
+}
+
+// Joins each junction to the berth of the same number, by a pipe of no volume.
+static void lay_spurs(void) {
+  for (int junction = 1; junction < row_size; junction++) {
+    pipes[pipe_count++] = (parcels_PipeSetup){
+      .first_end = {.kind = parcels_Place_junction, .junction = junction},
+      .second_end = {.kind = parcels_Place_berth, .berth = junction},
+    };
+  }
 }
 
 // A limit of 0 is no limit.
@@ -78,7 +88,7 @@ static void load(int64_t liters) {
   place((parcels_Order){
     .source = {.kind = parcels_Source_tank},
     .destination = {.kind = parcels_Destination_ship},
-    .route = {forward, pipe_count, 0},
+    .route = {forward, row_size, 0},
     .liters = liters,
   });
 }
@@ -87,8 +97,23 @@ static void discharge(int64_t liters) {
   place((parcels_Order){
     .source = {.kind = parcels_Source_ship, .ship = {.grade = HEAVY}},
     .destination = {.kind = parcels_Destination_tank},
-    .route = {backward, pipe_count, 0},
+    .route = {backward, row_size, 0},
     .liters = liters,
+  });
+}
+
+// Sends a liter from one spur's berth to a later one's.
+static void send_between(int from, int to) {
+  static int64_t route[MAX_PIPES + 2];
+  int size = 0;
+  route[size++] = row_size + from - 1;
+  for (int id = from; id < to; id++) route[size++] = id;
+  route[size++] = row_size + to - 1;
+  place((parcels_Order){
+    .source = {.kind = parcels_Source_ship, .ship = {.berth = from}},
+    .destination = {.kind = parcels_Destination_ship, .ship = to},
+    .route = {route, size, 0},
+    .liters = 1,
   });
 }
 
@@ -172,8 +197,37 @@ static void test_memory_follows_pipes_and_parcels(void) {
   end();
 }
 
+// Queues a few sets of orders, each of which covers a long row once, whole or in pieces. However they
+// wait for each other, and whichever are canceled, they take about as long as that many loadings.
+static void test_time_follows_the_length_of_routes(void) {
+  clock_t start = clock();
+  lay_row(MAX_PIPES, 0);
+  lay_spurs();
+  begin(0);
+
+  int orders = 0;
+  for (int sets = 0; sets < 3; sets++) {
+    if (below(2) == 0) {
+      (below(2) == 0 ? load : discharge)(1);
+      orders++;
+      continue;
+    }
+
+    int length = below(2) == 0 ? 10 : 1 + below(row_size / 2);
+    for (int from = 1; from + length < row_size; from += length, orders++) send_between(from, from + length);
+  }
+
+  int canceled = below(2) * below(orders + 1), newest_first = below(2);
+  for (int at = 0; at < canceled; at++) cancel(newest_first ? orders - 1 - at : at);
+  advance(60 * MINUTE);
+  expect(!parcels_Terminal_next_event_ms(&terminal).is_some, "every order ends");
+  end();
+  expect_quick(start);
+}
+
 int main(void) {
   for (int round = 0; round < 60; round++) test_memory_follows_pipes_and_parcels();
+  for (int round = 0; round < 20; round++) test_time_follows_the_length_of_routes();
   test_row_of_small_pipes(5000, 18001);
   test_row_of_small_pipes(10000, 36001);
   test_two_orders(false);
