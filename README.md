@@ -237,5 +237,10 @@ order that's pumping. It also compares days of one-second ticks with a single ti
 cargoes of 100,000 stages in about 2 s and 630 MB. It gives another such cargo a million new totals,
 in about half a second.
 
+hosts/c/routes.c checks that memory grows in step with the pipes and their parcels, and that an order
+costs no more for waiting behind others on a long route. Two orders through 100,000 pipes of no volume
+take about 0.03 s. A tick's time grows with the parcels that it moves and the pipes that each passes,
+so flushing a row of 10,000 full pipes takes about 0.3 s and 10 MB, and 90,000 take 23 s and 70 MB.
+
 hosts/c/guards.c makes random calls by the rules on guards, and stops some of them, under the address
 sanitizer. test/hosts.sh builds and runs all the C programs, including the example above.

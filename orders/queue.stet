@@ -11,6 +11,9 @@ type Lines = Map<Equipment, Deque<Size>>
 pub type Queue {
   pub readonly needs: Needs,
   lines: Lines,
+  // How many of each order's needs, from the first on, it has been found to be first in line for.
+  // It never loses such a place, so a long route is only looked over once.
+  cleared: List<Size>,
   // The orders whose turn it is. These are kept, so that a tick doesn't visit those that wait.
   pub readonly ready: List<Size>,
 }
@@ -21,6 +24,7 @@ pub type Queue {
     if not wanted.is_empty() and is_first(@needs, id) { @ready.has(id) }
   }
   claim has_no_repeats(@ready)
+  claim are_cleared(@cleared, @needs, @ready)
   claim every equipment: Equipment { is_line_for(equipment, line_of(@lines, equipment), @needs) }
   claim every equipment: Equipment { has_live_front(line_of(@lines, equipment), @needs) }
 
@@ -28,6 +32,21 @@ pub type Queue {
 pub spec fn is_first(needs: [List<Equipment>], id: Int) -> Bool {
   0 <= id < needs.size and every earlier in 0..id {
     every equipment in needs[id] { not needs[earlier].has(equipment) }
+  }
+}
+
+// No earlier order needs any of the first `count` things that this one does.
+spec fn is_first_for(needs: [List<Equipment>], id: Int, count: Int) -> Bool {
+  0 <= id < needs.size and 0 <= count <= needs[id].size and every earlier in 0..id {
+    every at in 0..count { not needs[earlier].has(needs[id][at]) }
+  }
+}
+
+// An order is ready just when all of its needs are cleared.
+spec fn are_cleared(cleared: [Size], needs: [List<Equipment>], ready: [Size]) -> Bool {
+  cleared.size == needs.size and every id, wanted in needs {
+    is_first_for(needs, id, cleared[id])
+      and (wanted.is_empty() or ready.has(id) == (cleared[id] == wanted.size))
   }
 }
 
@@ -61,7 +80,7 @@ spec fn has_live_front(line: [Size], needs: [List<Equipment>]) -> Bool {
 pub fn Queue.new() -> Queue {
   claim result.needs.is_empty()
 
-  Queue { needs: [], lines: Map(), ready: [] }
+  Queue { needs: [], lines: Map(), cleared: [], ready: [] }
 }
 
 // Adds the next order, behind all the others.
@@ -106,9 +125,8 @@ pub fn Queue.join(edit self, take needs: List<Equipment>) {
   }
 
   @needs.push(needs)
-  is_ready = is_at_front(@lines, @needs[id], id)
-  proof front_is_first(@lines, @needs, id)
-  if is_ready { @ready.push(id) }
+  @cleared.push(count_cleared(@lines, @needs, id, 0))
+  if @cleared[id] == @needs[id].size { @ready.push(id) }
 }
 
 // Removes an order, whether or not it's had its turn.
@@ -120,6 +138,7 @@ pub fn Queue.leave(edit self, id: Size) {
 
   @ready.retain(other => other != id)
   freed = replace(edit @needs[id], [])
+  @cleared[id] = 0
   for at, equipment in freed {
     invariant every each: Equipment { is_line_for(each, line_of(@lines, each), @needs) }
     invariant every each: Equipment { @lines.has(each) == (old @lines).has(each) }
@@ -138,7 +157,7 @@ pub fn Queue.leave(edit self, id: Size) {
   // Only an order that's now at the front of one of those lines can have come to its turn.
   for at, equipment in freed {
     invariant every each in @ready { each < @needs.size and is_first(@needs, each) }
-    invariant has_no_repeats(@ready)
+    invariant has_no_repeats(@ready) and are_cleared(@cleared, @needs, @ready)
     invariant not @ready.has(id) and every other in old @ready { other == id or @ready.has(other) }
     invariant every other, wanted in @needs {
       every done in freed[..at] {
@@ -150,8 +169,9 @@ pub fn Queue.leave(edit self, id: Size) {
       and has_live_front(line_of(@lines, equipment), @needs)
     next = @lines.get(equipment)?.first() else continue
     prove next == line_of(@lines, equipment)[0]
-    proof front_is_first(@lines, @needs, next)
-    if is_at_front(@lines, @needs[next], next) { @ready.push_unique(next) }
+    if @cleared[next] == @needs[next].size { continue }
+    @cleared[next] = count_cleared(@lines, @needs, next, @cleared[next])
+    if @cleared[next] == @needs[next].size { @ready.push(next) }
   }
 }
 
@@ -163,18 +183,31 @@ fn drop_those_that_left(edit line: Deque<Size>, needs: [List<Equipment>], equipm
   while line.first() is some(first) and needs[first].is_empty() { line.pop_front() }
 }
 
-fn is_at_front(lines: Lines, wanted: [Equipment], id: Size) -> Bool {
-  claim result == every equipment in wanted { line_of(lines, equipment).first() == id }
+// Counts on from the needs that are `known` to be cleared, up to one for which the order has to
+// wait.
+fn count_cleared(lines: Lines, needs: [List<Equipment>], id: Size, known: Size) -> Size {
+  proved require is_first_for(needs, id, known)
+  proved require every equipment: Equipment {
+    is_line_for(equipment, line_of(lines, equipment), needs)
+      and has_live_front(line_of(lines, equipment), needs)
+  }
 
-  wanted.all(equipment => lines.get(equipment)?.first() == id)
+  claim is_first_for(needs, id, result) and (result == needs[id].size) == is_first(needs, id)
+
+  for at in known..needs[id].size {
+    invariant is_first_for(needs, id, at)
+
+    proof front_is_first(needs[id][at], line_of(lines, needs[id][at]), needs, id)
+    if lines.get(needs[id][at])?.first() != id { return at }
+  }
+
+  needs[id].size
 }
 
-proof fn front_is_first(lines: Lines, needs: [List<Equipment>], id: Int) {
-  require 0 <= id < needs.size
-  require every equipment: Equipment { is_line_for(equipment, line_of(lines, equipment), needs) }
-  require every equipment: Equipment { has_live_front(line_of(lines, equipment), needs) }
-  claim is_first(needs, id)
-    == every equipment in needs[id] { line_of(lines, equipment).first() == id }
+proof fn front_is_first(equipment: Equipment, line: [Size], needs: [List<Equipment>], id: Int) {
+  require 0 <= id < needs.size and needs[id].has(equipment)
+  require is_line_for(equipment, line, needs) and has_live_front(line, needs)
+  claim (line.first() == id) == every earlier in 0..id { not needs[earlier].has(equipment) }
 }
 
 // The newest order, which has joined the lines for `so_far`, joins the one for `added`.
