@@ -1,6 +1,7 @@
 // Checks exactly where and when a change of grade is reported. The models don't round their blends,
 // so they can't judge a difference that's close to 1 part in 10,000.
 
+import /orders/cargo_plan { CargoOrder, Stage }
 import /orders/plan { Cargo, Order }
 import /parcels { Arrival, Terminal }
 import /plant/pipe { PipeSetup }
@@ -180,4 +181,57 @@ test "blends that are close are split by the rule, in any ticks and either way" 
 
     terminal.cancel_order(order)
   }
+}
+
+// Tank 0 holds the blend, and tank 1 is empty. Each has a pipe of its own number to a junction, and
+// pipe 2 goes on to the berth. No pipe has a volume.
+fn two_tanks(blend: [Int]) -> Terminal {
+  nothing = blend.map(_ => 0)
+  Terminal.new(Layout {
+    grade_count: u16(blend.size),
+    tanks: [big_tank_of(blend), big_tank_of(nothing)],
+    pipes: [
+      pipe_of(:tank(0), :junction(0), nothing),
+      pipe_of(:tank(1), :junction(0), nothing),
+      pipe_of(:junction(0), :berth(0), nothing),
+    ],
+  })
+}
+
+// Moves some liters to tank 1, loads 10 million from there and then tank 0, and returns the
+// arrivals.
+fn Terminal.transfer_and_load(edit self, liters: Int) -> List<Arrival> {
+  _ = @place_order(big_order(:tank(0), :tank(1), [0, 1], liters))
+  cargo = @place_cargo(CargoOrder {
+    berth: 0,
+    operation: :loading,
+    liters: 10_000_000,
+    not_before_ms: 0,
+    stages: [1, 0]
+      .map(tank => Stage { tank, route: [tank, 2], liters_per_hour: 10_000_000, cap: none })
+      .list(),
+  })
+
+  @advance(24 * hour)
+  @cargo(cargo)?.arrivals else panic("it was placed")
+}
+
+test "a small transfer into an empty tank can read as another grade" {
+  var terminal = two_tanks([20_000_000, 10_000_000])
+  expect terminal.transfer_and_load(5000) == [
+    Arrival { at_ms: 1801, makeup: [3334, 1666] },
+    Arrival { at_ms: 3601, makeup: [6_663_333, 3_331_667] },
+  ]
+}
+
+test "a transfer of 20,000 liters of two grades doesn't" {
+  var terminal = two_tanks([20_000_000, 10_000_000])
+  expect terminal.transfer_and_load(20_000)
+    == [Arrival { at_ms: 7201, makeup: [6_666_667, 3_333_333] }]
+}
+
+test "with 50 grades, a transfer of 240,000 liters can read as another grade, and one of 500,000 doesn't" {
+  (liters, arrivals) = each((240_000, 2), (500_000, 1))
+  var terminal = two_tanks(List.filled(49, 100) + [50_000_000])
+  expect terminal.transfer_and_load(liters).size == arrivals
 }
