@@ -5,7 +5,9 @@
 // with each grade spread evenly along the line, and a parcel is a range of that line. Filling a
 // tank makes a new blend, so its rounding starts again.
 
-import ./makeup { Makeup }
+part rounding
+
+import ./makeup { Makeup, is_change_of_grade }
 import ./units { Liters }
 
 pub type Parcel {

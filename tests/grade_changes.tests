@@ -235,3 +235,40 @@ test "with 50 grades, a transfer of 240,000 liters can read as another grade, an
   var terminal = two_tanks(List.filled(49, 100) + [50_000_000])
   expect terminal.transfer_and_load(liters).size == arrivals
 }
+
+// A grade is missing, a trace, or a large part of the blend.
+type Part = missing | trace(u8) | bulk(u16)
+
+test "a transfer of 10,000 liters for each grade in its blend never reads as another grade" (
+  parts: List<Part>,
+  main_at: u8,
+  drawn_before: u16,
+  extra: u8,
+) {
+  var blend = parts.first_items(49).map(part => match part {
+    :missing => 0
+    :trace(liters) => Int(liters)
+    :bulk(liters) => Int(liters) * 13
+  })
+
+  blend.insert(Int(main_at) % (blend.size + 1), 20_000_000)
+  var terminal = two_tanks(blend)
+  _ = terminal.place_order(big_order(:tank(0), :ship(0), [0, 2], Int(drawn_before) * 97))
+  least = 10_000 * blend.count(liters => liters > 0)
+  expect terminal.transfer_and_load(least + extra).size == 1
+}
+
+test "two transfers of that size can still be a change of grade from each other" {
+  var terminal = two_tanks(List.filled(49, 99) + [50_000_000])
+  _ = terminal.place_order(big_order(:tank(0), :ship(0), [0, 2], 100))
+
+  var blends_made = List<List<Int>>()
+  for liters in [500_000, 520_000] {
+    _ = terminal.place_order(big_order(:tank(0), :tank(1), [0, 1], liters))
+    terminal.advance(hour)
+    blends_made.push(terminal.tank(1)?.makeup else panic("it's in the layout"))
+    _ = terminal.place_order(big_order(:tank(1), :ship(0), [1, 2], liters))
+  }
+
+  expect line_of(50, blends_made).pipe(0)?.contents.size == 2
+}
