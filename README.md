@@ -53,6 +53,14 @@ dist/c/parcels.h describes each type. Each of these names begins with `parcels_T
   each filling, so it can add up, and a trace can't be followed over many fillings. Take a tank of 50
   million liters with 5,000 of a trace, and draw and replace 5,000 liters a thousand times. 4,524
   should be left, but 4,000 are if it's the first grade, and all 5,000 if it's the last.
+- **A transfer into an empty tank can read as another grade if it's less than 10,000 liters for each
+  grade in the blend.** From that size on, the oil from one such transfer never does. Move 5,000 liters
+  from a tank that holds 20 million of heavy and 10 million of sour, and they're rounded to 3,334 and
+  1,666. Load a ship from both tanks, and a change of grade is reported, though it's all one blend.
+  With 20,000 liters there's none. With 50 grades, it can happen to 240,000 liters, but not to 500,000.
+- That limit compares one transfer with the blend that it came from. Each transfer is rounded by
+  itself, as is each piece of oil that it pushes out of the line. So several can add up to a change
+  of grade, or differ by one from each other.
 - Orders that share a pipe or a tank run in the order they were placed. Others run side by side.
 - A cargo is a `parcels_CargoOrder`, with a total and a list of *stages*, each with a tank, a route, a
   rate and an optional cap. Each stage becomes an order, which you can read or cancel. They pump one
@@ -175,6 +183,9 @@ lists the claims of the terminal and of each call, all as proved, and slow/heade
   liter, so it doesn't matter where ticks cut the oil. Each stretch is the exact sum of its oil, and
   they add up to what the delivery received or the pipe holds. That a liter's blend is the one that
   the layout or its tank's last filling gave it is only tested.
+- **Rounding never makes another grade of 10,000 liters for each grade in a blend,** or more, if
+  they're cut from it in one run. That a transfer leaves just such a cut as an empty tank's blend is
+  only tested.
 - **No tank goes above its high limit, or is drawn below its low one.** Unless it's held or
   canceled, an order pumps at its full rate until it's complete or a tank is at its limit, and it
   reports which.
