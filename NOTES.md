@@ -24,6 +24,7 @@ None.
 13. A cargo whose total is changed as soon as it's placed runs exactly as if it had been placed with
     that total.
 14. A caller that guards its calls as README.md says never frees memory wrongly.
+15. An order or a cargo that can be carried out is never refused.
 
 Each stage of a cargo is an order, so every rule for orders holds for it. All that a cargo's stages
 delivered is also read as one delivery, by rules 8 and 9.

@@ -201,8 +201,7 @@ lists the claims of the terminal and of each call, all as proved, and slow/heade
   that has ended.
 - **An order is accepted just when it can be carried out:** its numbers are in range, its tanks and
   grade exist, its ends differ, and its route leads from the source to the destination, through
-  junctions alone, with no pipe twice. That no good order or cargo is refused also depends on finding
-  the tank or berth at each end, which is only tested.
+  junctions alone, with no pipe twice.
 - **A cargo is accepted just when** it has stages, its total and caps are in range, and each stage
   would be accepted as an order. A refusal changes nothing, and any stage that it names is the first
   at fault. Each stage is an order, so all that's proved of orders holds for it.
@@ -255,3 +254,4 @@ so flushing a row of 10,000 full pipes takes about 0.3 s and 10 MB, and 90,000 t
 
 hosts/c/guards.c makes random calls by the rules on guards, and stops some of them, under the address
 sanitizer. test/hosts.sh builds and runs all the C programs, including the example above.
+test/wrong_ends.sh checks that the proofs fail if an order's ends are found wrongly.

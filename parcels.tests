@@ -1,7 +1,7 @@
 import ./orders/job { Ending }
 import ./orders/plan { Cargo }
 import ./plant/plant { BadPipe, BadTank }
-import ./sample { layout, loading, minute }
+import ./sample { big_order, big_tank_of, hour, layout, loading, minute, pipe_of }
 
 const filling = Order { ..loading, destination: :tank(2), route: [0, 2] }
 
@@ -163,4 +163,18 @@ test "a snapshot can be run ahead without changing its terminal" {
   ahead.advance(60 * minute)
   expect ahead.delivery(0)?.arrivals[1].at_ms == 4 * minute + 600
   expect terminal.now_ms() == minute and terminal.delivery(0)?.liters == 100
+}
+
+test "orders to and from a berth that isn't berth 0 are accepted" {
+  var terminal = Terminal.new(Layout {
+    grade_count: 2,
+    tanks: [big_tank_of([50_000_000, 0])],
+    pipes: [pipe_of(:tank(0), :berth(7), [0, 0])],
+  })
+
+  _ = terminal.place_order(big_order(:tank(0), :ship(7), [0], 1_000_000))
+  _ = terminal.place_order(big_order(:ship(Cargo { berth: 7, grade: 0 }), :tank(0), [0], 1_000_000))
+  terminal.advance(hour)
+  expect terminal.delivery(0)?.status == ended(:complete, 6 * minute)
+  expect terminal.delivery(1)?.status == ended(:complete, 12 * minute)
 }

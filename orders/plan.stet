@@ -1,6 +1,6 @@
 // Pumping orders, and the checks that turn one into a plan that the terminal can carry out.
 
-import /oil/units { Liters, LitersPerHour, Ms, max_liters, max_ms }
+import /oil/units { Liters, LitersPerHour, Ms }
 import /plant/pipe { Place }
 import /plant/plant { Leg, Plant, goes_through, has_no_pipe_twice }
 import ./queue { Equipment }
@@ -26,16 +26,17 @@ pub data Order {
   not_before_ms: Int,
 }
 
-// The plant could carry the order out along these legs.
+// The plant could carry the order out along these legs. This shares no function or limit with the
+// code that checks an order, or one slip could refuse good orders and leave the claims true.
 pub spec fn Order.is_possible(self, plant: Plant, legs: [Leg]) -> Bool {
-  0 <= @liters <= max_liters
-    and 1 <= @liters_per_hour <= max_liters
-    and 0 <= @not_before_ms <= max_ms
+  0 <= @liters <= 1_000_000_000_000
+    and 1 <= @liters_per_hour <= 1_000_000_000_000
+    and 0 <= @not_before_ms <= 1_000_000_000_000_000
     and (if @source is :tank(tank) { 0 <= tank < plant.tanks.size })
     and (if @source is :ship(cargo) { 0 <= cargo.grade < plant.grade_count })
     and (if @destination is :tank(tank) { 0 <= tank < plant.tanks.size })
-    and @source.place() != @destination.place()
-    and is_way(plant, @source.place(), @route, @destination.place(), legs)
+    and start_of(@source) != end_of(@destination)
+    and is_way(plant, start_of(@source), @route, end_of(@destination), legs)
 }
 
 pub type BadOrder =
@@ -121,17 +122,21 @@ pub spec fn Plan.follows(self, order: Order) -> Bool {
 }
 
 pub spec fn Plan.is_connected(self, plant: Plant) -> Bool {
-  start: Place = match @source {
+  leads(plant, start_of(@source), @legs, end_of(@destination))
+}
+
+spec fn start_of(source: Source) -> Place {
+  match source {
     :tank(tank) => :tank(tank)
     :ship(cargo) => :berth(cargo.berth)
   }
+}
 
-  end: Place = match @destination {
+spec fn end_of(destination: Destination) -> Place {
+  match destination {
     :tank(tank) => :tank(tank)
     :ship(berth) => :berth(berth)
   }
-
-  leads(plant, start, @legs, end)
 }
 
 // The legs are the route's pipes, and lead from `start` to `end` with none of them twice.

@@ -13,4 +13,4 @@ sed -E '/^fn (Source|Destination)\.place\(/,/^}/s/=> :(tank|berth)\(.*\)$/=> :be
 
 cd "$copy"
 stet prove Plan.new > proof.txt 2>&1 || true
-grep 'NOT READY.*orders/plan.stet' proof.txt || { cat proof.txt; echo "FAILED: the proofs let every order be refused"; exit 1; }
+grep 'NOT READY: the claim at orders/plan.stet' proof.txt || { cat proof.txt; echo "FAILED: the proofs let every order be refused"; exit 1; }
