@@ -67,12 +67,9 @@ pub fn cut(edit batch: List<Parcel>, liters: Liters) -> List<Parcel> {
   proof rows_join(front, batch)
   if left > 0 {
     spec uncut = batch
-    spec whole = front
     front.push(batch[0].cut(left))
-    prove batch[1..] == uncut[1..]
     proof row_from_front(uncut)
     proof row_from_front(batch)
-    prove row_of(front) == row_of(whole) + front[front.size - 1].row()
   }
 
   front

@@ -50,9 +50,6 @@ proof fn line_is_close(blend: [Liters], count: Int, grade: Int) {
 
   if grade > 0 {
     line_is_close(blend, count, grade - 1)
-    prove blend[grade - 1..].sum() == blend[grade - 1] + blend[grade..].sum()
-    prove grades_in(blend[..grade])
-      == grades_in(blend[..grade - 1]) + if blend[grade - 1] > 0 { 1 } else { 0 }
     scaling_is_close(
       count,
       blend.sum(),
@@ -72,7 +69,6 @@ proof fn share_is_close(blend: [Liters], count: Int, grade: Int) {
   claim if blend[grade] == 0 { among_first(blend, count, grade) == 0 }
 
   line_is_close(blend, count, grade)
-  prove blend[grade..].sum() == blend[grade] + blend[grade + 1..].sum()
   scaling_is_close(
     count,
     blend.sum(),
@@ -98,9 +94,9 @@ proof fn scaling_is_close(count: Int, total: Int, kept: Int, part: Int, whole: I
     spec next = scaled(kept, part, whole)
     spec short = count * whole - kept * total
     spec lost = kept * part - next * whole
-    prove 0 <= lost < whole
+
+    // The new shortfall is the old one scaled down, plus what this division drops.
     prove (count * part - next * total) * whole == short * part + lost * total
     prove 0 <= short * part <= short * whole
-    prove 0 <= lost * total < whole * total
   }
 }

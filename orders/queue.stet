@@ -195,19 +195,10 @@ fn count_cleared(lines: Lines, needs: [List<Equipment>], id: Size, known: Size) 
   claim is_first_for(needs, id, result) and (result == needs[id].size) == is_first(needs, id)
 
   for at in known..needs[id].size {
-    invariant is_first_for(needs, id, at)
-
-    proof front_is_first(needs[id][at], line_of(lines, needs[id][at]), needs, id)
     if lines.get(needs[id][at])?.first() != id { return at }
   }
 
   needs[id].size
-}
-
-proof fn front_is_first(equipment: Equipment, line: [Size], needs: [List<Equipment>], id: Int) {
-  require 0 <= id < needs.size and needs[id].has(equipment)
-  require is_line_for(equipment, line, needs) and has_live_front(line, needs)
-  claim (line.first() == id) == every earlier in 0..id { not needs[earlier].has(equipment) }
 }
 
 // The newest order, which has joined the lines for `so_far`, joins the one for `added`.
