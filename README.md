@@ -183,9 +183,9 @@ lists the claims of the terminal and of each call, all as proved, and slow/heade
   liter, so it doesn't matter where ticks cut the oil. Each stretch is the exact sum of its oil, and
   they add up to what the delivery received or the pipe holds. That a liter's blend is the one that
   the layout or its tank's last filling gave it is only tested.
-- **Rounding never makes another grade of 10,000 liters for each grade in a blend,** or more, if
-  they're cut from it in one run. That a transfer leaves just such a cut as an empty tank's blend is
-  only tested.
+- **A large enough cut keeps its grade.** One unbroken cut of a blend, of at least 10,000 liters for
+  each grade in it, is never rounded into a change of grade from that blend. That a transfer leaves
+  just such a cut as an empty tank's blend is only tested.
 - **No tank goes above its high limit, or is drawn below its low one.** Unless it's held or
   canceled, an order pumps at its full rate until it's complete or a tank is at its limit, and it
   reports which.
