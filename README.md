@@ -60,7 +60,7 @@ dist/c/parcels.h describes each type. Each of these names begins with `parcels_T
   With 20,000 liters there's none. With 50 grades, it can happen to 240,000 liters, but not to 500,000.
 - That limit compares one transfer with the blend that it came from. Each transfer is rounded by
   itself, as is each piece of oil that it pushes out of the line. So several can add up to a change
-  of grade, or differ by one from each other.
+  of grade, and two large ones can read as different grades from each other.
 - Orders that share a pipe or a tank run in the order they were placed. Others run side by side.
 - A cargo is a `parcels_CargoOrder`, with a total and a list of *stages*, each with a tank, a route, a
   rate and an optional cap. Each stage becomes an order, which you can read or cancel. They pump one
