@@ -1,7 +1,7 @@
-import ./orders/job { Ending }
+import ./helpers { big_order, big_tank_of, ended, hour, minute, pipe_of }
 import ./orders/plan { Cargo }
 import ./plant/plant { BadPipe, BadTank }
-import ./sample { big_order, big_tank_of, hour, layout, loading, minute, pipe_of }
+import ./sample { layout, loading }
 
 const filling = Order { ..loading, destination: :tank(2), route: [0, 2] }
 
@@ -18,8 +18,6 @@ fn with_orders(orders: [Order]) -> Terminal {
   for order in orders { _ = terminal.place_order(order) }
   terminal
 }
-
-fn ended(reason: Ending, at_ms: Int) -> Status { :ended(End { reason, at_ms }) }
 
 test "a new terminal holds what its layout says" {
   terminal = Terminal.new(layout)

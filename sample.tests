@@ -1,12 +1,9 @@
 // A small terminal that several modules' tests share.
 
-import ./orders/plan { Destination, Order, Source }
-import ./plant/pipe { Place, PipeSetup }
+import ./helpers { minute, pipe_of }
+import ./orders/plan { Order }
 import ./plant/plant { Layout }
 import ./plant/tank { TankSetup }
-
-pub const minute = 60_000
-pub const hour = 60 * minute
 
 // The grades are light, heavy and sour.
 //
@@ -16,7 +13,7 @@ pub const hour = 60 * minute
 //   tank 2 --pipe 4-- berth 1
 pub const layout = Layout {
   grade_count: 3,
-  tanks: [tank_of([5000, 0, 0]), tank_of([0, 3000, 1000]), tank_of([0, 0, 0])],
+  tanks: [small_tank_of([5000, 0, 0]), small_tank_of([0, 3000, 1000]), small_tank_of([0, 0, 0])],
   pipes: [
     pipe_of(:tank(0), :junction(0), [100, 0, 0]),
     pipe_of(:tank(1), :junction(0), [0, 100, 0]),
@@ -36,7 +33,7 @@ pub const loading = Order {
   not_before_ms: 0,
 }
 
-pub fn tank_of(makeup: [Int]) -> TankSetup {
+fn small_tank_of(makeup: [Int]) -> TankSetup {
   TankSetup {
     low_limit: 500,
     high_limit: 6000,
@@ -44,17 +41,4 @@ pub fn tank_of(makeup: [Int]) -> TankSetup {
     settling_left_ms: 0,
     makeup,
   }
-}
-
-pub fn pipe_of(first_end: Place, second_end: Place, makeup: [Int]) -> PipeSetup {
-  PipeSetup { first_end, second_end, volume: makeup.sum(), contents: [makeup] }
-}
-
-// A tank of a real size, with no wait, whose limits won't be met.
-pub fn big_tank_of(makeup: [Int]) -> TankSetup {
-  TankSetup { low_limit: 0, high_limit: 100_000_000, settling_ms: 0, settling_left_ms: 0, makeup }
-}
-
-pub fn big_order(source: Source, destination: Destination, route: [Int], liters: Int) -> Order {
-  Order { source, destination, route, liters, liters_per_hour: 10_000_000, not_before_ms: 0 }
 }

@@ -1,23 +1,20 @@
+import /helpers { parcel_of }
 import ./units { max_liters }
 
-fn parcel(amounts: [Int]) -> Parcel {
-  Parcel.new(Makeup.from(amounts) else panic("the amounts are valid"))
-}
-
 test "a cut has the blend's proportions" {
-  var oil = parcel([600, 0, 300, 100])
+  var oil = parcel_of([600, 0, 300, 100])
   expect oil.cut(100).makeup().list(4) == [60, 0, 30, 10]
   expect oil.makeup().list(4) == [540, 0, 270, 90]
 }
 
 test "a trace of one grade comes out evenly, even a liter at a time" {
-  var oil = parcel([990, 10]), drawn = Makeup.empty()
+  var oil = parcel_of([990, 10]), drawn = Makeup.empty()
   for _ in 0..500 { drawn.add(oil.cut(1).makeup()) }
   expect drawn.list(2) == [495, 5]
 }
 
 test "the largest blend can be cut" {
-  var oil = parcel([max_liters / 4, max_liters / 4 * 3])
+  var oil = parcel_of([max_liters / 4, max_liters / 4 * 3])
   expect oil.cut(max_liters / 5).makeup().list(2) == [max_liters / 20, max_liters / 20 * 3]
 }
 
@@ -33,7 +30,7 @@ test "a cut's share of a grade is off by under a liter for each grade in the ble
     return
   }
 
-  var oil = parcel(blend)
+  var oil = parcel_of(blend)
   whole = oil.liters()
   _ = oil.cut(min(Int(skipped), whole))
   piece = oil.cut(min(Int(wanted), oil.liters())).makeup()
@@ -48,7 +45,7 @@ test "a cut's share of a grade is off by under a liter for each grade in the ble
 }
 
 test "a reversed parcel is cut and rejoined from its other end" {
-  var oil = parcel([3, 1]), whole = parcel([3, 1])
+  var oil = parcel_of([3, 1]), whole = parcel_of([3, 1])
   oil.reverse()
   var front = oil.cut(1)
   expect front.makeup().list(2) == [0, 1]
@@ -59,13 +56,13 @@ test "a reversed parcel is cut and rejoined from its other end" {
 }
 
 test "only the two sides of a cut can be rejoined" {
-  var oil = parcel([7, 3]), first = oil.cut(2)
+  var oil = parcel_of([7, 3]), first = oil.cut(2)
   second = oil.cut(3)
   expect not first.rejoin(oil)
   expect first.rejoin(second) and first.rejoin(oil)
-  expect first == parcel([7, 3])
+  expect first == parcel_of([7, 3])
 
-  var other = parcel([3, 7])
+  var other = parcel_of([3, 7])
   var front = other.cut(5)
   expect not front.rejoin(oil)
 }

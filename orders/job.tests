@@ -1,4 +1,5 @@
-import /sample { layout, loading, minute }
+import /helpers { minute }
+import /sample { layout, loading }
 import ./plan { Cargo, Order, Source }
 
 // Runs an order for one long tick, and returns the job and the plant that it leaves.

@@ -1,5 +1,6 @@
+import /helpers { pipe_of }
 import /oil/units { max_liters, max_ms }
-import /sample { layout, loading, pipe_of }
+import /sample { layout, loading }
 
 fn plan(order: Order) -> Plan { Plan.new(order, Plant.new(layout)) }
 

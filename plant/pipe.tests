@@ -1,3 +1,5 @@
+import /helpers { parcel_of }
+
 type Grade = Int where 0 <= it <= 2
 type Few = Int where 0 <= it <= 12
 
@@ -48,7 +50,7 @@ test "a parcel that enters a liter at a time stays one parcel" {
 
 test "a blend that's pumped back a liter at a time is one parcel again" {
   var pipe = full_of_grade_0(100), returned = List<Parcel>()
-  var blend = Parcel.new(Makeup.from([5, 15, 30]) else panic("the amounts are valid"))
+  var blend = parcel_of([5, 15, 30])
   _ = pipe.push(:forward, [blend], 50)
   for _ in 0..50 {
     batch.append(edit returned, pipe.push(:backward, [pure(0, 1)], 1))

@@ -1,3 +1,5 @@
+import /helpers { makeup_of }
+
 const setup = TankSetup {
   low_limit: 100,
   high_limit: 1000,
@@ -6,13 +8,11 @@ const setup = TankSetup {
   makeup: [300, 0],
 }
 
-fn makeup(amounts: [Int]) -> Makeup { Makeup.from(amounts) else panic("the amounts are valid") }
-
 test "a tank gives a blend of all that's in it" {
   var tank = Tank.new(setup, 2)
-  tank.fill(makeup([0, 100]), 0)
+  tank.fill(makeup_of([0, 100]), 0)
   expect tank.draw(200).makeup().list(2) == [150, 50]
-  tank.fill(makeup([0, 100]), 0)
+  tank.fill(makeup_of([0, 100]), 0)
   expect tank.draw(200).makeup().list(2) == [100, 100]
 }
 
@@ -25,7 +25,7 @@ test "rounding starts again at each filling, and can add up" {
   var tank = Tank.new(TankSetup { ..setup, high_limit: 50_000_000, makeup: stock }, 2)
   for _ in 0..1000 {
     _ = tank.draw(5000)
-    tank.fill(makeup(refill), 0)
+    tank.fill(makeup_of(refill), 0)
   }
 
   expect tank.oil.makeup().of(trace) == left
@@ -41,15 +41,15 @@ test "the limits say how much can be pumped" {
 test "each filling starts the settling time again" {
   var tank = Tank.new(setup, 2)
   expect tank.is_settled(0)
-  tank.fill(makeup([1, 0]), 10)
+  tank.fill(makeup_of([1, 0]), 10)
   expect not tank.is_settled(69) and tank.is_settled(70)
-  tank.fill(makeup([1, 0]), 50)
+  tank.fill(makeup_of([1, 0]), 50)
   expect not tank.is_settled(109) and tank.is_settled(110)
 }
 
 test "a filling never shortens a wait" {
   var tank = Tank.new(TankSetup { ..setup, settling_left_ms: 500 }, 2)
-  tank.fill(makeup([1, 0]), 10)
+  tank.fill(makeup_of([1, 0]), 10)
   expect not tank.is_settled(499) and tank.is_settled(500)
 }
 

@@ -2,6 +2,7 @@
 // none of the library's code. It has no queue and no events. No order depends on a later one, so it
 // runs each through the whole tick in turn. It blends in floating point with no rounding.
 
+import /helpers { hour }
 import /orders/cargo_job { CargoEnd }
 import /orders/job { End, Ending }
 import /orders/plan { Order }
@@ -9,8 +10,6 @@ import /parcels { Arrival, Terminal }
 import /plant/pipe { Place }
 import /plant/plant { Layout }
 import ./rehearsals { Step, grade_count, orders_of, real_rehearsal, take_step }
-
-const hour = 3_600_000
 
 // Evenly mixed oil, with the share of each grade. The library's shares of the same blend can be off
 // by up to `doubt`, if it was made in a tank from whole liters.

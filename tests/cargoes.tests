@@ -1,18 +1,14 @@
 // Checks cargoes that go across several tanks. The grades are heavy and sour.
 
+import /helpers { big_order, big_tank_of, day, ended, hour, million, minute, pipe_of }
 import /orders/cargo_job { CargoEnd, CargoEnding }
 import /orders/cargo_plan { BadStage, CargoOrder, Stage }
-import /orders/job { End, Ending }
 import /orders/plan { Cargo }
 import /parcels { Arrival, CargoState, CargoStatus, CurrentStage, Status, Terminal }
 import /plant/plant { Layout }
 import /plant/tank { TankSetup }
-import /sample { big_order, big_tank_of, hour, minute, pipe_of }
 
-const million = 1_000_000
-const day = 24 * hour
-
-fn tank_of(makeup: [Int]) -> TankSetup {
+fn jetty_tank_of(makeup: [Int]) -> TankSetup {
   TankSetup { ..big_tank_of(makeup), low_limit: 5 * million, high_limit: 80 * million }
 }
 
@@ -24,7 +20,7 @@ fn tank_of(makeup: [Int]) -> TankSetup {
 fn jetty(millions: [Int]) -> Layout {
   Layout {
     grade_count: 2,
-    tanks: millions.map(heavy => tank_of([heavy * million, 0])),
+    tanks: millions.map(heavy => jetty_tank_of([heavy * million, 0])),
     pipes: List.filled_by(3, id => pipe_of(:tank(id), :junction(0), [0, 0]))
       + [pipe_of(:junction(0), :berth(0), [0, 2 * million])],
   }
@@ -33,7 +29,7 @@ fn jetty(millions: [Int]) -> Layout {
 // Each tank has a pipe of its own to the berth, with the tank's number and no volume.
 const separate_lines = Layout {
   grade_count: 2,
-  tanks: List.filled(3, tank_of([50 * million, 0])),
+  tanks: List.filled(3, jetty_tank_of([50 * million, 0])),
   pipes: List.filled_by(3, id => pipe_of(:tank(id), :berth(0), [0, 0])),
 }
 
@@ -59,8 +55,6 @@ fn with_cargo(layout: Layout, cargo: CargoOrder) -> Terminal {
   expect terminal.place_cargo(cargo) == 0
   terminal
 }
-
-fn ended(reason: Ending, at_ms: Int) -> Status { :ended(End { reason, at_ms }) }
 
 fn cargo_ended(reason: CargoEnding, at_ms: Int) -> CargoStatus {
   :ended(CargoEnd { reason, at_ms })

@@ -1,12 +1,12 @@
 // Checks exactly where and when a change of grade is reported. The models don't round their blends,
 // so they can't judge a difference that's close to 1 part in 10,000.
 
+import /helpers { big_order, big_tank_of, day, hour, pipe_of }
 import /orders/cargo_plan { CargoOrder, Stage }
 import /orders/plan { Cargo, Order }
 import /parcels { Arrival, Terminal }
 import /plant/pipe { PipeSetup }
 import /plant/plant { Layout }
-import /sample { big_order, big_tank_of, hour, pipe_of }
 
 // A terminal with just one pipe, from berth 0 to berth 1.
 fn line_of(grade_count: u16, contents: [List<Int>]) -> Terminal {
@@ -212,7 +212,7 @@ fn Terminal.transfer_and_load(edit self, liters: Int) -> List<Arrival> {
       .list(),
   })
 
-  @advance(24 * hour)
+  @advance(day)
   @cargo(cargo)?.arrivals else panic("it was placed")
 }
 

@@ -1,6 +1,7 @@
 // Makes up busy rehearsals from a seed, for the tests beside this file.
 
 import random { Rng }
+import /helpers { hour, million }
 import /oil/units { max_liters }
 import /orders/cargo_plan { CargoOrder, Operation, Stage }
 import /orders/plan { Cargo, Destination, Order, Source }
@@ -10,8 +11,6 @@ import /plant/plant { Layout }
 import /plant/tank { TankSetup }
 
 pub const grade_count = 3
-const million = 1_000_000
-const hour = 3_600_000
 
 pub type Step =
   | place(Order)

@@ -1,11 +1,10 @@
 // Checks that a settling tank supplies nothing. The grades are heavy and sour.
 
-import /orders/job { End }
+import /helpers { big_order, big_tank_of, ended, hour, minute, pipe_of }
 import /orders/plan { Cargo, Order }
-import /parcels { Status, Terminal }
+import /parcels { Terminal }
 import /plant/plant { Layout }
 import /plant/tank { TankSetup }
-import /sample { big_order, big_tank_of, hour, minute, pipe_of }
 
 // Tank 0 is still settling.
 //
@@ -30,8 +29,6 @@ const shared_header = Layout {
 
 const transfer = big_order(:tank(0), :tank(2), [0, 2, 3], 2_000_000)
 
-fn complete_at(at_ms: Int) -> Status { :ended(End { reason: :complete, at_ms }) }
-
 test "unsettled oil doesn't reach a ship by way of a transfer" {
   var terminal = Terminal.new(shared_header)
   _ = terminal.place_order(transfer)
@@ -42,8 +39,8 @@ test "unsettled oil doesn't reach a ship by way of a transfer" {
   expect terminal.delivery(1)?.status == :queued and terminal.next_event_ms() == 4 * hour
 
   terminal.advance(5 * hour)
-  expect terminal.delivery(0)?.status == complete_at(4 * hour + 12 * minute)
-  expect terminal.delivery(1)?.status == complete_at(4 * hour + 42 * minute)
+  expect terminal.delivery(0)?.status == ended(:complete, 4 * hour + 12 * minute)
+  expect terminal.delivery(1)?.status == ended(:complete, 4 * hour + 42 * minute)
   expect terminal.delivery(1)?.received == [4_500_000, 500_000]
 }
 
@@ -60,9 +57,9 @@ test "a settling tank can be filled, and a transfer from it starts as the last w
   }
 
   terminal.advance(9 * hour)
-  expect terminal.delivery(0)?.status == complete_at(hour)
-  expect terminal.delivery(1)?.status == complete_at(2 * hour)
-  expect terminal.delivery(2)?.status == complete_at(7 * hour)
+  expect terminal.delivery(0)?.status == ended(:complete, hour)
+  expect terminal.delivery(1)?.status == ended(:complete, 2 * hour)
+  expect terminal.delivery(2)?.status == ended(:complete, 7 * hour)
 }
 
 test "a held transfer reports a closed valve, then its start time, and then settling" {
