@@ -4,8 +4,9 @@ import ./oil/makeup { Makeup }
 import ./oil/parcel { Parcel }
 import ./orders/job { End, Ending }
 import ./orders/plan { Destination, Order, Source }
-import ./parcels { Status }
+import ./parcels { Status, Terminal }
 import ./plant/pipe { Place, PipeSetup }
+import ./plant/plant { Layout }
 import ./plant/tank { TankSetup }
 
 pub const million = 1_000_000
@@ -30,6 +31,13 @@ pub fn big_tank_of(makeup: [Int]) -> TankSetup {
 
 pub fn big_order(source: Source, destination: Destination, route: [Int], liters: Int) -> Order {
   Order { source, destination, route, liters, liters_per_hour: 10_000_000, not_before_ms: 0 }
+}
+
+// A terminal with just one pipe, from berth 0 to berth 1.
+pub fn one_pipe_terminal(grade_count: u16, contents: [List<Int>]) -> Terminal {
+  volume = contents.sum(makeup => makeup.sum())
+  pipe = PipeSetup { first_end: :berth(0), second_end: :berth(1), volume, contents }
+  Terminal.new(Layout { grade_count, tanks: [], pipes: [pipe] })
 }
 
 pub fn ended(reason: Ending, at_ms: Int) -> Status { :ended(End { reason, at_ms }) }

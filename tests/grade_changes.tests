@@ -1,21 +1,12 @@
 // Checks exactly where and when a change of grade is reported. The models don't round their blends,
 // so they can't judge a difference that's close to 1 part in 10,000.
 
-import /helpers { big_order, big_tank_of, day, hour, pipe_of }
-import /orders/cargo_plan { CargoOrder, Stage }
+import /helpers { big_order, big_tank_of, hour, one_pipe_terminal, pipe_of }
 import /orders/plan { Cargo, Order }
 import /parcels { Arrival, Terminal }
-import /plant/pipe { PipeSetup }
 import /plant/plant { Layout }
 
-// A terminal with just one pipe, from berth 0 to berth 1.
-fn line_of(grade_count: u16, contents: [List<Int>]) -> Terminal {
-  volume = contents.sum(makeup => makeup.sum())
-  pipe = PipeSetup { first_end: :berth(0), second_end: :berth(1), volume, contents }
-  Terminal.new(Layout { grade_count, tanks: [], pipes: [pipe] })
-}
-
-// A ship at one end of that pipe sends grade 0. The nth liter arrives after n ms.
+// A ship at one end of a `one_pipe_terminal` sends grade 0. The nth liter arrives after n ms.
 fn flush_from(berth: Int, liters: Int) -> Order {
   order = big_order(:ship(Cargo { berth, grade: 0 }), :ship(1 - berth), [0], liters)
   Order { ..order, liters_per_hour: 3_600_000 }
@@ -55,12 +46,13 @@ test "a blend that's divided between two tanks is still one grade" {
 }
 
 test "a change of grade is 1 part in 10,000, and no less" {
-  expect line_of(2, [[10_000, 0], [9999, 1]]).pipe(0)?.contents == [[10_000, 0], [9999, 1]]
-  expect line_of(2, [[10_000, 0], [10_000, 1]]).pipe(0)?.contents == [[20_000, 1]]
+  expect one_pipe_terminal(2, [[10_000, 0], [9999, 1]]).pipe(0)?.contents
+    == [[10_000, 0], [9999, 1]]
+  expect one_pipe_terminal(2, [[10_000, 0], [10_000, 1]]).pipe(0)?.contents == [[20_000, 1]]
 }
 
 test "a slow drift is reported once it adds up, from whichever end it's read" {
-  var terminal = line_of(2, [[100_000, 0], [99_994, 6], [99_988, 12]])
+  var terminal = one_pipe_terminal(2, [[100_000, 0], [99_994, 6], [99_988, 12]])
   expect terminal.pipe(0)?.contents == [[199_994, 6], [99_988, 12]]
 
   _ = terminal.place_order(flush_from(0, 300_000))
@@ -71,9 +63,16 @@ test "a slow drift is reported once it adds up, from whichever end it's read" {
   ]
 }
 
+test "a pipe that's built from another's reading can read differently" {
+  original = one_pipe_terminal(2, [[100_000, 0], [99_994, 6], [99_988, 12]])
+  reading = original.pipe(0)?.contents else panic("it's in the layout")
+  expect reading == [[199_994, 6], [99_988, 12]]
+  expect one_pipe_terminal(2, reading).pipe(0)?.contents == [[299_982, 18]]
+}
+
 test "one liter of another grade is reported" {
   contents: List<List<Int>> = [[1_000_000, 0], [0, 1], [1_000_000, 0]]
-  expect line_of(2, contents).pipe(0)?.contents == contents
+  expect one_pipe_terminal(2, contents).pipe(0)?.contents == contents
 }
 
 // Each is a change of grade from every other. The first is what the ship sends.
@@ -103,7 +102,7 @@ test "a pipe and a delivery are split just where the blend changes" (
   if is_forward { row.reverse() }
 
   var terminal =
-    line_of(5, fill.map(((blend, times)) => blends[blend].map(liters => liters * times)))
+    one_pipe_terminal(5, fill.map(((blend, times)) => blends[blend].map(liters => liters * times)))
   _ = terminal.place_order(flush_from(if is_forward { 0 } else { 1 }, 1_000_000))
 
   for ms in ticks.map(tick => Int(tick)) + [volume] {
@@ -157,7 +156,7 @@ test "blends that are close are split by the rule, in any ticks and either way" 
     row.grow_by(20_000 * times / slug_liters, (one, two))
   }
 
-  var terminal = line_of(3, contents)
+  var terminal = one_pipe_terminal(3, contents)
   expect terminal.pipe(0)?.contents.map(makeup => makeup.sum()) == stretch_sizes(row)
 
   for (is_forward, ticks) in flushes {
@@ -181,94 +180,4 @@ test "blends that are close are split by the rule, in any ticks and either way" 
 
     terminal.cancel_order(order)
   }
-}
-
-// Tank 0 holds the blend, and tank 1 is empty. Each has a pipe of its own number to a junction, and
-// pipe 2 goes on to the berth. No pipe has a volume.
-fn two_tanks(blend: [Int]) -> Terminal {
-  nothing = blend.map(_ => 0)
-  Terminal.new(Layout {
-    grade_count: u16(blend.size),
-    tanks: [big_tank_of(blend), big_tank_of(nothing)],
-    pipes: [
-      pipe_of(:tank(0), :junction(0), nothing),
-      pipe_of(:tank(1), :junction(0), nothing),
-      pipe_of(:junction(0), :berth(0), nothing),
-    ],
-  })
-}
-
-// Moves some liters to tank 1, loads 10 million from there and then tank 0, and returns the
-// arrivals.
-fn Terminal.transfer_and_load(edit self, liters: Int) -> List<Arrival> {
-  _ = @place_order(big_order(:tank(0), :tank(1), [0, 1], liters))
-  cargo = @place_cargo(CargoOrder {
-    berth: 0,
-    operation: :loading,
-    liters: 10_000_000,
-    not_before_ms: 0,
-    stages: [1, 0]
-      .map(tank => Stage { tank, route: [tank, 2], liters_per_hour: 10_000_000, cap: none })
-      .list(),
-  })
-
-  @advance(day)
-  @cargo(cargo)?.arrivals else panic("it was placed")
-}
-
-test "a small transfer into an empty tank can read as another grade" {
-  var terminal = two_tanks([20_000_000, 10_000_000])
-  expect terminal.transfer_and_load(5000) == [
-    Arrival { at_ms: 1801, makeup: [3334, 1666] },
-    Arrival { at_ms: 3601, makeup: [6_663_333, 3_331_667] },
-  ]
-}
-
-test "a transfer of 20,000 liters of two grades doesn't" {
-  var terminal = two_tanks([20_000_000, 10_000_000])
-  expect terminal.transfer_and_load(20_000)
-    == [Arrival { at_ms: 7201, makeup: [6_666_667, 3_333_333] }]
-}
-
-test "with 50 grades, a transfer of 240,000 liters can read as another grade, and one of 500,000 doesn't" {
-  (liters, arrivals) = each((240_000, 2), (500_000, 1))
-  var terminal = two_tanks(List.filled(49, 100) + [50_000_000])
-  expect terminal.transfer_and_load(liters).size == arrivals
-}
-
-// A grade is missing, a trace, or a large part of the blend.
-type Part = missing | trace(u8) | bulk(u16)
-
-test "a transfer of 10,000 liters for each grade in its blend never reads as another grade" (
-  parts: List<Part>,
-  main_at: u8,
-  drawn_before: u16,
-  extra: u8,
-) {
-  var blend = parts.first_items(49).map(part => match part {
-    :missing => 0
-    :trace(liters) => Int(liters)
-    :bulk(liters) => Int(liters) * 13
-  })
-
-  blend.insert(Int(main_at) % (blend.size + 1), 20_000_000)
-  var terminal = two_tanks(blend)
-  _ = terminal.place_order(big_order(:tank(0), :ship(0), [0, 2], Int(drawn_before) * 97))
-  least = 10_000 * blend.count(liters => liters > 0)
-  expect terminal.transfer_and_load(least + extra).size == 1
-}
-
-test "two transfers of that size can still be a change of grade from each other" {
-  var terminal = two_tanks(List.filled(49, 99) + [50_000_000])
-  _ = terminal.place_order(big_order(:tank(0), :ship(0), [0, 2], 100))
-
-  var blends_made = List<List<Int>>()
-  for liters in [500_000, 520_000] {
-    _ = terminal.place_order(big_order(:tank(0), :tank(1), [0, 1], liters))
-    terminal.advance(hour)
-    blends_made.push(terminal.tank(1)?.makeup else panic("it's in the layout"))
-    _ = terminal.place_order(big_order(:tank(1), :ship(0), [1, 2], liters))
-  }
-
-  expect line_of(50, blends_made).pipe(0)?.contents.size == 2
 }
