@@ -5,7 +5,7 @@ set -eu
 
 copy=$(mktemp -d)
 trap 'rm -rf "$copy"' EXIT
-cp -R package.stet parcels.stet oil orders plant "$copy"
+cp -R package.stet parcels.stet oil orders plant terminal "$copy"
 
 # Both ends are always berth 0.
 sed -E '/^fn (Source|Destination)\.place\(/,/^}/s/=> :(tank|berth)\(.*\)$/=> :berth(0)/' orders/plan.stet > "$copy/orders/plan.stet"
