@@ -7,7 +7,7 @@ must only panic explicitly
 
 part terminal/events, terminal/laws, terminal/results
 
-import ./oil/batch { row_of }
+import ./oil/batch
 import ./oil/makeup { Makeup }
 import ./oil/parcel { amount_in_row }
 import ./oil/stretch { stretches_of }
@@ -25,8 +25,8 @@ import ./orders/schedule {
 }
 import ./orders/stages {
   accounts_for, all_carry_on, are_cargoes_of, cargoes_ignore_other_orders, delivered_by,
-  deliveries_add_up, follows_new_total, has_same_terms, nothing_delivered, one_delivers_more,
-  same_deliveries,
+  deliveries_add_up, follows_new_total, has_same_terms, nothing_delivered,
+  only_current_stage_is_ready,
 }
 import ./plant/pipe { listed }
 import ./plant/plant { BadLayout, Layout, Leg, Plant, only_its_pipes_matter }

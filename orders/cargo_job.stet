@@ -2,15 +2,14 @@
 // This tells each how much is left for it, and ends those that aren't needed.
 
 import /oil/batch { liters_in, row_of }
-import /oil/parcel { Parcel }
 import /oil/units { Liters, Ms }
 import ./job { End, Ending, Job }
-import ./pump { Pump }
 import ./queue { Queue }
-import ./receipt { Receipt }
+import ./receipt { Inflow, Receipt }
 import ./schedule { has_ended_by, have_stood_still, is_queue_for }
 import ./stages {
-  accounts_for, carries_on, follows_new_total, has_same_terms, is_up_to_date, same_deliveries,
+  accounts_for, carries_on, follows_new_total, has_run_stage, has_same_terms, is_up_to_date,
+  one_delivers_more, same_deliveries,
 }
 
 // A cargo is `short` if all of its stages ended before it reached its total.
@@ -44,14 +43,30 @@ pub fn CargoJob.new(total: Liters, first: Size, stop: Size) -> CargoJob {
 
 pub fn CargoJob.liters_left(self) -> Liters { @total - @receipt.makeup.total }
 
-// Records the oil that its current stage's pump delivers from `start` on.
-pub fn CargoJob.record(edit self, arrived: [Parcel], pump: Pump, start: Ms) {
-  proved require liters_in(arrived) <= @liters_left()
-  claim has_same_terms(self, old self) and @current == old @current and @end == old @end
-  claim @receipt.row() == (old @receipt).row() + row_of(arrived)
-  claim @liters_left() == (old self).liters_left() - liters_in(arrived)
+// Follows a run of its current stage, before which the orders were `earlier`. It records the oil,
+// and moves on if the stage has ended.
+pub fn CargoJob.follow_stage(
+  edit self,
+  edit jobs: List<Job>,
+  edit queue: Queue,
+  inflow: Inflow,
+  now: Ms,
+  earlier: ProofOnly<List<Job>>,
+) {
+  proved require @end is none and accounts_for(self, earlier) and is_up_to_date(self, earlier)
+  proved require has_run_stage(jobs, earlier, @current, row_of(inflow.parcels), now)
+  proved require is_queue_for(queue, jobs) and @has_stages_at(jobs, now)
+  claim carries_on(self, old self)
+    and @has_kept_to_its_stages(jobs, queue, old jobs, old queue, now)
+  claim @receipt.row() == (old @receipt).row() + row_of(inflow.parcels)
+  claim @liters_left() == (old self).liters_left() - liters_in(inflow.parcels)
+  claim every id, job in jobs { job.has_only_waited(old jobs[id]) }
+  claim if old jobs[@current].end is none { @current == old @current and jobs == old jobs }
 
-  _ = @receipt.record(arrived, pump, start)
+  proof one_delivers_more(earlier, jobs, @first, @current, @stop, row_of(inflow.parcels))
+  _ = @receipt.record(inflow)
+  prove accounts_for(self, jobs)
+  if jobs[@current].end is not none { @move_on(edit jobs, edit queue, now) }
 }
 
 // Follows the end of one of its stages. Either it ends too, or the first stage that hasn't ended
@@ -163,9 +178,14 @@ spec fn CargoJob.is_under_way(self, jobs: [Job], queue: Queue, now: Int) -> Bool
   @end is none
     and is_queue_for(queue, jobs)
     and accounts_for(self, jobs)
-    and every id in @first..@stop {
-      jobs[id].plan.stage_of is not none and (jobs[id].end is none or has_ended_by(jobs[id], now))
-    }
+    and @has_stages_at(jobs, now)
+}
+
+// Its orders are all stages, and none has an end that's later than `now`.
+spec fn CargoJob.has_stages_at(self, jobs: [Job], now: Int) -> Bool {
+  @stop <= jobs.size and every id in @first..@stop {
+    jobs[id].plan.stage_of is not none and (jobs[id].end is none or has_ended_by(jobs[id], now))
+  }
 }
 
 // It's true to its stages again, none of them has pumped, and no other order has changed or lost

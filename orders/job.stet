@@ -8,7 +8,7 @@ import /plant/plant { Plant, row_along }
 import ./plan { Plan, is_unchanged }
 import ./pump { Pump, ms_per_hour }
 import ./queue { Equipment }
-import ./receipt { Receipt }
+import ./receipt { Inflow, Receipt }
 
 // Why an order that has its route to itself isn't pumping.
 pub type Hold = valve_closed | before_start | source_settling
@@ -224,11 +224,11 @@ pub fn Job.next_event(self, plant: Plant, now: Ms) -> Int? {
 }
 
 // Pumps from `now` to `until`, unless it's held at `now`. Returns the oil that arrived.
-pub fn Job.run(edit self, edit plant: Plant, now: Ms, until: Ms) -> List<Parcel> {
+pub fn Job.run(edit self, edit plant: Plant, now: Ms, until: Ms) -> Inflow {
   proved require @plan.fits(plant) and now <= until and @is_true_to_history(now)
   claim @plan == old @plan and @goal == old @goal and plant.can_follow(old plant, now)
-  claim @receipt.row() == (old @receipt).row() + row_of(result)
-    and liters_in(result) == @sent.total - old @sent.total
+  claim @receipt.row() == (old @receipt).row() + row_of(result.parcels)
+    and liters_in(result.parcels) == @sent.total - old @sent.total
 
   // **Conservation.**
   claim every grade: Int {
@@ -288,7 +288,8 @@ pub fn Job.run(edit self, edit plant: Plant, now: Ms, until: Ms) -> List<Parcel>
     plant.tanks[id].settled_at >= @history.last_liter_at + plant.tanks[id].settling_ms
   }
 
-  if @end is not none or @hold(plant, now) is not none { return [] }
+  no_oil = Inflow { parcels: [], pump: @pump, start: now }
+  if @end is not none or @hold(plant, now) is not none { return no_oil }
 
   (most, reason) = @next_stop(plant)
   liters = @pump.liters_after(until - now, most)
@@ -311,10 +312,10 @@ pub fn Job.run(edit self, edit plant: Plant, now: Ms, until: Ms) -> List<Parcel>
     last_liter_at - @history.started_at,
   )
 
-  arrived = if liters > 0 { @move(edit plant, liters, now, last_liter_at) } else { [] }
+  inflow = if liters > 0 { @move(edit plant, liters, now, last_liter_at) } else { no_oil }
   @pump.run(until - now)
   if liters == most { @end = End { reason, at_ms: last_liter_at } }
-  arrived
+  inflow
 }
 
 // It pumped at its full rate all the way from `now` to `until`, and can only have ended then. Or
@@ -392,17 +393,12 @@ spec fn Job.has_met(self, reason: Ending, plant: Plant) -> Bool {
   }
 }
 
-fn Job.move(
-  edit self,
-  edit plant: Plant,
-  liters: Liters,
-  now: Ms,
-  last_liter_at: Ms,
-) -> List<Parcel> {
+fn Job.move(edit self, edit plant: Plant, liters: Liters, now: Ms, last_liter_at: Ms) -> Inflow {
   proved require @plan.fits(plant) and @is_route_open(plant)
   proved require 0 < liters <= @next_stop(plant).0 and now <= last_liter_at
   claim @stream(plant) == (old self).stream(old plant) + (old self).supply(old plant)[..liters]
-  claim @receipt.row() == (old @receipt).row() + row_of(result) and liters_in(result) == liters
+  claim @receipt.row() == (old @receipt).row() + row_of(result.parcels)
+    and liters_in(result.parcels) == liters
 
   parcel = match @plan.source {
     :tank(id) => plant.draw(id, liters)
@@ -410,10 +406,10 @@ fn Job.move(
   }
 
   @sent.add(parcel.makeup())
-  arrived = plant.push(@plan.legs, parcel)
-  makeup = @receipt.record(arrived, @pump, now)
+  inflow = Inflow { parcels: plant.push(@plan.legs, parcel), pump: @pump, start: now }
+  makeup = @receipt.record(inflow)
   if @plan.destination is :tank(id) { plant.fill(id, makeup, last_liter_at) }
-  arrived
+  inflow
 }
 
 // What becomes of an order depends on no pipes or tanks but its own.

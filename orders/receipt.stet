@@ -1,4 +1,4 @@
-// The record of what an order has brought to its destination, and of when the grade changed.
+// The record of what an order or a whole cargo has delivered, and of when the grade changed.
 
 import /oil/batch { amount_in, liters_in, row_of }
 import /oil/makeup { Makeup }
@@ -6,6 +6,9 @@ import /oil/parcel { Liter, Parcel, amount_in_row }
 import /oil/stretch { one_blend_stays_together, stretches_of }
 import /oil/units { Liters, Ms, max_liters }
 import ./pump { Pump }
+
+// The oil that arrived in one run of a pump. It's timed by the pump as that was at `start`.
+pub data Inflow { parcels: List<Parcel>, pump: Pump, start: Ms }
 
 // Oil that arrived with no change of grade.
 pub type Stretch {
@@ -81,24 +84,25 @@ proof fn stretches_add_up(stretches: [Stretch], grade: Int) {
   if not stretches.is_empty() { stretches_add_up(stretches[..stretches.size - 1], grade) }
 }
 
-// Records the oil that a pump delivers from `start` on, and returns its makeup.
-pub fn Receipt.record(edit self, arrived: [Parcel], pump: Pump, start: Ms) -> Makeup {
-  proved require @makeup.total + liters_in(arrived) <= max_liters
-  claim result.total == liters_in(arrived) and @makeup.total == old @makeup.total + result.total
-  claim every grade: Int { result.of(grade) == amount_in(arrived, grade) }
+// Records more oil, and returns its makeup.
+pub fn Receipt.record(edit self, inflow: Inflow) -> Makeup {
+  proved require @makeup.total + liters_in(inflow.parcels) <= max_liters
+  claim result.total == liters_in(inflow.parcels)
+    and @makeup.total == old @makeup.total + result.total
+  claim every grade: Int { result.of(grade) == amount_in(inflow.parcels, grade) }
   claim every grade: Int {
     @makeup.of(grade) == (old @makeup).of(grade) + result.of(grade)
   }
 
-  claim @row() == (old self).row() + row_of(arrived)
+  claim @row() == (old self).row() + row_of(inflow.parcels)
 
   var so_far = Makeup.empty()
-  for at, parcel in arrived {
-    invariant so_far.total == liters_in(arrived[..at])
+  for at, parcel in inflow.parcels {
+    invariant so_far.total == liters_in(inflow.parcels[..at])
       and @makeup.total == old @makeup.total + so_far.total
 
     if parcel.liters() == 0 { continue }
-    next = Stretch.new(parcel, start + pump.ms_for(so_far.total + 1))
+    next = Stretch.new(parcel, inflow.start + inflow.pump.ms_for(so_far.total + 1))
     so_far.add(next.makeup)
     @add(next)
   }

@@ -4,7 +4,8 @@ import /oil/parcel { Liter, amount_in_row }
 import /oil/units { Ms }
 import ./cargo_job { CargoEnd, CargoJob }
 import ./job { End, Job }
-import ./schedule { has_ended_by }
+import ./schedule { has_ended_by, is_queue_for }
+import ./queue { Queue }
 
 // Each cargo is true to its stages, and each stage is among its cargo's.
 pub spec fn are_cargoes_of(cargoes: [CargoJob], jobs: [Job]) -> Bool {
@@ -69,6 +70,24 @@ pub spec fn is_up_to_date(cargo: CargoJob, jobs: [Job]) -> Bool {
   }
 }
 
+// Only this stage has run, up to `now`, and it has delivered `more` toward its goal.
+pub spec fn has_run_stage(jobs: [Job], earlier: [Job], id: Int, more: [Liter], now: Int) -> Bool {
+  if not 0 <= id < jobs.size == earlier.size { return false }
+
+  stage = jobs[id]
+  (every other, job in jobs { other == id or job == earlier[other] })
+    and stage.plan == earlier[id].plan
+    and stage.goal == earlier[id].goal
+    and stage.sent.total == earlier[id].sent.total + more.size
+    and stage.receipt.row() == earlier[id].receipt.row() + more
+    and match stage.end {
+      none => more.is_empty() or stage.sent.total < stage.goal
+      some(end) => end.at_ms == now
+        and end.reason is not :not_needed
+        and if end.reason is :complete { stage.sent.total == stage.goal }
+    }
+}
+
 // Says what may become of a cargo, unless it's canceled or given a new total.
 pub spec fn carries_on(cargo: CargoJob, earlier: CargoJob) -> Bool {
   if earlier.end is not none { return cargo == earlier }
@@ -114,6 +133,24 @@ pub spec fn follows_new_total(
           jobs[id].end == stage.end and (id == earlier.current or jobs[id] == stage)
         }
     }
+}
+
+pub proof fn only_current_stage_is_ready(
+  cargoes: [CargoJob],
+  jobs: [Job],
+  queue: Queue,
+  cargo_id: Int,
+) {
+  require are_cargoes_of(cargoes, jobs)
+    and is_queue_for(queue, jobs)
+    and 0 <= cargo_id < cargoes.size
+  claim every id in queue.ready {
+    if cargoes[cargo_id].first <= id < cargoes[cargo_id].stop { id == cargoes[cargo_id].current }
+  }
+
+  prove every id in cargoes[cargo_id].first..cargoes[cargo_id].stop {
+    jobs[id].plan.uses(:cargo(cargo_id))
+  }
 }
 
 pub proof fn same_deliveries(before: [Job], after: [Job], first: Int, stop: Int) {

@@ -155,8 +155,7 @@ fn Terminal.run_order(edit self, id: Size, since: Ms) {
   claim @plant.keeps_unsettled_oil(old @plant, @now)
 
   proof ready_is_turn(@queue, @jobs, id)
-  pump = @jobs[id].pump  // Arrivals are timed by the pump as it was before it ran.
-  arrived = @jobs[id].run(edit @plant, since, @now)
+  inflow = @jobs[id].run(edit @plant, since, @now)
 
   // Any other order that's under way has its turn too, so its line wasn't touched.
   prove every other, job in old @jobs {
@@ -175,33 +174,12 @@ fn Terminal.run_order(edit self, id: Size, since: Ms) {
   // The rule on settling rests on this one.
   prove never_overlap(@jobs)
   proof settling_is_kept(old @jobs, @jobs, id, old @plant, @layout, since)
-  has_ended = @jobs[id].end is not none
-  if has_ended { @queue.leave(id) }
-  if @jobs[id].plan.stage_of is some(cargo) {
+  if @jobs[id].end is not none { @queue.leave(id) }
+  if @jobs[id].plan.stage_of is some(cargo_id) {
     spec before = @jobs
-    prove every other in @cargoes[cargo].first..@cargoes[cargo].stop {
-      @jobs[other].plan.uses(:cargo(cargo))
-    }
-
-    prove @cargoes[cargo].current == id
-    prove every other in old @queue.ready {
-      other == id or not @jobs[other].plan.uses(:cargo(cargo))
-    }
-
-    proof one_delivers_more(
-      old @jobs,
-      @jobs,
-      @cargoes[cargo].first,
-      id,
-      @cargoes[cargo].stop,
-      row_of(arrived),
-    )
-    @cargoes[cargo].record(arrived, pump, since)
-    prove accounts_for(@cargoes[cargo], @jobs)
-    if has_ended {
-      @cargoes[cargo].move_on(edit @jobs, edit @queue, @now)
-      proof standing_still_is_safe(before, @jobs, @plant, @layout, @now)
-    }
+    proof only_current_stage_is_ready(@cargoes, old @jobs, old @queue, cargo_id)
+    @cargoes[cargo_id].follow_stage(edit @jobs, edit @queue, inflow, @now, proof_only(old @jobs))
+    proof standing_still_is_safe(before, @jobs, @plant, @layout, @now)
   }
 
   proof cargoes_ignore_other_orders(old @cargoes, old @jobs, @jobs, @jobs[id].plan.stage_of)
