@@ -8,7 +8,6 @@ must only panic explicitly
 part terminal/events, terminal/laws, terminal/results
 
 import ./oil/batch
-import ./oil/makeup { Makeup }
 import ./oil/parcel { amount_in_row }
 import ./oil/stretch { stretches_of }
 import ./oil/units { Ms, max_liters, max_ms }
@@ -25,8 +24,8 @@ import ./orders/schedule {
 }
 import ./orders/stages {
   accounts_for, all_carry_on, are_cargoes_of, cargoes_ignore_other_orders, delivered_by,
-  deliveries_add_up, follows_new_total, has_same_terms, nothing_delivered,
-  only_current_stage_is_ready,
+  follows_new_total, has_same_terms, nothing_delivered, only_current_stage_is_ready,
+  receipts_add_up,
 }
 import ./plant/pipe { listed }
 import ./plant/plant { BadLayout, Layout, Leg, Plant, only_its_pipes_matter }
@@ -517,40 +516,13 @@ export fn Terminal.cargo(self, id: Int) -> CargoState? {
   }
 
   cargo = try @cargoes.get(id)
-  stages = @jobs[cargo.first..cargo.stop]
   prove every order in cargo.first..cargo.stop { @jobs[order].plan.uses(:cargo(id)) }
-  prove cargo.receipt.makeup.total == stages.sum(stage => stage.sent.total) by {
-    deliveries_add_up(@jobs, cargo.first, cargo.stop, 0)
-    cargo.receipt.row_adds_up(0)
-  }
-
-  prove every grade: Int {
-    cargo.receipt.makeup.of(grade) == stages.sum(stage => stage.receipt.makeup.of(grade))
-  } by {
-    deliveries_add_up(@jobs, cargo.first, cargo.stop, grade)
-    cargo.receipt.row_adds_up(grade)
-  }
-
-  var sent = Makeup.empty()
-  for at, stage in stages {
-    invariant sent.total == stages[..at].sum(each => each.sent.total)
-    invariant every grade: Int {
-      sent.of(grade) == stages[..at].sum(each => each.sent.of(grade))
-    }
-
-    sent.add(stage.sent)
-  }
-
-  status: CargoStatus = match cargo.end {
-    some(end) => :ended(end)
-    none =>
-      :at_stage(CurrentStage { stage: cargo.current - cargo.first, status: @status(cargo.current) })
-  }
-
+  proof receipts_add_up(cargo, @jobs)
   grade_count = @plant.grade_count
+  sent = cargo.sent(@jobs)
   CargoState {
-    status,
-    orders: List.filled_by(cargo.stop - cargo.first, stage => cargo.first + stage),
+    status: @cargo_status(cargo),
+    orders: cargo.orders(),
     liters: sent.total,
     liters_left: cargo.liters_left(),
     sent: sent.list(grade_count),

@@ -2,6 +2,7 @@
 // This tells each how much is left for it, and ends those that aren't needed.
 
 import /oil/batch { liters_in, row_of }
+import /oil/makeup { Makeup }
 import /oil/units { Liters, Ms }
 import ./job { End, Ending, Job }
 import ./queue { Queue }
@@ -9,7 +10,7 @@ import ./receipt { Inflow, Receipt }
 import ./schedule { has_ended_by, have_stood_still, is_queue_for }
 import ./stages {
   accounts_for, carries_on, follows_new_total, has_run_stage, has_same_terms, is_up_to_date,
-  one_delivers_more, same_deliveries,
+  one_delivers_more, receipts_add_up, same_deliveries,
 }
 
 // A cargo is `short` if all of its stages ended before it reached its total.
@@ -42,6 +43,34 @@ pub fn CargoJob.new(total: Liters, first: Size, stop: Size) -> CargoJob {
 }
 
 pub fn CargoJob.liters_left(self) -> Liters { @total - @receipt.makeup.total }
+
+// Returns its stages' order numbers.
+pub fn CargoJob.orders(self) -> List<Int> {
+  List.filled_by(@stop - @first, stage => @first + stage)
+}
+
+// Adds up what has left its stages' sources.
+pub fn CargoJob.sent(self, jobs: [Job]) -> Makeup {
+  proved require accounts_for(self, jobs)
+  claim result.total == jobs[@first..@stop].sum(stage => stage.sent.total)
+  claim every grade: Int {
+    result.of(grade) == jobs[@first..@stop].sum(stage => stage.sent.of(grade))
+  }
+
+  proof receipts_add_up(self, jobs)
+  stages = jobs[@first..@stop]
+  var sent = Makeup.empty()
+  for at, stage in stages {
+    invariant sent.total == stages[..at].sum(each => each.sent.total)
+    invariant every grade: Int {
+      sent.of(grade) == stages[..at].sum(each => each.sent.of(grade))
+    }
+
+    sent.add(stage.sent)
+  }
+
+  sent
+}
 
 // Follows a run of its current stage, before which the orders were `earlier`. It records the oil,
 // and moves on if the stage has ended.

@@ -192,7 +192,25 @@ pub proof fn one_delivers_more(
   }
 }
 
-pub proof fn deliveries_add_up(jobs: [Job], first: Int, stop: Int, grade: Int) {
+pub proof fn receipts_add_up(cargo: CargoJob, jobs: [Job]) {
+  require accounts_for(cargo, jobs)
+
+  spec stages = jobs[cargo.first..cargo.stop]
+
+  claim cargo.receipt.makeup.total == stages.sum(stage => stage.sent.total) by {
+    deliveries_add_up(jobs, cargo.first, cargo.stop, 0)
+    cargo.receipt.row_adds_up(0)
+  }
+
+  claim every grade: Int {
+    cargo.receipt.makeup.of(grade) == stages.sum(stage => stage.receipt.makeup.of(grade))
+  } by {
+    deliveries_add_up(jobs, cargo.first, cargo.stop, grade)
+    cargo.receipt.row_adds_up(grade)
+  }
+}
+
+proof fn deliveries_add_up(jobs: [Job], first: Int, stop: Int, grade: Int) {
   require 0 <= first <= stop <= jobs.size
   decreases stop - first
   claim delivered_by(jobs, first, stop).size == jobs[first..stop].sum(job => job.sent.total)

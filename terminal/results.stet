@@ -97,3 +97,10 @@ fn Terminal.status(self, order: Size) -> Status {
   if not @queue.ready.has(order) { return :queued }
   if @jobs[order].hold(@plant, @now) is some(hold) { :held(hold) } else { :pumping }
 }
+
+fn Terminal.cargo_status(self, cargo: CargoJob) -> CargoStatus {
+  proved require cargo.stop <= @jobs.size
+
+  if cargo.end is some(end) { return :ended(end) }
+  :at_stage(CurrentStage { stage: cargo.current - cargo.first, status: @status(cargo.current) })
+}
