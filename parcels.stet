@@ -1,7 +1,7 @@
 // Moves batches of crude through a terminal's shared pipes and tanks. A program in C calls it.
 //
 // The exports take plain numbers and test them, so that a mistyped one is a failure that the
-// operator can be shown, and doesn't stop the caller.
+// operator can be shown, and doesn't stop the caller. What they return is in terminal/results.stet.
 
 must only panic explicitly
 
@@ -19,16 +19,15 @@ import ./orders/queue { Equipment, Queue }
 import ./orders/receipt { Receipt }
 import ./orders/schedule {
   endings_count_down, unended, has_ended_by, has_turn, is_queue_for, moves_only_for_orders,
-  never_overlap, ready_is_turn, settling_is_kept, draws_wait_for_settling, tanks_remember_fillings,
-  turns_are_apart, standing_still_is_safe,
+  never_overlap, other_lines_are_kept, ready_is_turn, settling_is_kept, draws_wait_for_settling,
+  tanks_remember_fillings, turns_are_apart, standing_still_is_safe,
 }
 import ./orders/stages {
-  accounts_for, all_carry_on, are_cargoes_of, cargoes_ignore_other_orders, delivered_by,
-  follows_new_total, has_same_terms, nothing_delivered, only_current_stage_is_ready,
-  receipts_add_up,
+  all_carry_on, are_cargoes_of, cargoes_ignore_other_orders, delivered_by, follows_new_total,
+  has_same_terms, nothing_delivered, only_current_stage_is_ready, receipts_add_up,
 }
 import ./plant/pipe { listed }
-import ./plant/plant { BadLayout, Layout, Leg, Plant, only_its_pipes_matter }
+import ./plant/plant { BadLayout, Layout, Leg, Plant }
 
 // A terminal in the middle of a rehearsal.
 pub type Terminal {
@@ -326,22 +325,7 @@ export fn Terminal.advance(edit self, ms: Int) fails BadTick {
   if ms < 0 { fail :negative }
   if ms > max_ms - @now { fail :past_max_ms }
 
-  tick_end = @now + ms
-  while @next_event_ms() is some(event) and event <= tick_end {
-    // Either time passes, or an order that had nothing left to move ends.
-    decreases (tick_end - @now, unended(@jobs))
-
-    spec before = self
-    prove before.has_event_by(event)
-    @run_until(event)
-    prove if event == before.now {
-      any id, job in before.jobs { job.end is none and @jobs[id].end is not none }
-    }
-
-    proof endings_count_down(before.jobs, @jobs)
-  }
-
-  @run_until(tick_end)
+  @run_tick(@now + ms)
 }
 
 // Returns a separate copy. Advance it to forecast arrivals, or to try out another order.

@@ -1,6 +1,6 @@
 // The rules that tie a terminal's orders to one another. Only claims use these.
 
-import /plant/plant { Layout, Plant }
+import /plant/plant { Layout, Plant, only_its_pipes_matter }
 import ./job { Job }
 import ./plan { is_unchanged }
 import ./queue { Equipment, Queue, is_first }
@@ -145,6 +145,28 @@ pub spec fn moves_only_for_orders(
     is_unchanged(equipment, plant, earlier) or any id in 0..min(jobs.size, earlier_jobs.size) {
       jobs[id].plan.uses(equipment) and jobs[id].sent.total > earlier_jobs[id].sent.total
     }
+  }
+}
+
+// Running the order whose turn it is leaves the line of any other that's under way, since that one
+// has its turn too.
+pub proof fn other_lines_are_kept(jobs: [Job], id: Int, before: Plant, after: Plant) {
+  require has_turn(jobs, id) and never_overlap(jobs) and every job in jobs { job.plan.fits(before) }
+  require every equipment: Equipment {
+    jobs[id].plan.uses(equipment) or is_unchanged(equipment, after, before)
+  }
+
+  claim every other, job in jobs {
+    if other != id and job.has_started() and job.end is none {
+      job.stream(after) == job.stream(before)
+    }
+  } by {
+    turns_are_apart(jobs, id, other)  // So the two share no pipe.
+    prove every leg in job.plan.legs {
+      job.plan.uses(:pipe(leg.pipe)) and is_unchanged(:pipe(leg.pipe), after, before)
+    }
+
+    only_its_pipes_matter(before.pipes, after.pipes, job.plan.legs)
   }
 }
 

@@ -28,6 +28,28 @@ spec fn Terminal.can_follow(self, earlier: Terminal) -> Bool {
     }
 }
 
+// Runs from one event to the next, and then to the end of the tick.
+fn Terminal.run_tick(edit self, tick_end: Ms) {
+  proved require @now <= tick_end
+  claim @now == tick_end and @can_follow(old self) and not @has_event_by(@now)
+
+  while @next_event_ms() is some(event) and event <= tick_end {
+    // Either time passes, or an order that had nothing left to move ends.
+    decreases (tick_end - @now, unended(@jobs))
+
+    spec before = self
+    prove before.has_event_by(event)
+    @run_until(event)
+    prove if event == before.now {
+      any id, job in before.jobs { job.end is none and @jobs[id].end is not none }
+    }
+
+    proof endings_count_down(before.jobs, @jobs)
+  }
+
+  @run_until(tick_end)
+}
+
 // Runs the orders whose turn it is, up to a time before which none of them starts or ends.
 fn Terminal.run_until(edit self, until: Ms) {
   proved require @now <= until and not @has_event_by(until - 1)
@@ -156,20 +178,7 @@ fn Terminal.run_order(edit self, id: Size, since: Ms) {
 
   proof ready_is_turn(@queue, @jobs, id)
   inflow = @jobs[id].run(edit @plant, since, @now)
-
-  // Any other order that's under way has its turn too, so its line wasn't touched.
-  prove every other, job in old @jobs {
-    if other != id and job.has_started() and job.end is none {
-      job.stream(@plant) == job.stream(old @plant)
-    }
-  } by {
-    turns_are_apart(old @jobs, id, other)  // So the two share no pipe.
-    prove every leg in job.plan.legs {
-      job.plan.uses(:pipe(leg.pipe)) and is_unchanged(:pipe(leg.pipe), @plant, old @plant)
-    }
-
-    only_its_pipes_matter(old @plant.pipes, @plant.pipes, job.plan.legs)
-  }
+  proof other_lines_are_kept(old @jobs, id, old @plant, @plant)
 
   // The rule on settling rests on this one.
   prove never_overlap(@jobs)
