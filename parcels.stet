@@ -8,7 +8,7 @@ must only panic explicitly
 part terminal/events, terminal/laws, terminal/results
 
 import ./oil/batch
-import ./oil/parcel { amount_in_row }
+import ./oil/parcel { Liter, amount_in_row }
 import ./oil/stretch { stretches_of }
 import ./oil/units { Ms, max_liters, max_ms }
 import ./orders/cargo_job { CargoEnd, CargoJob }
@@ -102,7 +102,7 @@ export fn Terminal.place_order(edit self, order: Order) -> Int fails BadOrder {
   // **Routes.**
   claim if succeeds { @jobs[result].plan.is_connected(@plant) }
 
-  // It's refused only if there's no way to carry it out.
+  // **Refusals.** It's refused only if there's no way to carry it out.
   claim if succeeds {
     order.is_possible(@plant, @jobs[result].plan.legs)
   } else {
@@ -120,9 +120,13 @@ export fn Terminal.place_order(edit self, order: Order) -> Int fails BadOrder {
 // are numbered from 0, and the stages take the next order numbers.
 export fn Terminal.place_cargo(edit self, cargo: CargoOrder) -> Int fails BadCargo {
   claim @layout == old @layout and @plant == old @plant and @now == old @now
+
+  // **Refusals.**
   claim succeeds == cargo.is_possible(@plant)
   claim if fails :stage(bad) { cargo.first_goes_wrong_at(bad.stage, @plant) }
   claim if fails { identical(self, old self) }
+
+  // **Cargoes.** It takes the next numbers, and has all of its total to move.
   claim if succeeds {
     result == old @cargoes.size
       and @cargoes.size == result + 1
@@ -163,7 +167,6 @@ export fn Terminal.place_cargo(edit self, cargo: CargoOrder) -> Int fails BadCar
     invariant @jobs.size == first + at
       and @jobs[..first] == old @jobs
       and is_queue_for(@queue, @jobs)
-    invariant every id in first..@jobs.size { @jobs[id].is_new(plans[id - first]) }
     invariant every id in first..@jobs.size { @jobs[id] == Job.new(plans[id - first]) }
     invariant every grade: Int {
       @jobs.sum(job => job.net_export(grade)) == (old @jobs).sum(job => job.net_export(grade))
@@ -319,7 +322,7 @@ export fn Terminal.advance(edit self, ms: Int) fails BadTick {
   // **Settling.** No liter leaves a tank before its wait is over, wherever it's going.
   claim @plant.keeps_unsettled_oil(old @plant, @now)
 
-  // Nothing that was due in the tick is left for the next.
+  // **Events.** Nothing that was due in the tick is left for the next.
   claim if succeeds { not @has_event_by(@now) }
 
   if ms < 0 { fail :negative }
@@ -385,13 +388,14 @@ export fn Terminal.tank(self, id: Int) -> TankState? {
 // Returns none if there's no such pipe.
 export fn Terminal.pipe(self, id: Int) -> PipeState? {
   claim (result is not none) == (0 <= id < @plant.pipes.size)
+  claim if result is some(state) { state.is_open == @plant.pipes[id].is_open }
+
+  // **Conservation.**
   claim if result is some(state) {
     every grade in 0..@plant.grade_count {
       listed(state.contents, grade) == @plant.pipes[id].amount(grade)
     }
   }
-
-  claim if result is some(state) { state.is_open == @plant.pipes[id].is_open }
 
   // **Changes of grade.** A pipe is read from its first end, which oil leaves by going backward.
   claim if result is some(state) {
@@ -412,33 +416,23 @@ export fn Terminal.pipe(self, id: Int) -> PipeState? {
 export fn Terminal.delivery(self, order: Int) -> Delivery? {
   claim (result is not none) == (0 <= order < @jobs.size)
   claim if result is some(delivery) {
-    every grade in 0..@plant.grade_count {
-      delivery.sent[grade] == @jobs[order].sent.of(grade)
-        and delivery.received[grade] == @jobs[order].receipt.makeup.of(grade)
-        and delivery.received[grade]
-          == delivery.arrivals.sum(arrival => arrival.makeup.get(grade) else 0)
-    }
-  }
-
-  claim if result is some(delivery) {
     delivery.status == @status(order) and delivery.liters == @jobs[order].sent.total
   }
 
+  // **Conservation.**
   claim if result is some(delivery) {
-    stretches = @jobs[order].receipt.stretches
-    delivery.arrivals.size == stretches.size and every at, arrival in delivery.arrivals {
-      arrival.at_ms == stretches[at].at_ms and every grade, liters in arrival.makeup {
-        liters == amount_in_row(stretches[at].row, grade)
-      }
+    every grade in 0..@plant.grade_count {
+      delivery.sent[grade] == @jobs[order].sent.of(grade)
+        and delivery.received[grade] == @jobs[order].receipt.makeup.of(grade)
+        and delivery.received[grade] == amount_in_arrivals(delivery.arrivals, grade)
     }
   }
 
   // **Changes of grade.**
   claim if result is some(delivery) {
-    stretches = stretches_of(@jobs[order].receipt.row())
-    delivery.arrivals.size == stretches.size and every at, arrival in delivery.arrivals {
-      every grade, liters in arrival.makeup { liters == amount_in_row(stretches[at], grade) }
-    }
+    receipt = @jobs[order].receipt
+    are_arrivals_of(delivery.arrivals, receipt.row())
+      and every at, arrival in delivery.arrivals { arrival.at_ms == receipt.stretches[at].at_ms }
   }
 
   job = try @jobs.get(order)
@@ -464,8 +458,7 @@ export fn Terminal.cargo(self, id: Int) -> CargoState? {
       and every grade in 0..@plant.grade_count {
         state.sent[grade] == stages.sum(stage => stage.sent.of(grade))
           and state.received[grade] == stages.sum(stage => stage.receipt.makeup.of(grade))
-          and state.received[grade]
-            == state.arrivals.sum(arrival => arrival.makeup.get(grade) else 0)
+          and state.received[grade] == amount_in_arrivals(state.arrivals, grade)
       }
   }
 
@@ -493,10 +486,7 @@ export fn Terminal.cargo(self, id: Int) -> CargoState? {
 
   // **Changes of grade.**
   claim if result is some(state) {
-    stretches = stretches_of(delivered_by(@jobs, @cargoes[id].first, @cargoes[id].stop))
-    state.arrivals.size == stretches.size and every at, arrival in state.arrivals {
-      every grade, liters in arrival.makeup { liters == amount_in_row(stretches[at], grade) }
-    }
+    are_arrivals_of(state.arrivals, delivered_by(@jobs, @cargoes[id].first, @cargoes[id].stop))
   }
 
   cargo = try @cargoes.get(id)

@@ -227,46 +227,44 @@ pub fn Job.next_event(self, plant: Plant, now: Ms) -> Int? {
 pub fn Job.run(edit self, edit plant: Plant, now: Ms, until: Ms) -> Inflow {
   proved require @plan.fits(plant) and now <= until and @is_true_to_history(now)
   claim @plan == old @plan and @goal == old @goal and plant.can_follow(old plant, now)
-  claim @receipt.row() == (old @receipt).row() + row_of(result.parcels)
-    and liters_in(result.parcels) == @sent.total - old @sent.total
+  claim @is_true_to_history(until) and @history_follows(old self, now)
 
   // **Conservation.**
+  claim liters_in(result.parcels) == @sent.total - old @sent.total
   claim every grade: Int {
     plant.amount(grade) + @net_export(grade)
       == (old plant).amount(grade) + (old self).net_export(grade)
   }
 
-  // It touches only its own pipes and tanks, and those only by pumping.
+  // **One at a time.** It touches only its own pipes and tanks, and those only by pumping.
+  claim if @sent.total == old @sent.total { plant == old plant }
   claim every equipment: Equipment {
     @plan.uses(equipment) or is_unchanged(equipment, plant, old plant)
   }
 
-  claim if @sent.total == old @sent.total { plant == old plant }
+  // **Holds.** Nothing moves past a closed valve, before the start or from a settling tank.
   claim if old @end is not none or (old self).hold(old plant, now) is not none {
     self == old self and plant == old plant
   }
 
-  // **Settling.**
-  claim if (old self).is_too_soon(old plant, now) { self == old self and plant == old plant }
+  // **Settling.** A tank that it fills has to rest from the time of the last liter.
   claim plant.keeps_unsettled_oil(old plant, until)
-
   claim if @plan.destination is :tank(id) and @sent.total > old @sent.total {
-    plant.tanks[id].settled_at
-      >= now + (old @pump).ms_for(@sent.total - old @sent.total) + plant.tanks[id].settling_ms
+    @history.last_liter_at == now + (old @pump).ms_for(@sent.total - old @sent.total)
+      and plant.tanks[id].settled_at >= @history.last_liter_at + plant.tanks[id].settling_ms
   }
 
-  claim 0 <= @sent.total - old @sent.total <= (old @pump).flow(until - now)
-
   // **Order.** New oil joins the stream at the back, so what was in the line is delivered first.
+  claim @receipt.row() == (old @receipt).row() + row_of(result.parcels)
   claim @stream(plant)
     == (old self).stream(old plant) + (old self).supply(old plant)[..@sent.total - old @sent.total]
-
   claim if (old self).begins_with_line(old plant) { @begins_with_line(plant) }
   claim if @has_started() and not (old self).has_started() {
     @history.line == row_along(old plant.pipes, @plan.legs)
   }
 
   // **Limits.** It pumps at its full rate until it meets a reason to end, and then gives that one.
+  claim 0 <= @sent.total - old @sent.total <= (old @pump).flow(until - now)
   claim if old @end is none and (old self).hold(old plant, now) is none {
     match @end {
       some(end) => @has_met(end.reason, plant) and now <= end.at_ms <= until
@@ -275,17 +273,13 @@ pub fn Job.run(edit self, edit plant: Plant, now: Ms, until: Ms) -> Inflow {
     }
   }
 
+  // **Events.** It starts and ends just when `next_event` says.
   claim if old @end is none and (old self).is_steady(old plant, now, until) {
     @has_run(old self, old plant, now, until)
   }
 
   claim if @end is none and not (old self).changes_by(old plant, now, until) {
     not @changes_by(plant, until, until)
-  }
-
-  claim @is_true_to_history(until) and @history_follows(old self, now)
-  claim if @plan.destination is :tank(id) and @sent.total > old @sent.total {
-    plant.tanks[id].settled_at >= @history.last_liter_at + plant.tanks[id].settling_ms
   }
 
   no_oil = Inflow { parcels: [], pump: @pump, start: now }

@@ -33,6 +33,18 @@ pub data Arrival {
   makeup: List<Int>,
 }
 
+spec fn amount_in_arrivals(arrivals: [Arrival], grade: Int) -> Int {
+  arrivals.sum(arrival => arrival.makeup.get(grade) else 0)
+}
+
+// There's one arrival for each of the row's stretches, with just that stretch's oil.
+spec fn are_arrivals_of(arrivals: [Arrival], row: [Liter]) -> Bool {
+  stretches = stretches_of(row)
+  arrivals.size == stretches.size and every at, arrival in arrivals {
+    every grade, liters in arrival.makeup { liters == amount_in_row(stretches[at], grade) }
+  }
+}
+
 // What an order has done so far.
 pub data Delivery {
   status: Status,
