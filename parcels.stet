@@ -211,9 +211,9 @@ export fn Terminal.cancel_order(edit self, order: Int) fails BadCommand {
   if job.end is not none { fail :already_ended }
   job.call_off(:canceled, @now)
   @queue.leave(order)
-  if @jobs[order].plan.stage_of is some(cargo) {
+  if @jobs[order].plan.stage_of is some(cargo_id) {
     spec before = @jobs
-    @cargoes[cargo].move_on(edit @jobs, edit @queue, @now)
+    @cargoes[cargo_id].move_on(edit @jobs, edit @queue, @now)
     proof standing_still_is_safe(before, @jobs, @plant, @layout, @now)
   }
 
@@ -227,12 +227,12 @@ export fn Terminal.cancel_cargo(edit self, id: Int) fails BadCommand {
   claim if fails { identical(self, old self) }
 
   // **Canceling.** No other cargo or order changes, and no oil moves.
-  claim @cargoes.size == old @cargoes.size and every number, cargo in old @cargoes {
-    if succeeds and number == id {
+  claim @cargoes.size == old @cargoes.size and every other, cargo in old @cargoes {
+    if succeeds and other == id {
       has_same_terms(@cargoes[id], cargo)
         and @cargoes[id].end == CargoEnd { reason: :canceled, at_ms: @now }
     } else {
-      @cargoes[number] == cargo
+      @cargoes[other] == cargo
     }
   }
 
@@ -272,7 +272,7 @@ export fn Terminal.change_cargo_total(edit self, id: Int, liters: Int) fails Bad
 
   // **New totals.** No oil moves, and no other cargo or order changes.
   claim @cargoes.size == old @cargoes.size
-    and every number, cargo in old @cargoes { number == id or @cargoes[number] == cargo }
+    and every other, cargo in old @cargoes { other == id or @cargoes[other] == cargo }
   claim @jobs.size == old @jobs.size
     and every order, job in old @jobs { job.plan.uses(:cargo(id)) or @jobs[order] == job }
   claim if succeeds {

@@ -1,5 +1,5 @@
 import ./helpers { big_order, big_tank_of, ended, hour, minute, pipe_of }
-import ./orders/plan { Cargo }
+import ./orders/plan { DischargingShip }
 import ./plant/plant { BadPipe, BadTank }
 import ./sample { layout, loading }
 
@@ -58,7 +58,7 @@ test "a blend that's pumped back comes out with its newest liter first" {
   out = Order { ..loading, source: :tank(1), route: [1, 3], liters: 3 }
   back = Order {
     ..loading,
-    source: :ship(Cargo { berth: 0, grade: 0 }),
+    source: :ship(DischargingShip { berth: 0, grade: 0 }),
     destination: :tank(1),
     route: [3, 1],
     liters: 1,
@@ -171,7 +171,9 @@ test "orders to and from a berth that isn't berth 0 are accepted" {
   })
 
   _ = terminal.place_order(big_order(:tank(0), :ship(7), [0], 1_000_000))
-  _ = terminal.place_order(big_order(:ship(Cargo { berth: 7, grade: 0 }), :tank(0), [0], 1_000_000))
+  _ = terminal.place_order(
+    big_order(:ship(DischargingShip { berth: 7, grade: 0 }), :tank(0), [0], 1_000_000)
+  )
   terminal.advance(hour)
   expect terminal.delivery(0)?.status == ended(:complete, 6 * minute)
   expect terminal.delivery(1)?.status == ended(:complete, 12 * minute)

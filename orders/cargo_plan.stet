@@ -3,7 +3,7 @@
 
 import /oil/units { max_liters }
 import /plant/plant { Leg, Plant }
-import ./plan { BadOrder, Cargo, Destination, Order, Plan, Source }
+import ./plan { BadOrder, DischargingShip, Destination, Order, Plan, Source }
 
 // A discharge is of one grade.
 pub type Operation = loading | discharge(Int)
@@ -58,7 +58,7 @@ pub type BadCargo = no_stages | total_out_of_range | stage(BadStage)
 pub fn CargoOrder.order_for(self, stage: Stage) -> Order {
   claim match @operation {
     :loading => result.source == :tank(stage.tank) and result.destination == :ship(@berth)
-    :discharge(grade) => result.source == :ship(Cargo { berth: @berth, grade })
+    :discharge(grade) => result.source == :ship(DischargingShip { berth: @berth, grade })
       and result.destination == :tank(stage.tank)
   }
 
@@ -69,7 +69,8 @@ pub fn CargoOrder.order_for(self, stage: Stage) -> Order {
 
   (source, destination) = match @operation {
     :loading => (Source.tank(stage.tank), Destination.ship(@berth))
-    :discharge(grade) => (Source.ship(Cargo { berth: @berth, grade }), Destination.tank(stage.tank))
+    :discharge(grade) =>
+      (Source.ship(DischargingShip { berth: @berth, grade }), Destination.tank(stage.tank))
   }
 
   Order {
@@ -83,14 +84,14 @@ pub fn CargoOrder.order_for(self, stage: Stage) -> Order {
 }
 
 // Checks the cargo that's to have this number, and returns a plan for each of its stages.
-pub fn plan_stages(cargo: CargoOrder, number: Size, plant: Plant) -> List<Plan> fails BadCargo {
+pub fn plan_stages(cargo: CargoOrder, cargo_id: Size, plant: Plant) -> List<Plan> fails BadCargo {
   claim succeeds == cargo.is_possible(plant)
   claim if fails :stage(bad) { cargo.first_goes_wrong_at(bad.stage, plant) }
   claim if succeeds {
     result.size == cargo.stages.size and every at, plan in result {
       plan.follows(cargo.order_for(cargo.stages[at]))
-        and plan == Plan.new(cargo.order_for(cargo.stages[at]), plant, number)
-        and plan.stage_of == number
+        and plan == Plan.new(cargo.order_for(cargo.stages[at]), plant, cargo_id)
+        and plan.stage_of == cargo_id
         and plan.fits(plant)
         and plan.is_connected(plant)
     }
@@ -104,8 +105,8 @@ pub fn plan_stages(cargo: CargoOrder, number: Size, plant: Plant) -> List<Plan> 
     invariant plans.size == at and every done, plan in plans {
       cargo.can_run(cargo.stages[done], plant)
         and plan.follows(cargo.order_for(cargo.stages[done]))
-        and plan == Plan.new(cargo.order_for(cargo.stages[done]), plant, number)
-        and plan.stage_of == number
+        and plan == Plan.new(cargo.order_for(cargo.stages[done]), plant, cargo_id)
+        and plan.stage_of == cargo_id
         and plan.fits(plant)
         and plan.is_connected(plant)
     }
@@ -114,7 +115,7 @@ pub fn plan_stages(cargo: CargoOrder, number: Size, plant: Plant) -> List<Plan> 
       fail :stage(BadStage { stage: at, problem: :cap_out_of_range })
     }
 
-    plans.push(Plan.new(cargo.order_for(stage), plant, stage_of: number) catch problem {
+    plans.push(Plan.new(cargo.order_for(stage), plant, stage_of: cargo_id) catch problem {
       fail :stage(BadStage { stage: at, problem: :order(problem) })
     })
   }

@@ -27,7 +27,7 @@ test "a discharge's routes are given from the berth" {
   into_2 = Stage { ..from_0, tank: 2, route: [4] }
   expect plans(CargoOrder { ..discharge, stages: [into_2] })
       .map(plan => (plan.source, plan.destination))
-    == [(:ship(Cargo { berth: 1, grade: 2 }), :tank(2))]
+    == [(:ship(DischargingShip { berth: 1, grade: 2 }), :tank(2))]
   expect plans(CargoOrder { ..discharge, berth: 0 }) fails :stage(BadStage {
     stage: 0,
     problem: :order(:route_not_connected),
@@ -73,9 +73,9 @@ test "a bad start time or grade is reported for stage 0" {
 
 test "stages of one cargo take turns, even if they share no pipe or tank" {
   apart = CargoOrder { ..loading, berth: 1, stages: [Stage { ..from_0, tank: 2, route: [4] }] }
-  second_cargo = each(0, 1)
+  second_cargo_id = each(0, 1)
   var queue = Queue.new()
   queue.join(plans(loading)[0].equipment())
-  queue.join(plan_stages(apart, second_cargo, Plant.new(layout))[0].equipment())
-  expect queue.ready.has(1) == (second_cargo != 0)
+  queue.join(plan_stages(apart, second_cargo_id, Plant.new(layout))[0].equipment())
+  expect queue.ready.has(1) == (second_cargo_id != 0)
 }

@@ -40,7 +40,7 @@ pub type Job {
   pub readonly goal: Liters,
   pub readonly pump: Pump,
   // What a discharging ship has yet to send. It's empty if the source is a tank.
-  cargo: Parcel,
+  aboard: Parcel,
   pub readonly sent: Makeup,
   pub readonly receipt: Receipt,
   pub readonly end: End?,
@@ -50,24 +50,24 @@ pub type Job {
   // As much arrives as is sent, and never more than was ordered.
   claim @receipt.makeup.total == @sent.total <= @goal <= @plan.liters
   claim if @plan.stage_of is none { @goal == @plan.liters }
-  claim if @plan.source is :ship(_) { @cargo.liters() + @sent.total == @plan.liters }
+  claim if @plan.source is :ship(_) { @aboard.liters() + @sent.total == @plan.liters }
   // A ship sends only the grade that its order names.
   claim if @plan.source is :ship(ship) {
     every grade: Int {
-      grade == ship.grade or (@cargo.amount(grade) == 0 and @sent.of(grade) == 0)
+      grade == ship.grade or (@aboard.amount(grade) == 0 and @sent.of(grade) == 0)
     }
   }
 
 pub fn Job.new(take plan: Plan) -> Job {
   claim result.is_new(plan) and every grade: Int { result.net_export(grade) == 0 }
 
-  var cargo = Makeup.empty()
-  if plan.source is :ship(ship) { cargo.add_grade(ship.grade, plan.liters) }
+  var aboard = Makeup.empty()
+  if plan.source is :ship(ship) { aboard.add_grade(ship.grade, plan.liters) }
   Job {
     goal: plan.liters,
     pump: Pump.new(plan.rate),
     plan,
-    cargo: Parcel.new(cargo),
+    aboard: Parcel.new(aboard),
     sent: Makeup.empty(),
     receipt: Receipt.new(),
     end: none,
@@ -129,7 +129,7 @@ spec fn Job.supply(self, plant: Plant) -> [Liter] {
   if @plan.source is :tank(id) and plant.tanks.get(id) is some(tank) {
     tank.oil.row()
   } else {
-    @cargo.row()
+    @aboard.row()
   }
 }
 
@@ -363,7 +363,7 @@ pub spec fn Job.has_stood_still(self, earlier: Job) -> Bool {
 
   @plan == earlier.plan
     and @pump == earlier.pump
-    and @cargo == earlier.cargo
+    and @aboard == earlier.aboard
     and @sent == earlier.sent
     and @receipt == earlier.receipt
     and @history == earlier.history
@@ -396,7 +396,7 @@ fn Job.move(edit self, edit plant: Plant, liters: Liters, now: Ms, last_liter_at
 
   parcel = match @plan.source {
     :tank(id) => plant.draw(id, liters)
-    :ship(_) => @cargo.cut(liters)
+    :ship(_) => @aboard.cut(liters)
   }
 
   @sent.add(parcel.makeup())

@@ -1,6 +1,6 @@
 import /helpers { minute }
 import /sample { layout, loading }
-import ./plan { Cargo, Order, Source }
+import ./plan { DischargingShip, Order, Source }
 
 // Runs an order for one long tick, and returns the job and the plant that it leaves.
 fn run_for(order: Order, ms: Ms) -> (Job, Plant) {
@@ -29,7 +29,7 @@ test "an order that's filled right at a limit is complete" {
 }
 
 test "a ship's discharge stops at the high limit, and the tank settles from then" {
-  source = Source.ship(Cargo { berth: 1, grade: 1 })
+  source = Source.ship(DischargingShip { berth: 1, grade: 1 })
   (job, plant) = run_for(
     Order { ..loading, source, destination: :tank(2), route: [4], liters: 9000 },
     99 * minute,

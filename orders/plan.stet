@@ -5,11 +5,15 @@ import /plant/pipe { Place }
 import /plant/plant { Leg, Plant, goes_through, has_no_pipe_twice }
 import ./queue { Equipment }
 
-// A ship that discharges one grade at a berth, as the source of a single order. A cargo that goes
-// across several tanks is a CargoOrder.
+// A ship that discharges one grade at a berth, as the source of a single order. Despite the name,
+// it has no stages. The cargo that does is a CargoOrder.
 pub data Cargo { berth: Int, grade: Int }
 
-pub type Source = tank(Int) | ship(Cargo)
+// The header takes its names from the declarations, and C callers rely on `parcels_Cargo`. All the
+// Stet code uses this name.
+pub type DischargingShip = Cargo
+
+pub type Source = tank(Int) | ship(DischargingShip)
 
 // A ship is named by its berth.
 pub type Destination = tank(Int) | ship(Int)
@@ -33,7 +37,7 @@ pub spec fn Order.is_possible(self, plant: Plant, legs: [Leg]) -> Bool {
     and 1 <= @liters_per_hour <= 1_000_000_000_000
     and 0 <= @not_before_ms <= 1_000_000_000_000_000
     and (if @source is :tank(tank) { 0 <= tank < plant.tanks.size })
-    and (if @source is :ship(cargo) { 0 <= cargo.grade < plant.grade_count })
+    and (if @source is :ship(ship) { 0 <= ship.grade < plant.grade_count })
     and (if @destination is :tank(tank) { 0 <= tank < plant.tanks.size })
     and start_of(@source) != end_of(@destination)
     and is_way(plant, start_of(@source), @route, end_of(@destination), legs)
@@ -64,7 +68,7 @@ pub type Plan {
 }
   // A tank is never filled and drawn from by the same order.
   claim if @source is :tank(from) and @destination is :tank(to) { from != to }
-  claim if @source is :ship(cargo) { 0 <= cargo.grade <= u16.max_value() }
+  claim if @source is :ship(ship) { 0 <= ship.grade <= u16.max_value() }
   claim not @legs.is_empty() and has_no_pipe_twice(@legs)
 
 pub fn Plan.new(order: Order, plant: Plant, stage_of: Size? = none) -> Plan fails BadOrder {
@@ -86,9 +90,7 @@ pub fn Plan.new(order: Order, plant: Plant, stage_of: Size? = none) -> Plan fail
   (start, end) = (order.source.place(), order.destination.place())
   if start is :tank(tank) and not 0 <= tank < plant.tanks.size { fail :unknown_tank }
   if end is :tank(tank) and not 0 <= tank < plant.tanks.size { fail :unknown_tank }
-  if order.source is :ship(cargo) and not 0 <= cargo.grade < plant.grade_count {
-    fail :unknown_grade
-  }
+  if order.source is :ship(ship) and not 0 <= ship.grade < plant.grade_count { fail :unknown_grade }
 
   if start == end { fail :source_is_destination }
 
@@ -128,7 +130,7 @@ pub spec fn Plan.is_connected(self, plant: Plant) -> Bool {
 spec fn start_of(source: Source) -> Place {
   match source {
     :tank(tank) => :tank(tank)
-    :ship(cargo) => :berth(cargo.berth)
+    :ship(ship) => :berth(ship.berth)
   }
 }
 
@@ -163,7 +165,7 @@ pub spec fn Plan.uses(self, equipment: Equipment) -> Bool {
     :pipe(pipe) => goes_through(@legs, pipe)
     :tank(tank) =>
       (@source is :tank(from) and from == tank) or (@destination is :tank(to) and to == tank)
-    :cargo(cargo) => @stage_of is some(own) and own == cargo
+    :cargo(id) => @stage_of is some(own) and own == id
   }
 }
 
@@ -186,14 +188,14 @@ pub fn Plan.equipment(self) -> List<Equipment> {
   var equipment = @legs.map(leg => Equipment.pipe(leg.pipe))
   if @source is :tank(id) { equipment.push(:tank(id)) }
   if @destination is :tank(id) { equipment.push(:tank(id)) }
-  if @stage_of is some(cargo) { equipment.push(:cargo(cargo)) }
+  if @stage_of is some(id) { equipment.push(:cargo(id)) }
   equipment
 }
 
 fn Source.place(self) -> Place {
   match self {
     :tank(tank) => :tank(tank)
-    :ship(cargo) => :berth(cargo.berth)
+    :ship(ship) => :berth(ship.berth)
   }
 }
 

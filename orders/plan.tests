@@ -49,7 +49,7 @@ test "a route can't go through a berth" {
   expect Plan.new(filling, plant) fails :route_not_connected
 
   // Each side of the berth is a good route by itself.
-  discharge = Order { ..filling, source: :ship(Cargo { berth: 0, grade: 0 }), route: [5] }
+  discharge = Order { ..filling, source: :ship(DischargingShip { berth: 0, grade: 0 }), route: [5] }
   expect Plan.new(loading, plant) succeeds
   expect Plan.new(discharge, plant) succeeds
 }
@@ -59,7 +59,7 @@ test "an order's ends have to exist, and differ" {
   expect plan(Order { ..loading, destination: :tank(3) }) fails :unknown_tank
   expect plan(Order {
     ..loading,
-    source: :ship(Cargo { berth: 1, grade: each(-1, 3) }),
+    source: :ship(DischargingShip { berth: 1, grade: each(-1, 3) }),
   }) fails :unknown_grade
 
   expect plan(Order { ..loading, destination: :tank(0), route: [] }) fails :source_is_destination

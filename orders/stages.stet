@@ -9,19 +9,19 @@ import ./queue { Queue }
 
 // Each cargo is true to its stages, and each stage is among its cargo's.
 pub spec fn are_cargoes_of(cargoes: [CargoJob], jobs: [Job]) -> Bool {
-  (every number, cargo in cargoes {
-    has_stages(cargo, jobs, number) and accounts_for(cargo, jobs) and is_up_to_date(cargo, jobs)
+  (every cargo_id, cargo in cargoes {
+    has_stages(cargo, jobs, cargo_id) and accounts_for(cargo, jobs) and is_up_to_date(cargo, jobs)
   })
     and every id, job in jobs {
-      if job.plan.stage_of is some(number) {
-        number < cargoes.size and cargoes[number].first <= id < cargoes[number].stop
+      if job.plan.stage_of is some(cargo_id) {
+        cargo_id < cargoes.size and cargoes[cargo_id].first <= id < cargoes[cargo_id].stop
       }
     }
 }
 
-pub spec fn has_stages(cargo: CargoJob, jobs: [Job], number: Int) -> Bool {
+pub spec fn has_stages(cargo: CargoJob, jobs: [Job], cargo_id: Int) -> Bool {
   cargo.stop <= jobs.size and every id in cargo.first..cargo.stop {
-    jobs[id].plan.stage_of is some(own) and own == number
+    jobs[id].plan.stage_of is some(own) and own == cargo_id
   }
 }
 
@@ -100,7 +100,7 @@ pub spec fn has_same_terms(cargo: CargoJob, earlier: CargoJob) -> Bool {
 
 pub spec fn all_carry_on(cargoes: [CargoJob], earlier: [CargoJob]) -> Bool {
   cargoes.size == earlier.size
-    and every number, cargo in cargoes { carries_on(cargo, earlier[number]) }
+    and every cargo_id, cargo in cargoes { carries_on(cargo, earlier[cargo_id]) }
 }
 
 // Says what a new total does to a cargo and its stages. They all stand still. If there's nothing
@@ -228,13 +228,13 @@ pub proof fn cargoes_ignore_other_orders(
   cargoes: [CargoJob],
   before: [Job],
   after: [Job],
-  changed: Size?,
+  changed_id: Size?,
 ) {
   require are_cargoes_of(cargoes, before) and before.size <= after.size
-  require every id, job in before { job.plan.stage_of == changed or after[id] == job }
-  claim every number, cargo in cargoes {
-    if changed != number {
-      has_stages(cargo, after, number)
+  require every id, job in before { job.plan.stage_of == changed_id or after[id] == job }
+  claim every cargo_id, cargo in cargoes {
+    if changed_id != cargo_id {
+      has_stages(cargo, after, cargo_id)
         and accounts_for(cargo, after)
         and is_up_to_date(cargo, after)
     }

@@ -22,7 +22,7 @@ type ModelPipe { slugs: List<Slug>, is_open: Bool = true }
 
 type ModelOrder {
   order: Order,
-  cargo: Int? = none,
+  stage_of: Int? = none,
   pumped_ms: Int = 0,
   sent: List<Slug> = [],
   arrived: List<Slug> = [],
@@ -90,7 +90,7 @@ fn Model.take_step(edit self, step: Step) {
     :cancel(id) => @orders[id].end = @orders[id].end else End { reason: :canceled, at_ms: @now }
     :place_cargo(cargo) => {
       stages = List.filled_by(cargo.stages.size, at => @orders.size + at)
-      for order in orders_of(cargo) { @orders.push(ModelOrder { order, cargo: @cargoes.size }) }
+      for order in orders_of(cargo) { @orders.push(ModelOrder { order, stage_of: @cargoes.size }) }
       @cargoes.push(ModelCargo { total: cargo.liters, stages })
     }
     :cancel_cargo(id) => if @end_of_cargo(id) is none {
@@ -109,32 +109,32 @@ fn Model.take_step(edit self, step: Step) {
   }
 }
 
-fn Model.left_of(self, cargo: Int) -> Int {
-  @cargoes[cargo].total - @cargoes[cargo].stages.sum(id => liters_of(@orders[id].sent))
+fn Model.left_of(self, cargo_id: Int) -> Int {
+  @cargoes[cargo_id].total - @cargoes[cargo_id].stages.sum(id => liters_of(@orders[id].sent))
 }
 
-fn Model.leave_to_move(edit self, cargo: Int, left: Int) {
-  total = @cargoes[cargo].total - @left_of(cargo) + left
-  if @end_of_cargo(cargo) is not none or total < 1 or left < 0 { return }
-  @cargoes[cargo].total = total
+fn Model.leave_to_move(edit self, cargo_id: Int, left: Int) {
+  total = @cargoes[cargo_id].total - @left_of(cargo_id) + left
+  if @end_of_cargo(cargo_id) is not none or total < 1 or left < 0 { return }
+  @cargoes[cargo_id].total = total
   if left > 0 { return }
 
-  for id in @cargoes[cargo].stages {
+  for id in @cargoes[cargo_id].stages {
     reason: Ending = if @orders[id].sent.is_empty() { :not_needed } else { :complete }
     @orders[id].end = @orders[id].end else End { reason, at_ms: @now }
   }
 }
 
-fn Model.end_stages(edit self, cargo: Int, end: End) {
-  for id in @cargoes[cargo].stages { @orders[id].end = @orders[id].end else end }
+fn Model.end_stages(edit self, cargo_id: Int, end: End) {
+  for id in @cargoes[cargo_id].stages { @orders[id].end = @orders[id].end else end }
 }
 
-fn Model.end_of_cargo(self, cargo: Int) -> CargoEnd? {
-  if @cargoes[cargo].canceled_at is some(at_ms) { return CargoEnd { reason: :canceled, at_ms } }
+fn Model.end_of_cargo(self, cargo_id: Int) -> CargoEnd? {
+  if @cargoes[cargo_id].canceled_at is some(at_ms) { return CargoEnd { reason: :canceled, at_ms } }
 
   var at_ms = 0
-  for id in @cargoes[cargo].stages { at_ms = max(at_ms, (try @orders[id].end).at_ms) }
-  CargoEnd { reason: if @left_of(cargo) == 0 { :complete } else { :short }, at_ms }
+  for id in @cargoes[cargo_id].stages { at_ms = max(at_ms, (try @orders[id].end).at_ms) }
+  CargoEnd { reason: if @left_of(cargo_id) == 0 { :complete } else { :short }, at_ms }
 }
 
 fn shares_equipment(a: Order, b: Order) -> Bool {
@@ -155,7 +155,7 @@ fn Model.start_of(self, id: Int) -> Int? {
 
   var start = max(@now, order.not_before_ms)
   for earlier in @orders[..id] {
-    is_same_cargo = earlier.cargo is not none and earlier.cargo == @orders[id].cargo
+    is_same_cargo = earlier.stage_of is not none and earlier.stage_of == @orders[id].stage_of
     if is_same_cargo or shares_equipment(earlier.order, order) {
       start = max(start, (try earlier.end).at_ms)
     }
@@ -169,7 +169,7 @@ fn Model.start_of(self, id: Int) -> Int? {
 fn Model.stop_of(self, id: Int) -> (Int, Ending) {
   order = @orders[id].order
   var stops: List<(Int, Ending)> = [(order.liters - liters_of(@orders[id].sent), :complete)]
-  if @orders[id].cargo is some(cargo) { stops.push((@left_of(cargo), :complete)) }
+  if @orders[id].stage_of is some(cargo_id) { stops.push((@left_of(cargo_id), :complete)) }
   if order.source is :tank(tank) {
     above = @tanks[tank].oil.liters - @layout.tanks[tank].low_limit
     stops.push((max(above, 0), :source_at_low_limit))
@@ -215,8 +215,8 @@ fn Model.pump(edit self, id: Int, start: Int, until: Int) {
 
   @orders[id].pumped_ms += until - start
   if liters == most { @orders[id].end = End { reason, at_ms: last_liter_at } }
-  if @orders[id].cargo is some(cargo) and @left_of(cargo) == 0 {
-    @end_stages(cargo, End { reason: :not_needed, at_ms: last_liter_at })
+  if @orders[id].stage_of is some(cargo_id) and @left_of(cargo_id) == 0 {
+    @end_stages(cargo_id, End { reason: :not_needed, at_ms: last_liter_at })
   }
 }
 
@@ -226,8 +226,8 @@ fn Model.draw(edit self, order: Order, liters: Int) -> Slug {
       @tanks[tank].oil.liters -= liters
       Slug { ..@tanks[tank].oil, liters }
     }
-    :ship(cargo) =>
-      slug_of(List.filled_by(grade_count, grade => if grade == cargo.grade { liters } else { 0 }))
+    :ship(ship) =>
+      slug_of(List.filled_by(grade_count, grade => if grade == ship.grade { liters } else { 0 }))
   }
 }
 
@@ -235,7 +235,7 @@ fn Model.push(edit self, order: Order, sent: Slug) -> List<Slug> {
   var moving: List<Slug> = [sent]
   var here: Place = match order.source {
     :tank(tank) => :tank(tank)
-    :ship(cargo) => :berth(cargo.berth)
+    :ship(ship) => :berth(ship.berth)
   }
 
   for pipe in order.route {

@@ -2,7 +2,7 @@
 
 import /helpers { big_order, day, ended, hour, million, minute, pipe_of }
 import /orders/cargo_plan { BadStage, CargoOrder, Stage }
-import /orders/plan { Cargo }
+import /orders/plan { DischargingShip }
 import /parcels { Arrival, CargoState, Terminal }
 import ./jetty {
   at_stage, capped, capped_loading, cargo_ended, cargo_progress, discharge, full_tanks, into, jetty,
@@ -69,7 +69,8 @@ test "a held stage is waited for, and one that isn't needed gives up its place" 
   layout.tanks[1].settling_left_ms = 3 * hour
   layout.tanks[2].settling_left_ms = 12 * hour
   var terminal = with_cargo(layout, load(40 * million, [out_of(0), out_of(1), out_of(2)]))
-  next_ship = big_order(:ship(Cargo { berth: 0, grade: 0 }), :tank(2), [3, 2], 10 * million)
+  next_ship =
+    big_order(:ship(DischargingShip { berth: 0, grade: 0 }), :tank(2), [3, 2], 10 * million)
   expect terminal.place_order(next_ship) == 3
 
   terminal.advance(2 * hour + 30 * minute)
@@ -203,7 +204,8 @@ test "a cargo doesn't reserve its berth" {
   var layout = full_tanks
   layout.pipes.push(pipe_of(:tank(1), :berth(0), [0, 0]))
   var terminal = with_cargo(layout, load(60 * million, [out_of(0), stage(1, [4])]))
-  next_ship = big_order(:ship(Cargo { berth: 0, grade: 0 }), :tank(2), [3, 2], 10 * million)
+  next_ship =
+    big_order(:ship(DischargingShip { berth: 0, grade: 0 }), :tank(2), [3, 2], 10 * million)
   expect terminal.place_order(next_ship) == 2
 
   terminal.advance(5 * hour)

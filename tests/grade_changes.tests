@@ -2,13 +2,13 @@
 // so they can't judge a difference that's close to 1 part in 10,000.
 
 import /helpers { big_order, big_tank_of, hour, one_pipe_terminal, pipe_of }
-import /orders/plan { Cargo, Order }
+import /orders/plan { DischargingShip, Order }
 import /parcels { Arrival, Terminal }
 import /plant/plant { Layout }
 
 // A ship at one end of a `one_pipe_terminal` sends grade 0. The nth liter arrives after n ms.
 fn flush_from(berth: Int, liters: Int) -> Order {
-  order = big_order(:ship(Cargo { berth, grade: 0 }), :ship(1 - berth), [0], liters)
+  order = big_order(:ship(DischargingShip { berth, grade: 0 }), :ship(1 - berth), [0], liters)
   Order { ..order, liters_per_hour: 3_600_000 }
 }
 

@@ -17,7 +17,7 @@ type ModelPipe { cells: List<Cell>, is_open: Bool = true }
 
 type ModelOrder {
   order: Order,
-  cargo: Int? = none,
+  stage_of: Int? = none,
   pumped_ms: Int = 0,
   arrived: List<(Int, Cell)> = [],
   end: End? = none,
@@ -61,7 +61,7 @@ fn Model.take_step(edit self, step: Step) {
     :cancel(id) => @end_order(id, :canceled)
     :place_cargo(cargo) => {
       stages = List.filled_by(cargo.stages.size, at => @orders.size + at)
-      for order in orders_of(cargo) { @orders.push(ModelOrder { order, cargo: @cargoes.size }) }
+      for order in orders_of(cargo) { @orders.push(ModelOrder { order, stage_of: @cargoes.size }) }
       @cargoes.push(ModelCargo { total: cargo.liters, stages })
     }
     :cancel_cargo(id) => if @cargoes[id].end is none {
@@ -82,13 +82,13 @@ fn Model.take_step(edit self, step: Step) {
   }
 }
 
-fn Model.change_total(edit self, cargo: Int, total: Int) {
-  if @cargoes[cargo].end is not none or total < 1 or total < @moved(cargo) { return }
-  @cargoes[cargo].total = total
-  if total > @moved(cargo) { return }
+fn Model.change_total(edit self, cargo_id: Int, total: Int) {
+  if @cargoes[cargo_id].end is not none or total < 1 or total < @moved(cargo_id) { return }
+  @cargoes[cargo_id].total = total
+  if total > @moved(cargo_id) { return }
 
-  @cargoes[cargo].end = CargoEnd { reason: :complete, at_ms: @now }
-  for stage in copy @cargoes[cargo].stages {
+  @cargoes[cargo_id].end = CargoEnd { reason: :complete, at_ms: @now }
+  for stage in copy @cargoes[cargo_id].stages {
     @end_order(stage, if @delivered(stage) > 0 { :complete } else { :not_needed })
   }
 }
@@ -103,7 +103,7 @@ fn Model.status(self, id: Int) -> Status {
   order = @orders[id].order
   for earlier in @orders[..id] {
     if earlier.end is not none { continue }
-    if earlier.cargo is not none and earlier.cargo == @orders[id].cargo { return :queued }
+    if earlier.stage_of is not none and earlier.stage_of == @orders[id].stage_of { return :queued }
     if earlier.order.route.any(pipe => order.route.has(pipe)) { return :queued }
     for tank in 0..@tanks.size {
       if uses_tank(earlier.order, tank) and uses_tank(order, tank) { return :queued }
@@ -121,12 +121,12 @@ fn Model.status(self, id: Int) -> Status {
 
 fn Model.level(self, tank: Int) -> Int { @tanks[tank].cells * @cell_liters }
 fn Model.delivered(self, id: Int) -> Int { @orders[id].arrived.size * @cell_liters }
-fn Model.moved(self, cargo: Int) -> Int { @cargoes[cargo].stages.sum(id => @delivered(id)) }
+fn Model.moved(self, cargo_id: Int) -> Int { @cargoes[cargo_id].stages.sum(id => @delivered(id)) }
 
 fn Model.reason_to_end(self, id: Int) -> Ending? {
   order = @orders[id].order
   if @delivered(id) == order.liters { return :complete }
-  if @orders[id].cargo is some(cargo) and @moved(cargo) == @cargoes[cargo].total {
+  if @orders[id].stage_of is some(cargo_id) and @moved(cargo_id) == @cargoes[cargo_id].total {
     return :complete
   }
 
@@ -152,15 +152,15 @@ fn Model.end_order(edit self, id: Int, reason: Ending) {
   if @orders[id].end is not none { return }
   @orders[id].end = End { reason, at_ms: @now }
 
-  cargo = @orders[id].cargo else return
-  if @cargoes[cargo].end is not none { return }
+  cargo_id = @orders[id].stage_of else return
+  if @cargoes[cargo_id].end is not none { return }
 
-  stages = copy @cargoes[cargo].stages
-  if @moved(cargo) == @cargoes[cargo].total {
-    @cargoes[cargo].end = CargoEnd { reason: :complete, at_ms: @now }
+  stages = copy @cargoes[cargo_id].stages
+  if @moved(cargo_id) == @cargoes[cargo_id].total {
+    @cargoes[cargo_id].end = CargoEnd { reason: :complete, at_ms: @now }
     for stage in stages { @end_order(stage, :not_needed) }
   } else if stages.all(stage => @orders[stage].end is not none) {
-    @cargoes[cargo].end = CargoEnd { reason: :short, at_ms: @now }
+    @cargoes[cargo_id].end = CargoEnd { reason: :short, at_ms: @now }
   }
 }
 
@@ -178,9 +178,9 @@ fn Model.move_cell(edit self, id: Int) {
       (cell, here) = (@tanks[tank].mix, :tank(tank))
       @tanks[tank].cells -= 1
     }
-    :ship(cargo) => {
-      cell[cargo.grade] = 1.0
-      here = :berth(cargo.berth)
+    :ship(ship) => {
+      cell[ship.grade] = 1.0
+      here = :berth(ship.berth)
     }
   }
 

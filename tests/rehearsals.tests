@@ -4,7 +4,7 @@ import random { Rng }
 import /helpers { hour, million }
 import /oil/units { max_liters }
 import /orders/cargo_plan { CargoOrder, Operation, Stage }
-import /orders/plan { Cargo, Destination, Order, Source }
+import /orders/plan { DischargingShip, Destination, Order, Source }
 import /parcels { Terminal }
 import /plant/pipe { PipeSetup, Place }
 import /plant/plant { Layout }
@@ -17,7 +17,7 @@ pub type Step =
   | cancel(Int)
   | place_cargo(CargoOrder)
   | cancel_cargo(Int)
-  // A cargo, and the liters that its new total leaves it to move, which may be 0 or less.
+  // A cargo's number, and the liters that its new total leaves it to move, which may be 0 or less.
   | change_total(Int, Int)
   | set_valve(Int, Bool)
   | advance(Int)
@@ -39,7 +39,7 @@ pub fn rehearsal(seed: u32, unit: Int) -> Rehearsal {
   var rng = random.new(seed)
   layout = some_layout(edit rng, unit)
 
-  var steps = List<Step>(), placed = 0, cargoes = 0
+  var steps = List<Step>(), placed = 0, cargo_count = 0
   for _ in 0..66 {
     steps.push(match rng.below(11) {
       0..=2 => {
@@ -48,19 +48,19 @@ pub fn rehearsal(seed: u32, unit: Int) -> Rehearsal {
       }
       3 if placed > 0 => :cancel(max(placed - 1 - rng.below(4), 0))
       4 => :set_valve(rng.below(pipe_count), rng.below(4) > 0)
-      5 if cargoes > 0 and rng.below(4) == 0 => :cancel_cargo(rng.below(cargoes))
+      5 if cargo_count > 0 and rng.below(4) == 0 => :cancel_cargo(rng.below(cargo_count))
       5 => {
         cargo = some_cargo(edit rng, unit)
         placed += cargo.stages.size
-        cargoes += 1
+        cargo_count += 1
         :place_cargo(cargo)
       }
       else => :advance(rng.below(25))
     })
 
-    if cargoes > 0 and rng.below(3) == 0 {
+    if cargo_count > 0 and rng.below(3) == 0 {
       left = [-1, 0, 1 + rng.below(5), 1 + rng.below(40)][rng.below(4)]
-      steps.push(:change_total(rng.below(cargoes), left * unit))
+      steps.push(:change_total(rng.below(cargo_count), left * unit))
     }
   }
 
@@ -102,8 +102,8 @@ pub fn real_rehearsal(seed: u32) -> Rehearsal {
         stage.liters_per_hour = million / 2 + rng.below(15 * million)
         if stage.cap is not none { stage.cap = 1 + rng.below([2, 30][rng.below(2)] * million) }
       }
-    } else if step is :change_total(cargo, left) and left > 0 {
-      step = :change_total(cargo, 1 + rng.below(left * 2 * million))
+    } else if step is :change_total(id, left) and left > 0 {
+      step = :change_total(id, 1 + rng.below(left * 2 * million))
     } else if step is :advance(_) {
       step = :advance(some_tick(edit rng))
     }
@@ -128,7 +128,7 @@ pub fn take_step(edit terminal: Terminal, step: Step) {
     :place(order) => _ = terminal.place_order(order)
     :cancel(order) => terminal.cancel_order(order) catch :already_ended {}
     :place_cargo(cargo) => _ = terminal.place_cargo(cargo)
-    :cancel_cargo(cargo) => terminal.cancel_cargo(cargo) catch :already_ended {}
+    :cancel_cargo(id) => terminal.cancel_cargo(id) catch :already_ended {}
     :change_total(id, left) => {
       cargo = terminal.cargo(id) else panic("it was placed")
       terminal.change_cargo_total(id, cargo.liters + left) catch _ {
@@ -153,7 +153,7 @@ pub fn orders_of(cargo: CargoOrder) -> List<Order> {
     }
 
     if cargo.operation is :discharge(grade) {
-      order.source = :ship(Cargo { berth: cargo.berth, grade })
+      order.source = :ship(DischargingShip { berth: cargo.berth, grade })
       order.destination = :tank(stage.tank)
     }
 
@@ -213,7 +213,7 @@ fn some_order(edit rng: Rng, unit: Int) -> Order {
   from = rng.below(places.size)
   to = (from + 1 + rng.below(places.size - 1)) % places.size
   source: Source = if places[from] is :berth(berth) {
-    :ship(Cargo { berth, grade: rng.below(grade_count) })
+    :ship(DischargingShip { berth, grade: rng.below(grade_count) })
   } else {
     :tank(from)
   }

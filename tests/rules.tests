@@ -189,7 +189,7 @@ fn totals(terminal: Terminal, layout: Layout, orders: [Order]) -> List<Int> {
   for id, order in orders {
     delivery = terminal.delivery(id) else panic("it was placed")
     expect delivery.sent.sum() == delivery.liters == delivery.received.sum()
-    if order.source is :ship(cargo) { liters[cargo.grade] -= delivery.liters }
+    if order.source is :ship(ship) { liters[ship.grade] -= delivery.liters }
     if order.destination is :ship(_) { makeups.push(delivery.received) }
   }
 

@@ -1,7 +1,7 @@
 // Checks that a settling tank supplies nothing. The grades are heavy and sour.
 
 import /helpers { big_order, big_tank_of, ended, hour, minute, pipe_of }
-import /orders/plan { Cargo, Order }
+import /orders/plan { DischargingShip, Order }
 import /parcels { Terminal }
 import /plant/plant { Layout }
 import /plant/tank { TankSetup }
@@ -51,7 +51,7 @@ test "a settling tank can be filled, and a transfer from it starts as the last w
     pipes: [pipe_of(:berth(0), :tank(0), [0, 0]), pipe_of(:tank(0), :tank(1), [0, 0])],
   })
 
-  discharge = big_order(:ship(Cargo { berth: 0, grade: 0 }), :tank(0), [0], 10_000_000)
+  discharge = big_order(:ship(DischargingShip { berth: 0, grade: 0 }), :tank(0), [0], 10_000_000)
   for order in [discharge, discharge, big_order(:tank(0), :tank(1), [1], 10_000_000)] {
     _ = terminal.place_order(order)
   }

@@ -230,8 +230,8 @@ static void many_cargoes(void) {
   parcels_drop_Terminal(&terminal);
 }
 
-static void change_total(parcels_Terminal *terminal, int64_t cargo, int64_t liters) {
-  expect(parcels_Terminal_change_cargo_total(terminal, cargo, liters).kind == parcels_NothingOrBadTotal_ok,
+static void change_total(parcels_Terminal *terminal, int64_t cargo_id, int64_t liters) {
+  expect(parcels_Terminal_change_cargo_total(terminal, cargo_id, liters).kind == parcels_NothingOrBadTotal_ok,
          "a new total is accepted");
 }
 
@@ -239,14 +239,14 @@ static void change_total(parcels_Terminal *terminal, int64_t cargo, int64_t lite
 static void many_totals(void) {
   enum { CAP = 9999999, HALF = ORDERS / 2, CHANGES = 20 };
   parcels_Terminal terminal = build_terminal(parcels_max_liters, 1000);
-  int64_t cargo = place_cargo(&terminal, ORDERS, 1, CAP);
+  int64_t cargo_id = place_cargo(&terminal, ORDERS, 1, CAP);
   for (int stage = 0; stage < HALF; stage++) {
-    for (int change = 0; change < CHANGES; change++) change_total(&terminal, cargo, parcels_max_liters - change);
+    for (int change = 0; change < CHANGES; change++) change_total(&terminal, cargo_id, parcels_max_liters - change);
     expect(parcels_Terminal_advance(&terminal, 3600000).kind == parcels_NothingOrBadTick_ok, "a tick is accepted");
   }
 
-  change_total(&terminal, cargo, (int64_t)CAP * HALF);
-  expect_cargo(&terminal, cargo, parcels_CargoEnding_complete, (int64_t)CAP * HALF);
+  change_total(&terminal, cargo_id, (int64_t)CAP * HALF);
+  expect_cargo(&terminal, cargo_id, parcels_CargoEnding_complete, (int64_t)CAP * HALF);
   expect(!parcels_Terminal_next_event_ms(&terminal).is_some, "no stage is left");
   parcels_drop_Terminal(&terminal);
 }

@@ -175,7 +175,7 @@ int main(void) {
   order(&terminal, 0, blend_tank, 10000000);
   order(&terminal, 1, blend_tank, 5000000);
   order(&terminal, 2, ship, 13000000);
-  int64_t cargo = discharge(&terminal);
+  int64_t cargo_id = discharge(&terminal);
 
   puts("Liters in each tank (* is still settling)\n             tank 0      tank 1      tank 2");
   print_levels(&terminal);
@@ -185,6 +185,6 @@ int main(void) {
   }
 
   for (int id = 0; id < ORDERS; id++) print_ended_delivery(&terminal, id);
-  print_ended_cargo(&terminal, cargo);
+  print_ended_cargo(&terminal, cargo_id);
   parcels_drop_Terminal(&terminal);
 }

@@ -190,8 +190,8 @@ static void test_forecast_and_canceling_of_a_cargo(void) {
   parcels_drop_CargoStateOrNone(&found);
 }
 
-static bool refuses_total(parcels_Terminal *terminal, int64_t cargo, int64_t liters, parcels_BadTotal reason) {
-  parcels_NothingOrBadTotal changed = parcels_Terminal_change_cargo_total(terminal, cargo, liters);
+static bool refuses_total(parcels_Terminal *terminal, int64_t cargo_id, int64_t liters, parcels_BadTotal reason) {
+  parcels_NothingOrBadTotal changed = parcels_Terminal_change_cargo_total(terminal, cargo_id, liters);
   return changed.kind == parcels_NothingOrBadTotal_failed && changed.failed == reason;
 }
 
