@@ -1,9 +1,9 @@
-// A stretch of evenly mixed oil, which can be cut anywhere into whole liters of each grade.
+// Some evenly mixed oil, which can be cut anywhere into whole liters of each grade.
 //
 // If each cut were rounded by itself, many small ticks would give another makeup than one long
-// tick, and a trace of one grade might never leave its tank. So a blend's liters are lined up once,
-// with each grade spread evenly along the line, and a parcel is a range of that line. Filling a
-// tank makes a new blend, so its rounding starts again.
+// tick, and a trace of one grade might never leave its tank. So a blend's liters have one fixed
+// sequence, with each grade spread evenly along it, and a parcel is a range of that sequence.
+// Filling a tank makes a new blend, so its rounding starts again.
 
 part rounding
 
@@ -40,7 +40,7 @@ pub spec fn Parcel.amount(self, grade: Int) -> Int {
   among_first(@blend.by_grade, @to, grade) - among_first(@blend.by_grade, @from, grade)
 }
 
-// One liter, named by its blend and its place in that blend's line, which decide its grade.
+// One liter, named by its blend and its place in that blend's sequence, which decide its grade.
 pub spec data Liter { blend: Makeup, at: Int }
 
 // This is 1 for the liter's own grade, and 0 for the others.
@@ -74,7 +74,7 @@ pub fn Parcel.new(take blend: Makeup) -> Parcel {
   claim result.liters() == blend.total
   claim every grade: Int { result.amount(grade) == blend.of(grade) }
 
-  proof ends_of_line(blend.by_grade, blend.by_grade.size)
+  proof ends_of_sequence(blend.by_grade, blend.by_grade.size)
   Parcel { from: 0, to: blend.total, blend }
 }
 
@@ -84,7 +84,7 @@ pub fn Parcel.makeup(self) -> Makeup {
   claim result.total == @liters()
   claim every grade: Int { result.of(grade) == @amount(grade) }
 
-  // Each grade takes its share of the line, and the later ones divide what it leaves.
+  // Each grade takes its share of the sequence, and the later ones divide what it leaves.
   var makeup = Makeup.empty(), from = @from, to = @to, whole = @blend.total
   for grade, liters in @blend.by_grade {
     invariant whole == @blend.by_grade[grade..].sum() and from <= to <= whole
@@ -103,7 +103,7 @@ pub fn Parcel.makeup(self) -> Makeup {
   makeup
 }
 
-// Shrinks a range of a line of `whole` liters, to where it lies on a line of `part` liters.
+// Shrinks a range of a sequence of `whole` liters, to where it lies in a sequence of `part` liters.
 fn scale_range(from: Liters, to: Liters, part: Liters, whole: Liters) -> (Liters, Liters) {
   require from <= to <= whole and part <= whole
   claim result.0 == scaled(from, part, whole) and result.1 == scaled(to, part, whole)
@@ -162,15 +162,15 @@ pub fn Parcel.rejoin(edit self, next: Parcel) -> Bool {
   true
 }
 
-// An empty range holds nothing, and the whole line holds the whole blend.
-proof fn ends_of_line(blend: [Liters], last: Int) {
+// An empty range holds nothing, and the whole sequence holds the whole blend.
+proof fn ends_of_sequence(blend: [Liters], last: Int) {
   require 0 <= last <= blend.size
   claim every grade in 0..=last {
     from_grade_on(blend, 0, grade) == 0
       and from_grade_on(blend, blend.sum(), grade) == blend[grade..].sum()
   }
 
-  if last > 0 { ends_of_line(blend, last - 1) }
+  if last > 0 { ends_of_sequence(blend, last - 1) }
 }
 
 pub proof fn Parcel.row_adds_up(self, grade: Int) {

@@ -30,8 +30,8 @@ proof fn cut_is_close(blend: [Liters], from: Int, to: Int, grade: Int) {
   prove grades_in(blend) >= 1
   prove grades_in(blend[..grade + 1]) <= grades_in(blend)
 
-  line_is_close(blend, from, grade)
-  line_is_close(blend, to, grade)
+  shortfall_is_small(blend, from, grade)
+  shortfall_is_small(blend, to, grade)
   share_is_close(blend, from, grade)
   share_is_close(blend, to, grade)
 }
@@ -43,13 +43,13 @@ spec fn shortfall(blend: [Liters], count: Int, grade: Int) -> Int {
 }
 
 // Each earlier grade that the blend has adds at most a liter to the shortfall.
-proof fn line_is_close(blend: [Liters], count: Int, grade: Int) {
+proof fn shortfall_is_small(blend: [Liters], count: Int, grade: Int) {
   require 0 <= count <= blend.sum() and blend.sum() > 0 and 0 <= grade <= blend.size
   claim 0 <= from_grade_on(blend, count, grade) <= blend[grade..].sum()
   claim 0 <= shortfall(blend, count, grade) <= grades_in(blend[..grade]) * blend.sum()
 
   if grade > 0 {
-    line_is_close(blend, count, grade - 1)
+    shortfall_is_small(blend, count, grade - 1)
     scaling_is_close(
       count,
       blend.sum(),
@@ -68,7 +68,7 @@ proof fn share_is_close(blend: [Liters], count: Int, grade: Int) {
   claim 0 <= shortfall(blend, count, grade + 1) < shortfall(blend, count, grade) + blend.sum()
   claim if blend[grade] == 0 { among_first(blend, count, grade) == 0 }
 
-  line_is_close(blend, count, grade)
+  shortfall_is_small(blend, count, grade)
   scaling_is_close(
     count,
     blend.sum(),

@@ -1,17 +1,18 @@
-// Decides whose turn it is. Each pipe and tank has a line of the orders that need it, and an order
-// may pump when it's first in all of its lines. The oldest one always is, so there's no deadlock.
+// Decides whose turn it is. Each pipe and tank has a waitlist of the orders that need it, and an
+// order may pump when it's first in all of its waitlists. The oldest one always is, so there's no
+// deadlock.
 
-// A cargo has a line too, which is what makes its stages run one at a time.
+// A cargo has a waitlist too, which is what makes its stages run one at a time.
 pub type Equipment = pipe(Int) | tank(Int) | cargo(Int)
 
 // What each order needs, by its number. One that has left needs nothing.
 type Needs = List<List<Equipment>>
-type Lines = Map<Equipment, Deque<Size>>
+type Waitlists = Map<Equipment, Deque<Size>>
 
 pub type Queue {
   pub readonly needs: Needs,
-  lines: Lines,
-  // How many of each order's needs, from the first on, it has been found to be first in line for.
+  waitlists: Waitlists,
+  // How many of each order's needs, from the first on, it has been found to be first for.
   // It never loses such a place, so a long route is only looked over once.
   cleared: List<Size>,
   // The orders whose turn it is. These are kept, so that a tick doesn't visit those that wait.
@@ -25,8 +26,10 @@ pub type Queue {
   }
   claim has_no_repeats(@ready)
   claim are_cleared(@cleared, @needs, @ready)
-  claim every equipment: Equipment { is_line_for(equipment, line_of(@lines, equipment), @needs) }
-  claim every equipment: Equipment { has_live_front(line_of(@lines, equipment), @needs) }
+  claim every equipment: Equipment {
+    is_waitlist_for(equipment, waitlist_of(@waitlists, equipment), @needs)
+  }
+  claim every equipment: Equipment { has_live_front(waitlist_of(@waitlists, equipment), @needs) }
 
 // No earlier order needs anything that this one does.
 pub spec fn is_first(needs: [List<Equipment>], id: Int) -> Bool {
@@ -56,31 +59,31 @@ pub spec fn has_no_repeats(ids: [Size]) -> Bool {
   }
 }
 
-spec fn line_of(lines: Lines, equipment: Equipment) -> [Size] {
-  if lines.get(equipment) is some(line) { line.items() } else { [] }
+spec fn waitlist_of(waitlists: Waitlists, equipment: Equipment) -> [Size] {
+  if waitlists.get(equipment) is some(waitlist) { waitlist.items() } else { [] }
 }
 
-// A line has every order that needs its equipment, oldest first. Any others in it have left.
-spec fn is_line_for(equipment: Equipment, line: [Size], needs: [List<Equipment>]) -> Bool {
-  (every later in 0..line.size {
-    every earlier in 0..later { line[earlier] <= line[later] }
+// A waitlist has every order that needs its equipment, oldest first. Any others in it have left.
+spec fn is_waitlist_for(equipment: Equipment, waitlist: [Size], needs: [List<Equipment>]) -> Bool {
+  (every later in 0..waitlist.size {
+    every earlier in 0..later { waitlist[earlier] <= waitlist[later] }
   })
-    and (every id in line {
+    and (every id in waitlist {
       id < needs.size and (needs[id].is_empty() or needs[id].has(equipment))
     })
     and every id, wanted in needs {
-      if wanted.has(equipment) { line.has(id) }
+      if wanted.has(equipment) { waitlist.has(id) }
     }
 }
 
-spec fn has_live_front(line: [Size], needs: [List<Equipment>]) -> Bool {
-  line.is_empty() or (line[0] < needs.size and not needs[line[0]].is_empty())
+spec fn has_live_front(waitlist: [Size], needs: [List<Equipment>]) -> Bool {
+  waitlist.is_empty() or (waitlist[0] < needs.size and not needs[waitlist[0]].is_empty())
 }
 
 pub fn Queue.new() -> Queue {
   claim result.needs.is_empty()
 
-  Queue { needs: [], lines: Map(), cleared: [], ready: [] }
+  Queue { needs: [], waitlists: Map(), cleared: [], ready: [] }
 }
 
 // Adds the next order, behind all the others.
@@ -92,31 +95,31 @@ pub fn Queue.join(edit self, take needs: List<Equipment>) {
   id = @needs.size
   for at, equipment in needs {
     invariant every each: Equipment {
-      is_line_for(each, line_of(@lines, each), @needs + [needs[..at]])
+      is_waitlist_for(each, waitlist_of(@waitlists, each), @needs + [needs[..at]])
     }
 
     invariant every each: Equipment {
-      has_live_front(line_of(@lines, each), @needs + [needs[..at]])
+      has_live_front(waitlist_of(@waitlists, each), @needs + [needs[..at]])
     }
 
-    invariant at > 0 or identical(@lines, old @lines)
+    invariant at > 0 or identical(@waitlists, old @waitlists)
 
-    spec before = @lines
-    @lines.get_or_insert(equipment, Deque()).push_back(id)
-    prove line_of(@lines, equipment) == line_of(before, equipment) + [id]
+    spec before = @waitlists
+    @waitlists.get_or_insert(equipment, Deque()).push_back(id)
+    prove waitlist_of(@waitlists, equipment) == waitlist_of(before, equipment) + [id]
     prove every each: Equipment {
-      each == equipment or line_of(@lines, each) == line_of(before, each)
+      each == equipment or waitlist_of(@waitlists, each) == waitlist_of(before, each)
     }
 
     prove needs[..at + 1] == needs[..at] + [equipment]
     prove every each: Equipment {
-      is_line_for(each, line_of(@lines, each), @needs + [needs[..at + 1]])
-        and has_live_front(line_of(@lines, each), @needs + [needs[..at + 1]])
+      is_waitlist_for(each, waitlist_of(@waitlists, each), @needs + [needs[..at + 1]])
+        and has_live_front(waitlist_of(@waitlists, each), @needs + [needs[..at + 1]])
     } by {
       needs_one_more(
         each,
-        line_of(before, each),
-        line_of(@lines, each),
+        waitlist_of(before, each),
+        waitlist_of(@waitlists, each),
         @needs,
         needs[..at],
         equipment,
@@ -125,7 +128,7 @@ pub fn Queue.join(edit self, take needs: List<Equipment>) {
   }
 
   @needs.push(needs)
-  @cleared.push(count_cleared(@lines, @needs, id, 0))
+  @cleared.push(count_cleared(@waitlists, @needs, id, 0))
   if @cleared[id] == @needs[id].size { @ready.push(id) }
 }
 
@@ -140,21 +143,21 @@ pub fn Queue.leave(edit self, id: Size) {
   freed = replace(edit @needs[id], [])
   @cleared[id] = 0
   for at, equipment in freed {
-    invariant every each: Equipment { is_line_for(each, line_of(@lines, each), @needs) }
-    invariant every each: Equipment { @lines.has(each) == (old @lines).has(each) }
+    invariant every each: Equipment { is_waitlist_for(each, waitlist_of(@waitlists, each), @needs) }
+    invariant every each: Equipment { @waitlists.has(each) == (old @waitlists).has(each) }
     invariant every each: Equipment {
-      freed[at..].has(each) or has_live_front(line_of(@lines, each), @needs)
+      freed[at..].has(each) or has_live_front(waitlist_of(@waitlists, each), @needs)
     }
 
-    spec before = @lines
-    prove line_of(old @lines, equipment).has(id)
-    drop_those_that_left(edit @lines[equipment], @needs, equipment)
+    spec before = @waitlists
+    prove waitlist_of(old @waitlists, equipment).has(id)
+    drop_those_that_left(edit @waitlists[equipment], @needs, equipment)
     prove every each: Equipment {
-      each == equipment or line_of(@lines, each) == line_of(before, each)
+      each == equipment or waitlist_of(@waitlists, each) == waitlist_of(before, each)
     }
   }
 
-  // Only an order that's now at the front of one of those lines can have come to its turn.
+  // Only an order that's now at the front of one of those waitlists can have come to its turn.
   for at, equipment in freed {
     invariant every each in @ready { each < @needs.size and is_first(@needs, each) }
     invariant has_no_repeats(@ready) and are_cleared(@cleared, @needs, @ready)
@@ -165,43 +168,48 @@ pub fn Queue.leave(edit self, id: Size) {
       }
     }
 
-    prove is_line_for(equipment, line_of(@lines, equipment), @needs)
-      and has_live_front(line_of(@lines, equipment), @needs)
-    next = @lines.get(equipment)?.first() else continue
-    prove next == line_of(@lines, equipment)[0]
+    prove is_waitlist_for(equipment, waitlist_of(@waitlists, equipment), @needs)
+      and has_live_front(waitlist_of(@waitlists, equipment), @needs)
+    next = @waitlists.get(equipment)?.first() else continue
+    prove next == waitlist_of(@waitlists, equipment)[0]
     if @cleared[next] == @needs[next].size { continue }
-    @cleared[next] = count_cleared(@lines, @needs, next, @cleared[next])
+    @cleared[next] = count_cleared(@waitlists, @needs, next, @cleared[next])
     if @cleared[next] == @needs[next].size { @ready.push(next) }
   }
 }
 
 // One that left from further back is only dropped once it's first, which saves searching.
-fn drop_those_that_left(edit line: Deque<Size>, needs: [List<Equipment>], equipment: Equipment) {
-  proved require is_line_for(equipment, line.items(), needs)
-  claim is_line_for(equipment, line.items(), needs) and has_live_front(line.items(), needs)
+fn drop_those_that_left(
+  edit waitlist: Deque<Size>,
+  needs: [List<Equipment>],
+  equipment: Equipment,
+) {
+  proved require is_waitlist_for(equipment, waitlist.items(), needs)
+  claim is_waitlist_for(equipment, waitlist.items(), needs)
+    and has_live_front(waitlist.items(), needs)
 
-  while line.first() is some(first) and needs[first].is_empty() { line.pop_front() }
+  while waitlist.first() is some(first) and needs[first].is_empty() { waitlist.pop_front() }
 }
 
 // Counts on from the needs that are `known` to be cleared, up to one for which the order has to
 // wait.
-fn count_cleared(lines: Lines, needs: [List<Equipment>], id: Size, known: Size) -> Size {
+fn count_cleared(waitlists: Waitlists, needs: [List<Equipment>], id: Size, known: Size) -> Size {
   proved require is_first_for(needs, id, known)
   proved require every equipment: Equipment {
-    is_line_for(equipment, line_of(lines, equipment), needs)
-      and has_live_front(line_of(lines, equipment), needs)
+    is_waitlist_for(equipment, waitlist_of(waitlists, equipment), needs)
+      and has_live_front(waitlist_of(waitlists, equipment), needs)
   }
 
   claim is_first_for(needs, id, result) and (result == needs[id].size) == is_first(needs, id)
 
   for at in known..needs[id].size {
-    if lines.get(needs[id][at])?.first() != id { return at }
+    if waitlists.get(needs[id][at])?.first() != id { return at }
   }
 
   needs[id].size
 }
 
-// The newest order, which has joined the lines for `so_far`, joins the one for `added`.
+// The newest order, which has joined the waitlists for `so_far`, joins the one for `added`.
 proof fn needs_one_more(
   equipment: Equipment,
   before: [Size],
@@ -210,7 +218,7 @@ proof fn needs_one_more(
   so_far: [Equipment],
   added: Equipment,
 ) {
-  require is_line_for(equipment, before, earlier + [so_far])
+  require is_waitlist_for(equipment, before, earlier + [so_far])
     and has_live_front(before, earlier + [so_far])
   require not so_far.is_empty() or every id in before { id < earlier.size }
   require if equipment == added {
@@ -221,6 +229,6 @@ proof fn needs_one_more(
     after == before
   }
 
-  claim is_line_for(equipment, after, earlier + [so_far + [added]])
+  claim is_waitlist_for(equipment, after, earlier + [so_far + [added]])
   claim has_live_front(after, earlier + [so_far + [added]])
 }

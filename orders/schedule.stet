@@ -13,7 +13,7 @@ pub spec fn has_turn(jobs: [Job], id: Int) -> Bool {
   }
 }
 
-// The queue has each order that hasn't ended, in line for all that it uses.
+// The queue has each order that hasn't ended, waiting for all that it uses.
 pub spec fn is_queue_for(queue: Queue, jobs: [Job]) -> Bool {
   queue.needs.size == jobs.size
     and (every id, job in jobs {
