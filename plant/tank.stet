@@ -93,8 +93,6 @@ pub fn Tank.available(self) -> Liters { max(@level() - @low_limit, 0) }
 // How much can be pumped in before the high limit.
 pub fn Tank.room(self) -> Liters { @high_limit - @level() }
 
-pub fn Tank.is_settled(self, now: Ms) -> Bool { now >= @settled_at }
-
 pub fn Tank.draw(edit self, liters: Liters) -> Parcel {
   proved require liters <= @available()
   claim result.liters() == liters and @level() == (old self).level() - liters

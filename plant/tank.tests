@@ -40,17 +40,17 @@ test "the limits say how much can be pumped" {
 
 test "each filling starts the settling time again" {
   var tank = Tank.new(setup, 2)
-  expect tank.is_settled(0)
+  expect tank.settled_at == 0
   tank.fill(makeup_of([1, 0]), 10)
-  expect not tank.is_settled(69) and tank.is_settled(70)
+  expect tank.settled_at == 70
   tank.fill(makeup_of([1, 0]), 50)
-  expect not tank.is_settled(109) and tank.is_settled(110)
+  expect tank.settled_at == 110
 }
 
 test "a filling never shortens a wait" {
   var tank = Tank.new(TankSetup { ..setup, settling_left_ms: 500 }, 2)
   tank.fill(makeup_of([1, 0]), 10)
-  expect not tank.is_settled(499) and tank.is_settled(500)
+  expect tank.settled_at == 500
 }
 
 test "an impossible tank is refused" {
