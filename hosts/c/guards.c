@@ -4,20 +4,9 @@
 #include <stdio.h>
 #include <stdlib.h>
 #include "parcels.h"
+#include "testing.h"
 
-enum { MILLION = 1000000, MINUTE = 60000, HEAPS = 2, SLOTS = 8 };
-
-static void expect(bool is_true, const char *what) {
-  if (is_true) return;
-  printf("FAILED: %s\n", what);
-  exit(1);
-}
-
-static int below(int limit) {
-  static uint64_t state = 1;
-  state = state * 6364136223846793005u + 1442695040888963407u;
-  return (int)((state >> 33) % limit);
-}
+enum { HEAPS = 2, SLOTS = 8 };
 
 // A tank of heavy has one pipe to a berth.
 static int64_t stock[] = {50 * MILLION, 0}, route[] = {0};
@@ -36,15 +25,15 @@ static const parcels_Order order = {
 
 static void test_one_guard_with_no_heap_among_plain_calls(void) {
   parcels_TerminalOrBadLayout made = parcels_Terminal_new(&layout);
-  expect(made.kind == parcels_TerminalOrBadLayout_ok, "the layout is accepted");
-  expect(parcels_TRY(NULL, parcels_Terminal_place_order(&made.ok, &order)) == parcels_RETURNED, "the order is placed");
+  EXPECT(made.kind == parcels_TerminalOrBadLayout_ok, "the layout is accepted");
+  EXPECT(parcels_TRY(NULL, parcels_Terminal_place_order(&made.ok, &order)) == parcels_RETURNED, "the order is placed");
   parcels_Terminal_advance(&made.ok, 60 * MINUTE);
 
   parcels_DeliveryOrNone found = parcels_Terminal_delivery(&made.ok, 0);
-  expect(found.is_some && found.value.status.kind == parcels_Status_ended, "the order ends");
+  EXPECT(found.is_some && found.value.status.kind == parcels_Status_ended, "the order ends");
   parcels_End end = found.value.status.ended;
-  expect(end.reason == parcels_Ending_complete && end.at_ms == 6 * MINUTE, "the order is complete at 00:06");
-  expect(found.value.received.data[0] == MILLION && found.value.received.data[1] == 0, "the ship gets its oil");
+  EXPECT(end.reason == parcels_Ending_complete && end.at_ms == 6 * MINUTE, "the order is complete at 00:06");
+  EXPECT(found.value.received.data[0] == MILLION && found.value.received.data[1] == 0, "the ship gets its oil");
   parcels_drop_DeliveryOrNone(&found);
   parcels_drop_Terminal(&made.ok);
 }
@@ -52,10 +41,15 @@ static void test_one_guard_with_no_heap_among_plain_calls(void) {
 // While this isn't negative, the library gets so many more blocks, and then no more.
 static int blocks_left = -1;
 
-static bool has_memory(void) { return blocks_left < 0 || (blocks_left > 0 && blocks_left--); }
-static void *allocate(size_t size) { return has_memory() ? malloc(size) : NULL; }
-static void *allocate_zeros(size_t size) { return has_memory() ? calloc(1, size) : NULL; }
-static void *resize(void *block, size_t size) { return has_memory() ? realloc(block, size) : NULL; }
+static bool take_block(void) {
+  if (blocks_left == 0) return false;
+  if (blocks_left > 0) blocks_left--;
+  return true;
+}
+
+static void *allocate(size_t size) { return take_block() ? malloc(size) : NULL; }
+static void *allocate_zeros(size_t size) { return take_block() ? calloc(1, size) : NULL; }
+static void *resize(void *block, size_t size) { return take_block() ? realloc(block, size) : NULL; }
 
 typedef struct {
   enum { NOTHING, TERMINAL, TANK, PIPE, DELIVERY, CARGO } kind;
@@ -84,7 +78,7 @@ static void make(Slot *slot, const Slot *from) {
     return;
   }
 
-  int kind = TERMINAL + below(5);
+  int kind = TERMINAL + below(CARGO - TERMINAL + 1);
   switch (kind) {
     case TERMINAL: parcels_Terminal_snapshot(terminal, &slot->made.ok); break;
     case TANK: slot->tank = parcels_Terminal_tank(terminal, 0); break;
@@ -98,7 +92,7 @@ static void make(Slot *slot, const Slot *from) {
 
 static void change(parcels_Terminal *terminal, bool may_stop) {
   parcels_Order next = order;
-  if (may_stop && below(4) == 0) next.source.kind = 99;
+  if (may_stop && below(4) == 0) next.source.kind = 99;  // A bad kind stops the call.
   switch (below(7)) {
     case 0: parcels_Terminal_place_order(terminal, &next); break;
     case 1: parcels_Terminal_place_cargo(terminal, &cargo); break;
@@ -135,10 +129,10 @@ static void call(Slot *slot, bool may_stop) {
 }
 
 static void forget_all_of(parcels_Heap *heap) {
-  expect(heap->size == 0, "a lost heap holds no memory");
+  EXPECT(heap->size == 0, "a lost heap holds no memory");
   for (Slot *slot = slots; slot < slots + SLOTS; slot++) {
     if (slot->heap != heap) continue;
-    expect(parcels_TRY(heap, drop(slot)) == parcels_HEAP_LOST, "no call is made with a lost heap");
+    EXPECT(parcels_TRY(heap, drop(slot)) == parcels_HEAP_LOST, "no call is made with a lost heap");
     slot->kind = NOTHING;
   }
 
@@ -158,7 +152,7 @@ static void take_step(Slot *slot) {
   blocks_left = -1;
   if (status == parcels_RETURNED) return;
 
-  expect(may_stop && (status == parcels_OUT_OF_MEMORY || status == parcels_PANICKED), "a call stops only for a reason");
+  EXPECT(may_stop && (status == parcels_OUT_OF_MEMORY || status == parcels_PANICKED), "a call stops only for a reason");
   stops++;
   if (slot->heap != NULL) forget_all_of(slot->heap);
   slot->kind = NOTHING;
@@ -167,13 +161,13 @@ static void take_step(Slot *slot) {
 static void test_random_calls(void) {
   stops = 0;
   for (int step = 0; step < 200000; step++) take_step(&slots[below(SLOTS)]);
-  expect(stops > 500, "many calls stop");
+  EXPECT(stops > 500, "many calls stop");
 
   for (Slot *slot = slots; slot < slots + SLOTS; slot++) {
-    expect(parcels_TRY(slot->heap, drop(slot)) == parcels_RETURNED, "what's left is freed");
+    EXPECT(parcels_TRY(slot->heap, drop(slot)) == parcels_RETURNED, "what's left is freed");
   }
 
-  for (int at = 0; at < HEAPS; at++) expect(heaps[at].size == 0, "a heap is empty once its values are freed");
+  for (int at = 0; at < HEAPS; at++) EXPECT(heaps[at].size == 0, "a heap is empty once its values are freed");
 }
 
 int main(void) {

@@ -1,25 +1,18 @@
 // Runs rehearsals far larger than a real terminal's, checks their totals, and prints their times.
 #include <stdio.h>
-#include <stdlib.h>
 #include <string.h>
 #include <time.h>
 #include "parcels.h"
+#include "testing.h"
 
 enum { GRADES = 50, TANKS = 200, BERTHS = 10, PIPES = TANKS + BERTHS, ORDERS = 100000 };
 
-static void expect(bool is_true, const char *what) {
-  if (is_true) return;
-  printf("FAILED: %s\n", what);
-  exit(1);
+// Each tank and berth has a pipe of its own number to one junction. The berths' numbers follow the tanks'.
+static parcels_Place outer_end_of(int64_t pipe) {
+  if (pipe < TANKS) return (parcels_Place){.kind = parcels_Place_tank, .tank = pipe};
+  return (parcels_Place){.kind = parcels_Place_berth, .berth = pipe};
 }
 
-static int64_t below(int64_t limit) {
-  static uint64_t state = 1;
-  state = state * 6364136223846793005u + 1442695040888963407u;
-  return (int64_t)(state >> 20) % limit;
-}
-
-// Each tank and berth has a pipe to one junction. The tanks' come first.
 static parcels_Terminal build_terminal(int64_t tank_liters, int64_t pipe_liters) {
   static int64_t stock[TANKS][GRADES], line_fill[GRADES];
   static parcels_TankSetup tanks[TANKS];
@@ -29,16 +22,15 @@ static parcels_Terminal build_terminal(int64_t tank_liters, int64_t pipe_liters)
 
   for (int id = 0; id < TANKS; id++) {
     stock[id][id % GRADES] = tank_liters / 2;
-    tanks[id] = (parcels_TankSetup){tank_liters / 20, tank_liters, 3600000, 0, {stock[id], GRADES, 0}};
+    tanks[id] = (parcels_TankSetup){tank_liters / 20, tank_liters, HOUR, 0, {stock[id], GRADES, 0}};
   }
 
   for (int id = 0; id < PIPES; id++) {
-    parcels_Place end = {.kind = id < TANKS ? parcels_Place_tank : parcels_Place_berth, .tank = id};
-    pipes[id] = (parcels_PipeSetup){end, {.kind = parcels_Place_junction}, pipe_liters, {&contents, 1, 0}};
+    pipes[id] = (parcels_PipeSetup){outer_end_of(id), {.kind = parcels_Place_junction}, pipe_liters, {&contents, 1, 0}};
   }
 
   parcels_TerminalOrBadLayout made = parcels_Terminal_new(&(parcels_Layout){GRADES, {tanks, TANKS, 0}, {pipes, PIPES, 0}});
-  expect(made.kind == parcels_TerminalOrBadLayout_ok, "the layout is accepted");
+  EXPECT(made.kind == parcels_TerminalOrBadLayout_ok, "the layout is accepted");
   return made.ok;
 }
 
@@ -46,13 +38,14 @@ static parcels_Terminal build_terminal(int64_t tank_liters, int64_t pipe_liters)
 static void place(parcels_Terminal *terminal, int64_t from, int64_t to, int64_t liters, int64_t rate) {
   parcels_Order order = {
     .source = {.kind = parcels_Source_tank, .tank = from},
-    .destination = {.kind = to < TANKS ? parcels_Destination_tank : parcels_Destination_ship, .tank = to},
+    .destination = {.kind = parcels_Destination_tank, .tank = to},
     .route = {(int64_t[]){from, to}, 2, 0},
     .liters = liters,
     .liters_per_hour = rate,
   };
   if (from >= TANKS) order.source = (parcels_Source){.kind = parcels_Source_ship, .ship = {from, below(GRADES)}};
-  expect(parcels_Terminal_place_order(terminal, &order).kind == parcels_IntOrBadOrder_ok, "an order is accepted");
+  if (to >= TANKS) order.destination = (parcels_Destination){.kind = parcels_Destination_ship, .ship = to};
+  EXPECT(parcels_Terminal_place_order(terminal, &order).kind == parcels_IntOrBadOrder_ok, "an order is accepted");
 }
 
 static void add(int64_t totals[GRADES], parcels_IntList makeup, int sign) {
@@ -75,7 +68,7 @@ static void add_stock(int64_t totals[GRADES], const parcels_Terminal *terminal, 
 
 static void run_to_the_end(parcels_Terminal *terminal, int64_t tick_ms) {
   while (parcels_Terminal_next_event_ms(terminal).is_some) {
-    expect(parcels_Terminal_advance(terminal, tick_ms).kind == parcels_NothingOrBadTick_ok, "a tick is accepted");
+    EXPECT(parcels_Terminal_advance(terminal, tick_ms).kind == parcels_NothingOrBadTick_ok, "a tick is accepted");
   }
 }
 
@@ -96,19 +89,19 @@ static void run_random_orders(int count, int64_t tank_liters, int64_t rate, int6
   add_stock(totals, &terminal, 1);
   for (int id = 0; id < count; id++) {
     parcels_DeliveryOrNone delivery = parcels_Terminal_delivery(&terminal, id);
-    expect(delivery.value.status.kind == parcels_Status_ended, "every order ends");
+    EXPECT(delivery.value.status.kind == parcels_Status_ended, "every order ends");
     if (froms[id] >= TANKS) add(totals, delivery.value.sent, -1);
     if (tos[id] >= TANKS) add(totals, delivery.value.received, 1);
     parcels_drop_DeliveryOrNone(&delivery);
   }
 
-  for (int grade = 0; grade < GRADES; grade++) expect(totals[grade] == 0, "each grade is conserved");
+  for (int grade = 0; grade < GRADES; grade++) EXPECT(totals[grade] == 0, "each grade is conserved");
   parcels_drop_Terminal(&terminal);
 }
 
 static void many_orders(void) { run_random_orders(ORDERS, 100000000, 10000000, parcels_max_ms); }
 static void short_ticks(void) { run_random_orders(200, 100000000, 10000000, 1000); }
-static void largest_numbers(void) { run_random_orders(1000, parcels_max_liters, parcels_max_liters, 3600000); }
+static void largest_numbers(void) { run_random_orders(1000, parcels_max_liters, parcels_max_liters, HOUR); }
 
 static bool is_same_makeup(parcels_IntList a, parcels_IntList b) {
   return a.size == b.size && memcmp(a.data, b.data, a.size * sizeof *a.data) == 0;
@@ -117,13 +110,13 @@ static bool is_same_makeup(parcels_IntList a, parcels_IntList b) {
 static void expect_same_delivery(const parcels_Terminal *a, const parcels_Terminal *b, int64_t order) {
   parcels_DeliveryOrNone found[] = {parcels_Terminal_delivery(a, order), parcels_Terminal_delivery(b, order)};
   const parcels_Delivery *x = &found[0].value, *y = &found[1].value;
-  expect(x->status.kind == parcels_Status_ended && y->status.kind == parcels_Status_ended, "every order ends");
-  expect(x->status.ended.at_ms == y->status.ended.at_ms && x->status.ended.reason == y->status.ended.reason,
+  EXPECT(x->status.kind == parcels_Status_ended && y->status.kind == parcels_Status_ended, "every order ends");
+  EXPECT(x->status.ended.at_ms == y->status.ended.at_ms && x->status.ended.reason == y->status.ended.reason,
          "ticks change no ending");
-  expect(is_same_makeup(x->sent, y->sent) && x->arrivals.size == y->arrivals.size, "ticks change no delivery");
+  EXPECT(is_same_makeup(x->sent, y->sent) && x->arrivals.size == y->arrivals.size, "ticks change no delivery");
   for (size_t at = 0; at < x->arrivals.size; at++) {
     parcels_Arrival first = x->arrivals.data[at], second = y->arrivals.data[at];
-    expect(first.at_ms == second.at_ms && is_same_makeup(first.makeup, second.makeup), "ticks change no arrival");
+    EXPECT(first.at_ms == second.at_ms && is_same_makeup(first.makeup, second.makeup), "ticks change no arrival");
   }
 
   parcels_drop_DeliveryOrNone(&found[0]);
@@ -133,7 +126,7 @@ static void expect_same_delivery(const parcels_Terminal *a, const parcels_Termin
 // Blends uneven amounts among a few tanks for days, in one tick and then in steady ones.
 static void any_tick_length(void) {
   enum { COUNT = 60, PLACES = 8 };
-  const int64_t places[PLACES] = {0, 1, 2, 3, 4, 5, TANKS, TANKS + 1}, ticks[] = {1000, 59999, 3 * 3600000};
+  const int64_t places[PLACES] = {0, 1, 2, 3, 4, 5, TANKS, TANKS + 1}, ticks[] = {1000, 59999, 3 * HOUR};
   parcels_Terminal start = build_terminal(79999993, 912347), at_once, ticked;
   for (int id = 0; id < COUNT; id++) {
     int64_t from = below(PLACES), to = (from + 1 + below(PLACES - 1)) % PLACES;
@@ -163,7 +156,7 @@ static void crowded_line(void) {
   run_to_the_end(&terminal, 1);
 
   parcels_DeliveryOrNone flush = parcels_Terminal_delivery(&terminal, 2 * PARCELS);
-  expect(flush.value.arrivals.size > PARCELS, "the flush reports the changes of grade");
+  EXPECT(flush.value.arrivals.size > PARCELS, "the flush reports the changes of grade");
   parcels_drop_DeliveryOrNone(&flush);
   parcels_drop_Terminal(&terminal);
 }
@@ -172,10 +165,10 @@ static void cancel_a_long_queue(void) {
   parcels_Terminal terminal = build_terminal(100000000, 1000);
   for (int id = 0; id < ORDERS; id++) place(&terminal, 0, TANKS, 1, 1);
   for (int id = ORDERS - 1; id >= 0; id--) {
-    expect(parcels_Terminal_cancel_order(&terminal, id).kind == parcels_NothingOrBadCommand_ok, "an order is canceled");
+    EXPECT(parcels_Terminal_cancel_order(&terminal, id).kind == parcels_NothingOrBadCommand_ok, "an order is canceled");
   }
 
-  expect(!parcels_Terminal_next_event_ms(&terminal).is_some, "no order is left");
+  EXPECT(!parcels_Terminal_next_event_ms(&terminal).is_some, "no order is left");
   parcels_drop_Terminal(&terminal);
 }
 
@@ -193,15 +186,15 @@ static int64_t place_cargo(parcels_Terminal *terminal, int count, int64_t liters
   parcels_Operation discharge = {.kind = parcels_Operation_discharge, .discharge = GRADES - 1};
   parcels_CargoOrder cargo = {TANKS, discharge, liters, 0, {stages, count, 0}};
   parcels_IntOrBadCargo placed = parcels_Terminal_place_cargo(terminal, &cargo);
-  expect(placed.kind == parcels_IntOrBadCargo_ok, "a cargo is accepted");
+  EXPECT(placed.kind == parcels_IntOrBadCargo_ok, "a cargo is accepted");
   return placed.ok;
 }
 
 static void expect_cargo(const parcels_Terminal *terminal, int64_t id, parcels_CargoEnding reason, int64_t liters) {
   parcels_CargoStateOrNone found = parcels_Terminal_cargo(terminal, id);
   parcels_CargoStatus status = found.value.status;
-  expect(status.kind == parcels_CargoStatus_ended && status.ended.reason == reason, "a cargo ends as it should");
-  expect(found.value.liters == liters && found.value.sent.data[GRADES - 1] == liters, "a cargo moves what it should");
+  EXPECT(status.kind == parcels_CargoStatus_ended && status.ended.reason == reason, "a cargo ends as it should");
+  EXPECT(found.value.liters == liters && found.value.sent.data[GRADES - 1] == liters, "a cargo moves what it should");
   parcels_drop_CargoStateOrNone(&found);
 }
 
@@ -213,7 +206,7 @@ static void long_cargoes(void) {
   int64_t canceled = place_cargo(&terminal, ORDERS, parcels_max_liters, CAP);
   int64_t complete = place_cargo(&terminal, ORDERS, half - 1, CAP);
   int64_t too_large = place_cargo(&terminal, ORDERS, parcels_max_liters, CAP);
-  expect(parcels_Terminal_cancel_cargo(&terminal, canceled).kind == parcels_NothingOrBadCommand_ok, "a cargo is canceled");
+  EXPECT(parcels_Terminal_cancel_cargo(&terminal, canceled).kind == parcels_NothingOrBadCommand_ok, "a cargo is canceled");
   run_to_the_end(&terminal, parcels_max_ms);
   expect_cargo(&terminal, canceled, parcels_CargoEnding_canceled, 0);
   expect_cargo(&terminal, complete, parcels_CargoEnding_complete, half - 1);
@@ -231,7 +224,7 @@ static void many_cargoes(void) {
 }
 
 static void change_total(parcels_Terminal *terminal, int64_t cargo_id, int64_t liters) {
-  expect(parcels_Terminal_change_cargo_total(terminal, cargo_id, liters).kind == parcels_NothingOrBadTotal_ok,
+  EXPECT(parcels_Terminal_change_cargo_total(terminal, cargo_id, liters).kind == parcels_NothingOrBadTotal_ok,
          "a new total is accepted");
 }
 
@@ -242,12 +235,12 @@ static void many_totals(void) {
   int64_t cargo_id = place_cargo(&terminal, ORDERS, 1, CAP);
   for (int stage = 0; stage < HALF; stage++) {
     for (int change = 0; change < CHANGES; change++) change_total(&terminal, cargo_id, parcels_max_liters - change);
-    expect(parcels_Terminal_advance(&terminal, 3600000).kind == parcels_NothingOrBadTick_ok, "a tick is accepted");
+    EXPECT(parcels_Terminal_advance(&terminal, HOUR).kind == parcels_NothingOrBadTick_ok, "a tick is accepted");
   }
 
   change_total(&terminal, cargo_id, (int64_t)CAP * HALF);
   expect_cargo(&terminal, cargo_id, parcels_CargoEnding_complete, (int64_t)CAP * HALF);
-  expect(!parcels_Terminal_next_event_ms(&terminal).is_some, "no stage is left");
+  EXPECT(!parcels_Terminal_next_event_ms(&terminal).is_some, "no stage is left");
   parcels_drop_Terminal(&terminal);
 }
 

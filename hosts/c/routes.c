@@ -3,41 +3,31 @@
 #include <stdlib.h>
 #include <time.h>
 #include "parcels.h"
+#include "testing.h"
 
 enum { HEAVY, SOUR, GRADES };
-enum { MILLION = 1000000, MINUTE = 60000, MAX_PIPES = 100000 };
-
-static void expect(bool is_true, const char *what) {
-  if (is_true) return;
-  printf("FAILED: %s\n", what);
-  exit(1);
-}
-
-static int below(int limit) {
-  static uint64_t state = 1;
-  state = state * 6364136223846793005u + 1442695040888963407u;
-  return (int)((state >> 33) % limit);
-}
+enum { MAX_PIPES = 100000 };
 
 static parcels_Heap heap;
 static parcels_Terminal terminal;
 
-#define GUARDED(call) expect(parcels_TRY(&heap, call) == parcels_RETURNED, "a route keeps within its memory")
+#define GUARDED(call) EXPECT(parcels_TRY(&heap, call) == parcels_RETURNED, "a route keeps within its memory")
 
 // A row of pipes leads from tank 0 to berth 0, by way of junctions. Any spurs come after it.
 static parcels_PipeSetup pipes[2 * MAX_PIPES];
 static int64_t forward[MAX_PIPES], backward[MAX_PIPES];
 static int row_size, pipe_count;
 
-// Fills a pipe with parcels of sour, which are all the same size.
+// Fills one of the row's pipes with parcels of sour, which are all the same size.
 static void fill(int pipe, int parcel_count, int liters) {
-  enum { MAX_PARCELS = 1000 };
-  static int64_t makeups[MAX_PARCELS + 1][GRADES];
-  static parcels_IntList parcels[MAX_PARCELS + 1][MAX_PARCELS];
-  makeups[liters][SOUR] = liters;
-  for (int at = 0; at < parcel_count; at++) parcels[liters][at] = (parcels_IntList){makeups[liters], GRADES, 0};
+  static int64_t makeups[MAX_PIPES][GRADES];
+  makeups[pipe][SOUR] = liters;
+
+  parcels_IntList *parcels = realloc(pipes[pipe].contents.data, parcel_count * sizeof *parcels);
+  EXPECT(parcels != NULL);
+  for (int at = 0; at < parcel_count; at++) parcels[at] = (parcels_IntList){makeups[pipe], GRADES, 0};
   pipes[pipe].volume = parcel_count * liters;
-  pipes[pipe].contents = (parcels_IntListList){parcels[liters], parcel_count, 0};
+  pipes[pipe].contents = (parcels_IntListList){parcels, parcel_count, 0};
 }
 
 static void lay_row(int count, int liters_each) {
@@ -71,7 +61,7 @@ static void begin(size_t most_bytes) {
   parcels_TerminalOrBadLayout made;
   heap = (parcels_Heap){.limit = most_bytes};
   GUARDED(made = parcels_Terminal_new(&layout));
-  expect(made.kind == parcels_TerminalOrBadLayout_ok, "the layout is accepted");
+  EXPECT(made.kind == parcels_TerminalOrBadLayout_ok, "the layout is accepted");
   terminal = made.ok;
 }
 
@@ -81,7 +71,7 @@ static void place(parcels_Order order) {
   parcels_IntOrBadOrder placed;
   order.liters_per_hour = 10 * MILLION;
   GUARDED(placed = parcels_Terminal_place_order(&terminal, &order));
-  expect(placed.kind == parcels_IntOrBadOrder_ok, "an order is accepted");
+  EXPECT(placed.kind == parcels_IntOrBadOrder_ok, "an order is accepted");
 }
 
 static void load(int64_t liters) {
@@ -122,11 +112,11 @@ static void advance(int64_t ms) { GUARDED(parcels_Terminal_advance(&terminal, ms
 static void cancel(int64_t order) {
   parcels_NothingOrBadCommand canceled;
   GUARDED(canceled = parcels_Terminal_cancel_order(&terminal, order));
-  expect(canceled.kind == parcels_NothingOrBadCommand_ok, "an order is canceled");
+  EXPECT(canceled.kind == parcels_NothingOrBadCommand_ok, "an order is canceled");
 }
 
 static void expect_quick(clock_t start) {
-  expect(clock() - start < 2 * CLOCKS_PER_SEC, "orders on a long route take under 2 s");
+  EXPECT(clock() - start < 2 * CLOCKS_PER_SEC, "orders on a long route take under 2 s");
 }
 
 static bool is_makeup(parcels_IntList makeup, int64_t heavy, int64_t sour) {
@@ -136,8 +126,8 @@ static bool is_makeup(parcels_IntList makeup, int64_t heavy, int64_t sour) {
 static void expect_complete(int64_t order, int64_t at_ms, int64_t heavy, int64_t sour) {
   parcels_DeliveryOrNone found = parcels_Terminal_delivery(&terminal, order);
   parcels_Status status = found.value.status;
-  expect(status.kind == parcels_Status_ended && status.ended.reason == parcels_Ending_complete, "an order is complete");
-  expect(status.ended.at_ms == at_ms && is_makeup(found.value.received, heavy, sour), "an order delivers its oil on time");
+  EXPECT(status.kind == parcels_Status_ended && status.ended.reason == parcels_Ending_complete, "an order is complete");
+  EXPECT(status.ended.at_ms == at_ms && is_makeup(found.value.received, heavy, sour), "an order delivers its oil on time");
   parcels_drop_DeliveryOrNone(&found);
 }
 
@@ -151,9 +141,9 @@ static void test_row_of_small_pipes(int count, int64_t heavy_at_ms) {
 
   parcels_DeliveryOrNone found = parcels_Terminal_delivery(&terminal, 0);
   const parcels_Arrival *arrivals = found.value.arrivals.data;
-  expect(found.value.arrivals.size == 2, "the grade changes once");
-  expect(arrivals[0].at_ms == 1 && is_makeup(arrivals[0].makeup, 0, sour), "the line's oil arrives first");
-  expect(arrivals[1].at_ms == heavy_at_ms && is_makeup(arrivals[1].makeup, MILLION - sour, 0), "the tank's oil follows");
+  EXPECT(found.value.arrivals.size == 2, "the grade changes once");
+  EXPECT(arrivals[0].at_ms == 1 && is_makeup(arrivals[0].makeup, 0, sour), "the line's oil arrives first");
+  EXPECT(arrivals[1].at_ms == heavy_at_ms && is_makeup(arrivals[1].makeup, MILLION - sour, 0), "the tank's oil follows");
   parcels_drop_DeliveryOrNone(&found);
   end();
 }
@@ -220,7 +210,7 @@ static void test_time_follows_the_length_of_routes(void) {
   int canceled = below(2) * below(orders + 1), newest_first = below(2);
   for (int at = 0; at < canceled; at++) cancel(newest_first ? orders - 1 - at : at);
   advance(60 * MINUTE);
-  expect(!parcels_Terminal_next_event_ms(&terminal).is_some, "every order ends");
+  EXPECT(!parcels_Terminal_next_event_ms(&terminal).is_some, "every order ends");
   end();
   expect_quick(start);
 }

@@ -1,19 +1,10 @@
 // Tests the library through its C header. test/hosts.sh builds this with the address sanitizer,
 // which also checks that everything is freed.
 #include <stdio.h>
-#include <stdlib.h>
 #include "parcels.h"
-
-#define EXPECT(condition) \
-  do { \
-    if (!(condition)) { \
-      printf("%s:%d: failed: %s\n", __FILE__, __LINE__, #condition); \
-      exit(1); \
-    } \
-  } while (0)
+#include "testing.h"
 
 enum { LIGHT, HEAVY, GRADES };
-enum { MINUTE = 60000 };
 
 // Tank 0 holds light crude, and tank 1 is empty. Pipe 0 goes from tank 0 to a junction, pipe 1 from
 // there to berth 7, and pipe 2 from there to tank 1. All three are full of heavy crude.
