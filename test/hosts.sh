@@ -1,5 +1,5 @@
 #!/bin/sh
-# Builds the library for C, and runs the programs in hosts/c and the one in README.md. It runs in the
+# Builds the library for C, and runs the programs in hosts/c and the two in README.md. It runs in the
 # package's folder.
 set -eu
 
@@ -24,11 +24,23 @@ diff hosts/c/rehearse.expected tmp/hosts/rehearse.txt
 compile hosts/c/guards.c $sanitizers
 tmp/hosts/guards
 
-sed -n '/^```c$/,/^```$/{/^```/!p;}' README.md > tmp/hosts/readme.c
-[ -s tmp/hosts/readme.c ] || { echo "FAILED: README.md has no example of guarded calls"; exit 1; }
-compile tmp/hosts/readme.c $sanitizers
-tmp/hosts/readme > tmp/hosts/readme.txt
-echo "complete at 00:06 with 1000000 heavy and 0 sour" | diff - tmp/hosts/readme.txt
+# Prints the nth block in README.md that's marked as this language.
+readme_block() {
+  awk -v language="$1" -v nth="$2" '
+    $0 == "```" { is_inside = 0 }
+    is_inside { print }
+    $0 == "```" language { is_inside = (++seen == nth) }
+  ' README.md
+}
+
+for nth in 1 2; do
+  example=tmp/hosts/readme$nth
+  readme_block c $nth > $example.c
+  [ -s $example.c ] || { echo "FAILED: README.md has no example $nth"; exit 1; }
+  compile $example.c $sanitizers
+  $example > $example.txt
+  readme_block text $nth | diff - $example.txt
+done
 
 compile hosts/c/routes.c -O2
 tmp/hosts/routes
