@@ -35,6 +35,10 @@ pub proof fn turns_are_apart(jobs: [Job], a: Int, b: Int) {
   claim every equipment: Equipment {
     not (jobs[a].plan.uses(equipment) and jobs[b].plan.uses(equipment))
   }
+
+  claim jobs[a].plan.stage_of is none or jobs[a].plan.stage_of != jobs[b].plan.stage_of
+
+  prove if jobs[a].plan.stage_of is some(cargo_id) { not jobs[b].plan.uses(:cargo(cargo_id)) }
 }
 
 // Of two orders that share a pipe, a tank or a cargo, the earlier has ended by the time the later

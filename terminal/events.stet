@@ -109,20 +109,26 @@ fn Terminal.run_until(edit self, until: Ms) {
 
     // It shares nothing with the others, so running it changes nothing for them.
     prove every each in turns {
-      if each != id { not (old @jobs[id]).plan.shares_with(old @jobs[each].plan) }
+      if each != id {
+        not (old @jobs[id]).plan.shares_with(old @jobs[each].plan)
+          and (old @jobs[id].plan.stage_of is none
+            or old @jobs[id].plan.stage_of != old @jobs[each].plan.stage_of)
+      }
     } by {
       if each != id { turns_are_apart(old @jobs, id, each) }
-    }
-
-    prove every each in turns {
-      if each != id and old @jobs[id].plan.stage_of is some(cargo) {
-        old @jobs[id].plan.uses(:cargo(cargo)) and not old @jobs[each].plan.uses(:cargo(cargo))
-      }
     }
 
     spec jobs_before = @jobs
     @run_order(id, since)
     prove every each in turns { each == id or @jobs[each] == jobs_before[each] }
+    prove @plant.can_follow(old @plant, since)
+    prove @plant.keeps_unsettled_oil(old @plant, until)
+    prove all_carry_on(@cargoes, old @cargoes)
+    prove every each, job in jobs_before {
+      @jobs[each].plan == job.plan and @jobs[each].sent.total >= job.sent.total
+    }
+
+    prove moves_only_for_orders(@plant, @jobs, old @plant, old @jobs)
     prove every each in turns[..at] {
       @jobs[each].changes_by(@plant, until, until) == @jobs[each].changes_by(before, until, until)
     } by {
@@ -150,14 +156,18 @@ fn Terminal.run_order(edit self, id: Size, since: Ms) {
     if earlier.plan.shares_with(@jobs[id].plan) { has_ended_by(earlier, since) }
   }
 
+  claim @now == old @now and @layout == old @layout and @plant.can_follow(old @plant, since)
+  claim @jobs[id].plan == old @jobs[id].plan and @jobs[id].sent.total >= old @jobs[id].sent.total
+  claim all_carry_on(@cargoes, old @cargoes)
+
+  // **Events.**
   claim @jobs[id].has_run(old @jobs[id], old @plant, since, @now)
     and @jobs[id].history_follows(old @jobs[id], since)
   claim if @jobs[id].end is none and not (old @jobs[id]).changes_by(old @plant, since, @now) {
     not @jobs[id].changes_by(@plant, @now, @now)
   }
 
-  claim @now == old @now and @layout == old @layout and @plant.can_follow(old @plant, since)
-  claim all_carry_on(@cargoes, old @cargoes)
+  // **One at a time.** No other order pumps or loses its turn, and no other pipe or tank changes.
   claim @jobs.size == old @jobs.size and every other, job in old @jobs {
     other == id
       or @jobs[other] == job
@@ -167,12 +177,12 @@ fn Terminal.run_order(edit self, id: Size, since: Ms) {
   }
 
   claim every other in old @queue.ready { other == id or @queue.ready.has(other) }
-  claim @jobs[id].plan == old @jobs[id].plan and @jobs[id].sent.total >= old @jobs[id].sent.total
+  claim if @jobs[id].sent.total == old @jobs[id].sent.total { @plant == old @plant }
   claim every equipment: Equipment {
     @jobs[id].plan.uses(equipment) or is_unchanged(equipment, @plant, old @plant)
   }
 
-  claim if @jobs[id].sent.total == old @jobs[id].sent.total { @plant == old @plant }
+  // **Settling.**
   claim if (old @jobs[id]).is_too_soon(old @plant, since) { @jobs[id] == old @jobs[id] }
   claim @plant.keeps_unsettled_oil(old @plant, @now)
 
