@@ -94,7 +94,6 @@ pub fn CargoJob.follow_stage(
 
   proof one_delivers_more(earlier, jobs, @first, @current, @stop, row_of(inflow.parcels))
   _ = @receipt.record(inflow)
-  prove accounts_for(self, jobs)
   if jobs[@current].end is not none { @move_on(edit jobs, edit queue, now) }
 }
 

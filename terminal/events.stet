@@ -89,6 +89,7 @@ fn Terminal.run_until(edit self, until: Ms) {
       turns[..at].has(each) or @jobs[each].has_only_waited(job)
     }
 
+    // With no event, no stage ends.
     invariant if not (old self).has_event_by(until) {
       every each, job in old @jobs { turns[..at].has(each) or @jobs[each] == job }
     }
@@ -120,10 +121,9 @@ fn Terminal.run_until(edit self, until: Ms) {
 
     spec jobs_before = @jobs
     @run_order(id, since)
-    prove every each in turns { each == id or @jobs[each] == jobs_before[each] }
-    prove @plant.can_follow(old @plant, since)
+
+    // These are the parts of `can_follow` that take a long search if they're proved together.
     prove @plant.keeps_unsettled_oil(old @plant, until)
-    prove all_carry_on(@cargoes, old @cargoes)
     prove every each, job in jobs_before {
       @jobs[each].plan == job.plan and @jobs[each].sent.total >= job.sent.total
     }
